@@ -1,0 +1,64 @@
+import random
+import ./shapes {
+  at, horseshoe, model_distance, model_gap, polygon, random_outline, rectangle, turned,
+}
+
+test rounded_root {
+  0           => 0
+  49 * 49     => 0
+  50 * 50 - 1 => 0
+  50 * 50     => 100
+  149 * 149   => 100
+}
+
+test "a gap runs from the first outline to the second" {
+  square = rectangle(0, 0, 2, 2)
+  wedge = polygon([(5, 1), (7, 0), (7, 2)])
+  expect gap(square, wedge) == Gap { length: 3_000_000, start: at(2, 1), end: at(5, 1) }
+  expect gap(wedge, square) == Gap { length: 3_000_000, start: at(5, 1), end: at(2, 1) }
+}
+
+test "a gap between corners is measured on the diagonal" {
+  expect gap(rectangle(0, 0, 1, 1), rectangle(4, 5, 1, 1)).length == 5_000_000
+}
+
+test "the bay of a concave outline is outside it" {
+  expect gap(horseshoe(), rectangle(4, 5, 2, 2)).length == 3_000_000
+}
+
+test "outlines that share ground have no gap" {
+  other = each(
+    rectangle(4, 0.25, 1, 0.5),  // inside it
+    rectangle(-5, -5, 20, 20),   // around it
+    rectangle(-5, 4, 20, 1),     // across it, with no corner of either in the other
+    rectangle(10, 10, 1, 1),     // corner to corner
+    horseshoe(),
+  )
+  expect gap(horseshoe(), other).length == 0
+  expect gap(other, horseshoe()).length == 0
+}
+
+test "a gap can span the whole range of coordinates" {
+  low = rectangle(-1e8, -1e8, 1, 1)
+  high = rectangle(1e8 - 1, 1e8 - 1, 1, 1)
+  expect gap(low, high).length == 282_842_709_646_200
+}
+
+test "a gap matches the model's, at any angle and position" (seed: Int) {
+  var rng = random.new(seed)
+  for _ in 0..20 {
+    first = random_outline(edit rng, 8)
+    second = random_outline(edit rng, 8)
+    found = gap(first, second)
+    metres = F64(found.length) / 1e6
+    expect (metres - model_gap(first, second)).abs() <= 0.000_051
+    expect model_distance(found.start, first) < 0.000_002
+    expect model_distance(found.end, second) < 0.000_002
+
+    // Rounding the turned corners to the micrometre can tip a gap into the next step.
+    angle = rng.float() * 7
+    shift = (rng.float() * 1e7, rng.float() * -1e7)
+    moved = gap(turned(first, angle, shift), turned(second, angle, shift))
+    expect (moved.length - found.length).abs() <= 100
+  }
+}
