@@ -1,0 +1,152 @@
+import random
+import ./rulebook { Selector, SharingRule }
+import ./shapes { horseshoe, micrometres, model_gap, random_outline, rectangle, turned }
+
+// "still" pieces may share ground, "swing" pieces never do, the table is silent on "spin" pieces'
+// sharing, and it doesn't know "slide" pieces at all.
+fn sample_book() -> Rulebook {
+  still = Selector { motion: "still" }
+  swing = Selector { motion: "swing" }
+  Rulebook {
+    clearances: [
+      ClearanceRule {
+        name: "low",
+        pieces: Selector { ..still, up_to: 1_000_000 },
+        clearance: 1_000_000,
+      },
+      ClearanceRule {
+        name: "tall",
+        pieces: Selector { ..still, above: 1_000_000 },
+        clearance: 2_000_000,
+      },
+      ClearanceRule { name: "swing", pieces: swing, clearance: 3_000_000 },
+      ClearanceRule { name: "spin", pieces: Selector { motion: "spin" }, clearance: 2_000_000 },
+    ],
+    sharing: [
+      SharingRule { name: "share", first: still, second: still, allow: true },
+      SharingRule { name: "ban", first: swing, second: Selector {}, allow: false },
+    ],
+  }
+}
+
+fn piece(motion: Str, height: F64, outline: Outline) -> Piece {
+  Piece { name: motion, kind: Kind { motion, height: micrometres(height) }, outline }
+}
+
+fn findings(pieces: [Piece]) -> List<(Int, Int, List<Breach>)> {
+  audit(pieces, sample_book()).conflicts.map(found => (found.first, found.second, found.breaches))
+}
+
+fn breaches_between(a: Piece, b: Piece) -> List<Breach> {
+  findings([a, b]).flat_map(found => found.2)
+}
+
+// A low still piece, whose clearance is 1 m, and another piece that's `gap` metres to its right.
+fn beside_low(motion: Str, gap: F64) -> List<Breach> {
+  breaches_between(
+    piece("still", 1, rectangle(-1, 0, 1, 1)),
+    piece(motion, 1, rectangle(gap, 0, 1, 1)),
+  )
+}
+
+test beside_low {
+  "swing", 4.0    => []
+  "swing", 3.9985 => []
+  "swing", 3.9984 => [:forbidden_overlap("ban")]
+  "swing", 2.9985 => [:forbidden_overlap("ban")]
+  "swing", 2.9984 => [:first_intrudes, :forbidden_overlap("ban")]
+  "spin", 3.0     => []
+  "spin", 2.5     => [:uncovered_overlap]
+  "still", 1.0    => []
+  "still", 0.9    => [:first_intrudes, :second_intrudes]
+  "still", -0.5   => [:contact]
+  "slide", 1.0    => []
+  "slide", 0.9    => [:second_intrudes]
+}
+
+test "pieces that meet fail even if they need no clearance" {
+  expect judge(0, 0, 0, :allowed) == [:contact]
+  expect judge(1600, 0, 0, :uncovered) == []
+}
+
+test "an empty plan passes, and a piece that the table doesn't cover fails" {
+  expect audit([], sample_book()).passes()
+  expect not audit([piece("slide", 1, horseshoe())], sample_book()).passes()
+}
+
+test "zones have round corners" {
+  swing = piece("swing", 2, rectangle(-1, -1, 1, 1))
+
+  // Square corners would overlap in both.
+  expect breaches_between(swing, piece("spin", 1, rectangle(3, 4, 1, 1))) == []
+  expect breaches_between(swing, piece("spin", 1, rectangle(3, 3.99, 1, 1)))
+    == [:forbidden_overlap("ban")]
+}
+
+test "a plan that's drawn right at a limit keeps its verdict at every angle" {
+  // The zones meet at x = 4, where they touch, overlap by just the tolerance, or by 0.1 mm more.
+  (x, is_legal) = each((4.0, true), (3.9985, true), (3.9984, false))
+  for degrees in 0..360 {
+    angle = F64(degrees).to_radians()
+    shift = (512_345.678, -4_987_654.321)
+    pieces = [
+      piece("still", 1, turned(horseshoe(), angle, shift)),
+      piece("spin", 1, turned(rectangle(x, 5, 1, 1), angle, shift)),
+    ]
+    expect audit(pieces, sample_book()).passes() == is_legal
+  }
+}
+
+// The sample table again, written out by hand.
+fn model_breaches(a: Piece, b: Piece) -> List<Breach> {
+  gap = (model_gap(a.outline, b.outline) * 1e4).round() / 1e4 + 1e-9
+  motions = [a.kind.motion, b.kind.motion]
+  var found = List<Breach>()
+  if gap < 0.00151 { found.push(:contact) }
+  if 0.00151 < gap < model_clearance(b) - 0.0015 { found.push(:first_intrudes) }
+  if 0.00151 < gap < model_clearance(a) - 0.0015 { found.push(:second_intrudes) }
+  if not motions.has("slide") and gap < model_clearance(a) + model_clearance(b) - 0.0015 {
+    if motions.has("swing") {
+      found.push(:forbidden_overlap("ban"))
+    } else if motions.has("spin") {
+      found.push(:uncovered_overlap)
+    }
+  }
+
+  found
+}
+
+fn model_clearance(piece: Piece) -> F64 {
+  match piece.kind.motion {
+    "still" => if piece.kind.height > 1_000_000 { 2 } else { 1 }
+    "swing" => 3
+    "spin" => 2
+    else => 0
+  }
+}
+
+test "a whole plan's findings match the model's, however it's turned and moved" (seed: Int) {
+  var rng = random.new(seed), pieces = List<Piece>()
+  for _ in 0..rng.below(9) {
+    motion = ["still", "still", "swing", "spin", "slide"][rng.below(5)]
+    pieces.push(piece(motion, F64(rng.below(3)), random_outline(edit rng, 16)))
+  }
+
+  var expected = List<(Int, Int, List<Breach>)>()
+  for i, a in pieces {
+    for j in i + 1..pieces.size {
+      breaches = model_breaches(a, pieces[j])
+      if not breaches.is_empty() { expected.push((i, j, breaches)) }
+    }
+  }
+
+  expect findings(pieces) == expected
+
+  // An angle of a 3-4-5 triangle takes the half-metre grid to whole micrometres, with no rounding.
+  angle = F64(4).atan2(3) * F64(rng.between(-5, 5))
+  shift = (F64(rng.below(1_000_000)), F64(-rng.below(1_000_000)))
+  expect findings(pieces.map(each_piece => Piece {
+    ..each_piece,
+    outline: turned(each_piece.outline, angle, shift),
+  })) == expected
+}
