@@ -111,3 +111,36 @@ fn rounded_root(square: i128) -> Int {
 
   (low + gap_step / 2) / gap_step * gap_step
 }
+
+// Whether every corner is within `margin` of one straight line.
+pub fn is_flat(outline: Outline, margin: Int) -> Bool {
+  start = farthest_corner(outline, outline[0])
+  end = farthest_corner(outline, start)
+  outline.all(corner => is_near(corner, start, end, margin))
+}
+
+fn farthest_corner(outline: Outline, from: Point) -> Point {
+  outline.max_by(corner => segments.dot(from, corner, corner)) else panic("an outline has corners")
+}
+
+// Finds where two edges cross by more than `margin`, as they do if corners are listed out of order.
+// Edges that just touch are let be, since rounding a rotated plan's corners can make those cross.
+pub fn self_crossing(outline: Outline, margin: Int) -> Point? {
+  for i, a in outline {
+    b = edge_end(outline, i)
+    for j in i + 1..outline.size {
+      c = outline[j]
+      d = edge_end(outline, j)
+      if not crosses(a, b, c, d) { continue }
+      if is_near(a, c, d, margin) or is_near(b, c, d, margin) { continue }
+      if is_near(c, a, b, margin) or is_near(d, a, b, margin) { continue }
+      return segments.crossing_point(a, b, c, d)
+    }
+  }
+
+  none
+}
+
+fn is_near(point: Point, start: Point, end: Point, margin: Int) -> Bool {
+  squared_distance(point, start, end) <= i128(margin) * margin
+}

@@ -4,6 +4,13 @@ import ./units { Coordinate }
 
 pub data Point { x: Coordinate, y: Coordinate }
 
+// Writes the point to the nearest millimetre.
+pub fn Point.in_metres(self) -> Text {
+  "({units.in_metres(nearest_millimetre(@x))}, {units.in_metres(nearest_millimetre(@y))})"
+}
+
+fn nearest_millimetre(coordinate: Coordinate) -> Int { (coordinate + 500).floor_div(1000) * 1000 }
+
 // The dot product of the vectors from `origin` to `a` and to `b`.
 pub fn dot(origin: Point, a: Point, b: Point) -> i128 {
   i128(a.x - origin.x) * (b.x - origin.x) + i128(a.y - origin.y) * (b.y - origin.y)

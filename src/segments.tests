@@ -37,3 +37,5 @@ test "a segment is as near from either end" (point: Point, start: Point, end: Po
   expect squared_distance(point, start, end) == squared_distance(point, end, start)
   expect squared_distance(nearest_point(point, start, end), start, end) == 0
 }
+
+expect at(1_234_500, -499).in_metres() == "(1.235, 0.000)"
