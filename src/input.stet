@@ -5,7 +5,7 @@ import scan
 import unicode
 import ./audit { Piece, tolerance }
 import ./outlines { Outline }
-import ./rulebook { Kind }
+import ./rulebook { ClearanceRule, Kind, Rulebook, Selector, SharingRule }
 import ./segments { Point }
 import ./units { metre }
 
@@ -38,6 +38,60 @@ fn read_outline(entry: PieceEntry) -> Outline {
   }
 
   outline
+}
+
+data RulesFile is Json { clearances: List<ClearanceEntry>, sharing: List<SharingEntry> }
+
+data ClearanceEntry is Json {
+  name: Name,
+  motion: Name,
+  above: Distance?,
+  up_to: Distance?,
+  clearance: Distance,
+}
+
+data SharingEntry is Json { name: Name, first: SelectorEntry, second: SelectorEntry, allow: Bool }
+data SelectorEntry is Json { motion: Name?, above: Distance?, up_to: Distance? }
+
+pub fn read_rules(source: [u8]) -> Rulebook {
+  file = decode<RulesFile>(source)
+  check_distinct(file.clearances.map(row => row.name) + file.sharing.map(row => row.name), "rules")
+  motions = Set.of(file.clearances.map(row => row.motion))
+  clearances = file.clearances.map(row => {
+    pieces = SelectorEntry { motion: row.motion, above: row.above, up_to: row.up_to }
+    ClearanceRule {
+      name: row.name,
+      pieces: read_selector(pieces, row.name, motions),
+      clearance: micrometres(row.clearance),
+    }
+  })
+
+  sharing = file.sharing.map(row => SharingRule {
+    name: row.name,
+    first: read_selector(row.first, row.name, motions),
+    second: read_selector(row.second, row.name, motions),
+    allow: row.allow,
+  })
+
+  Rulebook { clearances, sharing }
+}
+
+// Refuses a selector that looks like a slip, since a ban that matches nothing lets overlaps pass.
+fn read_selector(entry: SelectorEntry, rule: Str, motions: Set<Name>) -> Selector {
+  subject = "the rule {json.quote(rule)}"
+  if entry.motion is some(motion) and not motions.has(motion) {
+    fail Invalid {
+      message: "{subject} names the motion {json.quote(motion)}, which has no clearance",
+    }
+  }
+
+  above = entry.above.map(height => micrometres(height))
+  up_to = entry.up_to.map(height => micrometres(height))
+  if above is some(low) and up_to is some(high) and low >= high {
+    fail Invalid { message: "{subject} covers no height: \"above\" must be less than \"up_to\"" }
+  }
+
+  Selector { motion: entry.motion, above, up_to }
 }
 
 fn decode<T: Json + Owned>(source: [u8]) -> T {

@@ -47,3 +47,36 @@ test outline_problem {
   "[[0,0],[4,0],[4,4],[2,-0.001],[0,4]]" => "none"
   "[[-1e8,-1e8],[1e8,-1e8],[1e8,1e8]]"   => "none"
 }
+
+const swing_row = `{"name":"C1","motion":"swing","above":1,"up_to":2.5,"clearance":1.8288}`
+
+fn rules_of(clearances: Str, sharing: Str) -> Text {
+  "\{\"clearances\":[{clearances}],\"sharing\":[{sharing}]}"
+}
+
+test "a table is read" {
+  ban = `{"name":"S1","first":{"motion":"swing","above":2},"second":{},"allow":false}`
+  book = read_rules(rules_of(swing_row, ban))
+  pieces = Selector { motion: "swing", above: 1_000_000, up_to: 2_500_000 }
+  expect book.clearances == [ClearanceRule { name: "C1", pieces, clearance: 1_828_800 }]
+  first = Selector { motion: "swing", above: 2_000_000 }
+  expect book.sharing == [SharingRule { name: "S1", first, second: Selector {}, allow: false }]
+}
+
+fn sharing_problem(row: Str) -> Text {
+  _ = read_rules(rules_of(swing_row, row)) catch e { return e.message }
+  "none"
+}
+
+test "a row that looks like a slip is refused" {
+  expect sharing_problem(`{"name":"C1","first":{},"second":{},"allow":true}`)
+    == `two rules are named "C1"`
+  expect sharing_problem(`{"name":"S","first":{},"second":{"motion":"swign"},"allow":false}`)
+    == `the rule "S" names the motion "swign", which has no clearance`
+  expect sharing_problem(`{"name":"S","first":{"above":2,"up_to":2},"second":{},"allow":false}`)
+    == `the rule "S" covers no height: "above" must be less than "up_to"`
+  expect sharing_problem(`{"name":"S","first":{"upto":2},"second":{},"allow":true}`)
+    == `"sharing[0].first": line 1: upto isn't allowed here. Did you mean up_to?`
+  expect sharing_problem(`{"name":"S","first":{},"second":{}}`)
+    == `line 1: "sharing[0].allow": is needed`
+}
