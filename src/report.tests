@@ -1,0 +1,73 @@
+import random
+import ./rulebook { Rulebook, Selector, SharingRule }
+import ./shapes { model_distance, random_outline, rectangle }
+
+fn book() -> Rulebook {
+  swing = Selector { motion: "swing" }
+  Rulebook {
+    clearances: [
+      ClearanceRule { name: "C1", pieces: Selector { motion: "still" }, clearance: 1_000_000 },
+      ClearanceRule { name: "C2", pieces: swing, clearance: 3_000_000 },
+    ],
+    sharing: [SharingRule { name: "S1", first: swing, second: Selector {}, allow: false }],
+  }
+}
+
+fn unit_square(name: Str, motion: Str, x: F64) -> Piece {
+  Piece { name, kind: Kind { motion, height: 500_000 }, outline: rectangle(x, 0, 1, 1) }
+}
+
+fn report_on(pieces: [Piece]) -> Text {
+  found = audit.audit(pieces, book())
+  write(pieces, found, violations(pieces, found))
+}
+
+expect report_on([]) == "PASS: 0 violations among 0 pieces (tolerance 0.0015 m)\n"
+
+test "each kind of violation names its pieces, place and rule" {
+  pieces = [
+    unit_square("A", "swing", 0),
+    unit_square("B", "still", 3),
+    unit_square("C", "still", 5.5),
+    unit_square("D", "slide", 6.5),
+  ]
+  expect report_on(pieces) == """
+    Clearances
+      "A" (swing, 0.500 m high): 3.000 m by rule "C2"
+      "B" (still, 0.500 m high): 1.000 m by rule "C1"
+      "C" (still, 0.500 m high): 1.000 m by rule "C1"
+      "D" (slide, 0.500 m high): no rule
+
+    Violations
+      1. No clearance: "D" has no zone at (6.500, 0.000)
+         No clearance rule covers (slide, 0.500 m high).
+      2. Intrusion: "B" stands in the zone of "A" at (3.000, 0.000)
+         Rule "C2" keeps that ground clear. They are 2.000 m apart and need 3.000 m.
+      3. Forbidden overlap: the zones of "A" and "B" at (3.000, 0.000)
+         Rule "S1" forbids it. They are 2.000 m apart and need 4.000 m.
+      4. Uncovered overlap: the zones of "B" and "C" at (4.750, 0.000)
+         No sharing rule covers (still, 0.500 m high) with (still, 0.500 m high). They are 1.500 m apart and need 2.000 m.
+      5. Intrusion: "C" and "D" touch or overlap at (6.500, 0.000)
+         Equipment may never stand in another piece's zone.
+
+    FAIL: 5 violations among 4 pieces (tolerance 0.0015 m)
+
+    """
+}
+
+test "a violation's place is in both zones, or on the intruder and in the zone" (seed: Int) {
+  var rng = random.new(seed)
+  for _ in 0..20 {
+    swing = Piece { ..unit_square("A", "swing", 0), outline: random_outline(edit rng, 10) }
+    still = Piece { ..unit_square("B", "still", 0), outline: random_outline(edit rng, 10) }
+    pieces = if rng.chance(0.5) { [swing, still] } else { [still, swing] }
+    for violation in violations(pieces, audit.audit(pieces, book())) {
+      from_swing = model_distance(violation.place, swing.outline)
+      from_still = model_distance(violation.place, still.outline)
+      expect from_swing < 3 and from_still < 1
+      if violation.title.contains(`"A" stands`) { expect from_swing < 0.000_002 }
+      if violation.title.contains(`"B" stands`) { expect from_still < 0.000_002 }
+      if violation.title.contains("touch") { expect max(from_swing, from_still) < 0.0016 }
+    }
+  }
+}
