@@ -1,10 +1,11 @@
-// fallzone PLAN RULES
+// fallzone PLAN RULES [--svg FILE]
 //
 // Only this module reads or writes anything.
 import cli
 import io
 import system
 import ./audit
+import ./drawing
 import ./input
 import ./report
 
@@ -13,6 +14,7 @@ import ./report
 data Options {
   plan: cli.File,   // the site plan, as JSON
   rules: cli.File,  // the rules table, as JSON
+  svg: cli.File?,   // also draw the plan and its zones in this file
 }
 
 Options is cli.Cli { plan as "PLAN", rules as "RULES" }
@@ -25,12 +27,31 @@ fn load<T: Owned>(file: cli.File, parse: fn([u8]) -> T fails input.Invalid) -> T
   parse(source) catch e { fail Failure.bad_input("{file}: {e.message}") }
 }
 
+fn refuse_to_overwrite(output: cli.File, options: Options) {
+  is_input = (io.is_same_file(output.path(), options.plan.path())
+      or io.is_same_file(output.path(), options.rules.path())) catch e {
+    fail Failure.write_failed(e.unquoted())
+  }
+
+  if is_input {
+    fail Failure.bad_input("{output}: the drawing would overwrite an input")
+  }
+}
+
 // Returns whether the plan passes.
 fn run(options: Options) -> Bool {
   pieces = load(options.plan, input.read_plan)
   book = load(options.rules, input.read_rules)
+  if options.svg is some(file) { refuse_to_overwrite(file, options) }
   found = audit.audit(pieces, book)
   violations = report.violations(pieces, found)
+  if options.svg is some(file) {
+    picture = drawing.draw(pieces, found, violations)
+    io.save_or_print(file.path(), add => add(picture)) catch e {
+      fail Failure.write_failed(e.unquoted())
+    }
+  }
+
   io.with_stdout(add => add(report.write(pieces, found, violations))) catch e {
     fail Failure.write_failed("the report is incomplete: {e.text()}")
   }

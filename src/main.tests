@@ -1,8 +1,9 @@
 // These tests run the real main on a simulated machine.
-import server/scenarios { CommandResult, run_command, start_command, write_file }
+import server/scenarios { CommandResult, read_file, run_command, start_command, write_file }
 
 const park: Str = embed "../examples/park.json"
 const park_report: Str = embed "../examples/park.txt"
+const park_drawing: Str = embed "../examples/park.svg"
 const rules: Str = embed "../examples/rules.json"
 
 fn with_tool(scene: fn()) {
@@ -44,6 +45,32 @@ test "bad input gets no verdict, and exits with 2" with scenarios {
     expect run_command("rules park").exit_code == 2
     expect run_command("park").exit_code == 2
     expect run_command("--help").stdout.contains("usage")
+  })
+}
+
+test "--svg draws the plan, and leaves the report as it was" with scenarios {
+  with_tool(() => {
+    expect run_command("park rules --svg out")
+      == CommandResult { exit_code: 1, stdout: park_report }
+    expect read_file("out") == park_drawing
+  })
+}
+
+test "the drawing never replaces an input" with scenarios {
+  with_tool(() => {
+    name = each("park", "./rules")
+    expect run_command("park rules --svg {name}") == CommandResult {
+      exit_code: 2,
+      stderr: "fallzone: {name}: the drawing would overwrite an input\n",
+    }
+
+    expect read_file("park") == park and read_file("rules") == rules
+  })
+}
+
+test "a drawing that can't be saved exits with 3" with scenarios {
+  with_tool(() => {
+    expect run_command("park rules --svg nowhere/out").exit_code == 3
   })
 }
 

@@ -32,7 +32,7 @@ pub fn gap(first: Outline, second: Outline) -> Gap {
 }
 
 // Edge number `edge` runs from the corner with that number to this one.
-fn edge_end(outline: Outline, edge: Int) -> Point {
+pub fn edge_end(outline: Outline, edge: Int) -> Point {
   if edge + 1 < outline.size { outline[edge + 1] } else { outline[0] }
 }
 

@@ -21,8 +21,9 @@ expect_text() {
 examples=$(dirname "$0")/../examples
 cp "$examples/park.json" "$examples/rules.json" .
 
-expect_exit 1 "$PROGRAM" park.json rules.json
+expect_exit 1 "$PROGRAM" park.json rules.json --svg park.svg
 diff "$examples/park.txt" out
+diff "$examples/park.svg" park.svg
 
 echo '{"pieces": []}' > empty.json
 expect_exit 0 "$PROGRAM" empty.json rules.json

@@ -1,0 +1,40 @@
+import ./rulebook { Kind, Rulebook }
+import ./shapes { at, polygon, rectangle }
+
+fn drawn(pieces: [Piece]) -> Text {
+  found = audit.audit(pieces, Rulebook { clearances: [], sharing: [] })
+  draw(pieces, found, report.violations(pieces, found))
+}
+
+test "each edge grows by the clearance, with round ends" {
+  view = View { left: 0, top: 0, scale: 10 / F64(metre), height: 0 }
+  strips = zone_path(polygon([(0, 0), (0, 0), (4, 0), (4, -3)]), 2 * metre, view).split('Z').list()
+  arc = "A20.00 20.00 0 0 0 "
+  expect strips.size == 4  // The repeated corner adds no strip, and the last part is empty.
+  expect strips[0]
+    == "M50.00 70.00L90.00 70.00{arc}110.00 50.00{arc}90.00 30.00L50.00 30.00{arc}30.00 50.00{arc}50.00 70.00"
+}
+
+test "a plan looks the same wherever it is on the map" {
+  near = Piece {
+    name: "A",
+    kind: Kind { motion: "still", height: 0 },
+    outline: rectangle(0, 0, 2, 1),
+  }
+
+  expect drawn([near]) == drawn([Piece { ..near, outline: rectangle(5e7, -9e7, 2, 1) }])
+}
+
+test "a name can't add markup" {
+  kind = Kind { motion: "still", height: 0 }
+  expect drawn([Piece { name: "<b>&", kind, outline: rectangle(0, 0, 1, 1) }])
+    .contains(">&lt;b&gt;&amp;</text>")
+}
+
+test "violations at one place share a marker" {
+  here = Violation { title: "", place: at(0, 0), detail: "" }
+  marks = markers([here, Violation { ..here, place: at(1, 0) }, here], fit([], []))
+  expect marks.size == 2 and marks[0].text().contains(">1,3<") and marks[1].text().contains(">2<")
+}
+
+expect drawn([]).contains("PASS: 0 violations")
