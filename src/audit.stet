@@ -1,4 +1,5 @@
 // Judges a plan against the table.
+import ./bounds
 import ./outlines { Gap, Outline }
 import ./rulebook { ClearanceRule, Kind, Rulebook, Sharing }
 
@@ -31,9 +32,14 @@ pub fn Audit.passes(self) -> Bool {
 
 pub fn audit(pieces: [Piece], book: Rulebook) -> Audit {
   zones = pieces.map(piece => book.clearance_rule(piece.kind))
+  boxes = pieces.map(piece => bounds.around(piece.outline))
+  reaches = zones.map(zone => (zone?.clearance else 0) + tolerance)
   var conflicts = List<Conflict>()
   for first, a in pieces {
     for second in first + 1..pieces.size {
+      // Most pairs are too far apart to breach anything, and their boxes show that cheaply.
+      if boxes[first].is_apart(boxes[second], reaches[first] + reaches[second]) { continue }
+
       b = pieces[second]
       gap = outlines.gap(a.outline, b.outline)
       sharing = book.sharing_for(a.kind, b.kind)

@@ -69,6 +69,12 @@ test "pieces that meet fail even if they need no clearance" {
   expect judge(1600, 0, 0, :uncovered) == []
 }
 
+test "pieces with no zones are still found to meet, from every side" {
+  (x, y) = each((1.0015, 0.0), (-1.0015, 0.0), (0.0, 1.0015), (0.0, -1.0015))
+  middle = piece("slide", 1, rectangle(0, 0, 1, 1))
+  expect breaches_between(middle, piece("slide", 1, rectangle(x, y, 1, 1))) == [:contact]
+}
+
 test "an empty plan passes, and a piece that the table doesn't cover fails" {
   expect audit([], sample_book()).passes()
   expect not audit([piece("slide", 1, horseshoe())], sample_book()).passes()

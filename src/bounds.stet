@@ -18,3 +18,11 @@ pub fn around(outline: Outline) -> Bounds {
 
   box
 }
+
+// Whether one box is at least `distance` beyond the other, along either axis.
+pub fn Bounds.is_apart(self, other: Bounds, distance: Int) -> Bool {
+  other.left - @right >= distance
+    or @left - other.right >= distance
+    or other.bottom - @top >= distance
+    or @bottom - other.top >= distance
+}

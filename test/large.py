@@ -1,0 +1,49 @@
+#!/usr/bin/env python3
+"""Runs plans far larger than a real playground through the built program, upright and rotated."""
+import json
+import math
+import os
+import subprocess
+import xml.etree.ElementTree
+
+RULES = {
+    "clearances": [{"name": "C", "motion": "spinning", "clearance": 2}],
+    "sharing": [{"name": "S", "first": {}, "second": {}, "allow": False}],
+}
+
+
+def star(x, y, corners):
+    """A concave outline, whose tips at each quarter turn are 1 m from its middle."""
+    for i in range(corners):
+        radius, angle = 0.9 if i % 2 else 1, math.tau * i / corners
+        yield x + radius * math.cos(angle), y + radius * math.sin(angle)
+
+
+def count_violations(outlines, degrees):
+    cos, sin = math.cos(math.radians(degrees)), math.sin(math.radians(degrees))
+    pieces = [
+        {
+            "name": f"P{i}",
+            "motion": "spinning",
+            "height": 1,
+            "outline": [[x * cos - y * sin + 5e5, x * sin + y * cos + 4e6] for x, y in outline],
+        }
+        for i, outline in enumerate(outlines)
+    ]
+    for name, contents in ("plan.json", {"pieces": pieces}), ("rules.json", RULES):
+        with open(name, "w") as file:
+            json.dump(contents, file)
+
+    command = [os.environ["PROGRAM"], "plan.json", "rules.json", "--svg", "plan.svg"]
+    run = subprocess.run(command, capture_output=True, text=True)
+    assert run.returncode == 1, run.stderr
+    xml.etree.ElementTree.parse("plan.svg")
+    return int(run.stdout.splitlines()[-1].split()[1].replace(",", ""))
+
+
+# Zones overlap by 10 mm along each row, and just touch from one row to the next.
+for side, corners in (50, 8), (4, 360), (2, 1000):
+    grid = [list(star(5.99 * i, 6 * j, corners)) for i in range(side) for j in range(side)]
+    for degrees in 0, 37.3:
+        found = count_violations(grid, degrees)
+        assert found == side * (side - 1), (side, corners, degrees, found)
