@@ -14,7 +14,24 @@ pub data Rulebook { clearances: List<ClearanceRule>, sharing: List<SharingRule> 
 
 pub type Sharing = allowed | forbidden(rule: Text) | uncovered
 
+pub spec fn fits(kind: Kind, selector: Selector) -> Bool {
+  (selector.motion is none or selector.motion == kind.motion)
+    and (if selector.above is some(low) { low < kind.height } else { true })
+    and (if selector.up_to is some(high) { kind.height <= high } else { true })
+}
+
+// Whether some row says `allow` of the two kinds, taken in either order.
+pub spec fn says(book: Rulebook, allow: Bool, a: Kind, b: Kind) -> Bool {
+  any rule in book.sharing { rule.allow == allow and is_about(rule, a, b) }
+}
+
+pub spec fn is_about(rule: SharingRule, a: Kind, b: Kind) -> Bool {
+  (fits(a, rule.first) and fits(b, rule.second)) or (fits(b, rule.first) and fits(a, rule.second))
+}
+
 pub fn Selector.matches(self, kind: Kind) -> Bool {
+  claim result == fits(kind, self)
+
   if @motion is some(motion) and kind.motion != motion { return false }
   if @above is some(low) and kind.height <= low { return false }
   if @up_to is some(high) and kind.height > high { return false }
@@ -27,11 +44,26 @@ pub fn SharingRule.covers(self, a: Kind, b: Kind) -> Bool {
 
 // The row that sets this kind's clearance, or none if no row covers it.
 pub fn Rulebook.clearance_rule(self, kind: Kind) -> ClearanceRule? {
+  claim (result is none) == every rule in @clearances { not fits(kind, rule.pieces) }
+  claim if result is some(chosen) {
+    @clearances.has(chosen) and fits(kind, chosen.pieces) and every rule in @clearances {
+      if fits(kind, rule.pieces) { rule.clearance <= chosen.clearance }
+    }
+  }
+
   @clearances.filter(rule => rule.pieces.matches(kind)).max_by(rule => rule.clearance)
 }
 
 // Whether the zones of these two kinds may overlap.
 pub fn Rulebook.sharing_for(self, a: Kind, b: Kind) -> Sharing {
+  claim (result is :allowed) == (says(self, true, a, b) and not says(self, false, a, b))
+  claim (result is :forbidden(_)) == says(self, false, a, b)
+  claim if result is :forbidden(name) {
+    any rule in @sharing {
+      rule.name == name and not rule.allow and is_about(rule, a, b)
+    }
+  }
+
   if @sharing.first_where(rule => not rule.allow and rule.covers(a, b)) is some(ban) {
     return :forbidden(ban.name)
   }
