@@ -2,6 +2,8 @@
 // don't depend on where the origin is or which way the axes point.
 import ./units { Coordinate }
 
+part proofs/segments
+
 pub data Point { x: Coordinate, y: Coordinate }
 
 // Writes the point to the nearest millimetre.
@@ -23,13 +25,38 @@ pub fn cross(origin: Point, a: Point, b: Point) -> i128 {
 
 // The square of the distance from `point` to the segment, rounded down.
 pub fn squared_distance(point: Point, start: Point, end: Point) -> i128 {
+  claim never panics
+  claim result == distance_formula(point, start, end)
+
+  proof pythagoras(point, start, end)
   along = dot(start, end, point)
   squared_length = dot(start, end, end)
   if along <= 0 { return dot(start, point, point) }
   if along >= squared_length { return dot(end, point, point) }
 
-  across = cross(start, end, point)
-  across.mul_div(across, squared_length, :floor) else panic("a squared distance fits in an i128")
+  across = cross(start, end, point).abs()
+  proof mul_monotonic(dot(start, point, point), i128.max_value(), squared_length)
+  square_over(across, squared_length)
+}
+
+// `n * n / divisor`, where the square alone may not fit in an i128.
+fn square_over(n: i128, divisor: i128) -> i128 {
+  require n >= 0, divisor > 0
+  proved require n * n <= i128.max_value() * divisor
+
+  claim never panics
+  claim result == n * n / divisor
+
+  rest = n.mul_div(n % divisor, divisor, :floor) else never
+  proof multiply_both_sides(n, n / divisor * divisor + n % divisor, n)
+  proof division_is_unique(
+    n * n,
+    divisor,
+    n * (n / divisor) + rest,
+    n * (n % divisor) - rest * divisor,
+  )
+  proof quotient_bound(n * n, divisor, i128.max_value() + 1)
+  n * (n / divisor) + rest
 }
 
 // Whether the segments `a b` and `c d` pass through each other. Those that only touch don't, and
