@@ -1,7 +1,7 @@
 // The gap between two pieces. A zone is all the ground within a clearance of its outline, so two
 // zones overlap just when this gap is less than their clearances added up. No zone has to be built
 // as a shape, and concave outlines and round corners need no special care.
-import ./segments { Point, cross, crosses, squared_distance }
+import ./segments { Point, cross, crosses, distance_formula, squared_distance }
 import ./units { max_length }
 
 // A polygon's corners, in order around it in either direction.
@@ -16,7 +16,47 @@ pub data Gap { length: Int, start: Point, end: Point }
 
 pub fn Gap.reversed(self) -> Gap { Gap { length: @length, start: @end, end: @start } }
 
+// Whether the outlines' edges cross, or one is inside the other.
+pub spec fn meet(a: Outline, b: Outline) -> Bool {
+  winding(b, a[0]) != 0 or winding(a, b[0]) != 0 or any i in 0..a.size {
+    any j in 0..b.size { crosses(a[i], edge_end(a, i), b[j], edge_end(b, j)) }
+  }
+}
+
+spec fn winding(outline: Outline, point: Point) -> Int {
+  winding_before(outline, point, outline.size)
+}
+
+spec fn winding_before(outline: Outline, point: Point, edge: Int) -> Int {
+  if edge <= 0 or edge > outline.size { return 0 }
+  winding_before(outline, point, edge - 1)
+    + passing(point, outline[0], outline[edge - 1], edge_end(outline, edge - 1))
+}
+
+// Whether every corner of one outline is at least the root of `square` from each edge of another.
+pub spec fn corners_keep(corners: Outline, edges: Outline, square: Int) -> Bool {
+  every e in 0..edges.size {
+    every c in 0..corners.size {
+      square <= distance_formula(corners[c], edges[e], edge_end(edges, e))
+    }
+  }
+}
+
+pub spec fn are_apart(a: Outline, b: Outline, distance: Int) -> Bool {
+  not meet(a, b)
+    and corners_keep(a, b, distance * distance)
+    and corners_keep(b, a, distance * distance)
+}
+
 pub fn gap(first: Outline, second: Outline) -> Gap {
+  claim never panics
+  claim terminates
+
+  // The length is the distance between the outlines, to the nearest 0.1 mm.
+  claim result.length >= 0 and result.length % 100 == 0
+  claim result.length == 0 or are_apart(first, second, result.length - 50)
+  claim not are_apart(first, second, result.length + 50)
+
   if shared_point(first, second) is some(point) {
     return Gap { length: 0, start: point, end: point }
   }
@@ -32,12 +72,14 @@ pub fn gap(first: Outline, second: Outline) -> Gap {
 }
 
 // Edge number `edge` runs from the corner with that number to this one.
-pub fn edge_end(outline: Outline, edge: Int) -> Point {
+pub fn edge_end(outline: Outline, edge: Size) -> Point {
   if edge + 1 < outline.size { outline[edge + 1] } else { outline[0] }
 }
 
 // Finds a point of both outlines, if their edges cross or one is inside the other.
 fn shared_point(first: Outline, second: Outline) -> Point? {
+  claim (result is not none) == meet(first, second)
+
   if encloses(second, first[0]) { return first[0] }
   if encloses(first, second[0]) { return second[0] }
 
@@ -54,12 +96,16 @@ fn shared_point(first: Outline, second: Outline) -> Point? {
 
 // Whether the outline winds around the point. On the outline itself, the answer may be either.
 fn encloses(outline: Outline, point: Point) -> Bool {
-  var winding = 0
+  claim result == (winding(outline, point) != 0)
+
+  var turns = 0
   for edge, start in outline {
-    winding += passing(point, outline[0], start, edge_end(outline, edge))
+    invariant turns == winding_before(outline, point, edge) and -edge <= turns <= edge
+
+    turns += passing(point, outline[0], start, edge_end(outline, edge))
   }
 
-  winding != 0
+  turns != 0
 }
 
 // 1 if the edge passes counterclockwise over the ray from `point` through `toward`, and -1 if it
@@ -72,10 +118,17 @@ fn passing(point: Point, toward: Point, start: Point, end: Point) -> Int {
   0
 }
 
+type SquaredDistance = i128 where 0 <= it <= 8 * i128(max_length) * max_length
+
 // A corner of one outline and an edge of another.
-type CornerAndEdge { corner: Size, edge: Size, squared_distance: i128 }
+type CornerAndEdge { corner: Size, edge: Size, squared_distance: SquaredDistance }
 
 fn nearest_corner(corners: Outline, edges: Outline) -> CornerAndEdge {
+  claim result.corner < corners.size and result.edge < edges.size
+  claim result.squared_distance
+    == distance_formula(corners[result.corner], edges[result.edge], edge_end(edges, result.edge))
+  claim corners_keep(corners, edges, result.squared_distance)
+
   var best = CornerAndEdge {
     corner: 0,
     edge: 0,
@@ -102,9 +155,16 @@ fn CornerAndEdge.gap(self, corners: Outline, edges: Outline) -> Gap {
 }
 
 // The square root, to the nearest `gap_step`.
-fn rounded_root(square: i128) -> Int {
+fn rounded_root(square: SquaredDistance) -> Int {
+  claim result >= 0 and result % 100 == 0
+  claim result == 0 or (result - 50) * (result - 50) <= square
+  claim square < (result + 50) * (result + 50)
+
   var low = 0, high = 3 * max_length  // No two points are this far apart.
   while high - low > 1 {
+    invariant 0 <= low < high <= 3 * max_length and low * low <= square < high * high
+    decreases high - low
+
     middle = (low + high) / 2
     if i128(middle) * middle <= square { low = middle } else { high = middle }
   }

@@ -79,8 +79,8 @@ pub fn between(start: Point, end: Point, part: i128, whole: i128) -> Point {
 fn blend(start: Coordinate, end: Coordinate, part: i128, whole: i128) -> Coordinate {
   require 0 < part < whole
 
-  step = i128(end - start).mul_div(part, whole, :half_even) else panic("a part is within the whole")
-  start + Int(step)
+  step = Int(i128(end - start).abs().mul_div(part, whole, :half_even) else never)
+  if start <= end { start + step } else { start - step }
 }
 
 pub fn nearest_point(point: Point, start: Point, end: Point) -> Point {

@@ -27,6 +27,16 @@ spec fn height(t: Triangle) -> Int {
 
 pub spec fn distance_formula(point: Point, start: Point, end: Point) -> Int {
   opaque
+
+  claim 0 <= result <= 8 * units.max_length * units.max_length by {
+    pythagoras(point, start, end)
+    quotient_bound(
+      cross(start, end, point) * cross(start, end, point),
+      max(dot(start, end, end), 1),
+      dot(start, point, point) + 1,
+    )
+  }
+
   height(triangle(point, start, end))
 }
 
