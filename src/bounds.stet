@@ -1,10 +1,21 @@
 // Upright boxes around outlines.
-import ./outlines { Outline }
+import ./outlines { Outline, are_apart, corners_keep, edge_end, winding, winding_before }
+import ./segments { Point, cross, crosses, distance_formula, dot }
 import ./units { Coordinate }
+
+part proofs/bounds
 
 pub data Bounds { left: Coordinate, right: Coordinate, bottom: Coordinate, top: Coordinate }
 
+pub spec fn holds(box: Bounds, outline: Outline) -> Bool {
+  every corner in outline {
+    box.left <= corner.x <= box.right and box.bottom <= corner.y <= box.top
+  }
+}
+
 pub fn around(outline: Outline) -> Bounds {
+  claim holds(result, outline)
+
   first = outline[0]
   var box = Bounds { left: first.x, right: first.x, bottom: first.y, top: first.y }
   for corner in outline {

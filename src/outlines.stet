@@ -23,11 +23,11 @@ pub spec fn meet(a: Outline, b: Outline) -> Bool {
   }
 }
 
-spec fn winding(outline: Outline, point: Point) -> Int {
+pub spec fn winding(outline: Outline, point: Point) -> Int {
   winding_before(outline, point, outline.size)
 }
 
-spec fn winding_before(outline: Outline, point: Point, edge: Int) -> Int {
+pub spec fn winding_before(outline: Outline, point: Point, edge: Int) -> Int {
   if edge <= 0 or edge > outline.size { return 0 }
   winding_before(outline, point, edge - 1)
     + passing(point, outline[0], outline[edge - 1], edge_end(outline, edge - 1))
@@ -110,7 +110,7 @@ fn encloses(outline: Outline, point: Point) -> Bool {
 
 // 1 if the edge passes counterclockwise over the ray from `point` through `toward`, and -1 if it
 // passes clockwise. The ray is aimed at a corner, and not along an axis, so it turns with the plan.
-fn passing(point: Point, toward: Point, start: Point, end: Point) -> Int {
+pub fn passing(point: Point, toward: Point, start: Point, end: Point) -> Int {
   starts_left = cross(point, toward, start) > 0
   ends_left = cross(point, toward, end) > 0
   if ends_left and not starts_left and cross(point, start, end) > 0 { return 1 }
