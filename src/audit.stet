@@ -1,7 +1,9 @@
 // Judges a plan against the table.
-import ./bounds
-import ./outlines { Gap, Outline }
-import ./rulebook { ClearanceRule, Kind, Rulebook, Sharing }
+import ./bounds { Bounds }
+import ./outlines { Gap, Outline, keep_gap }
+import ./rulebook { ClearanceRule, Kind, Rulebook, Sharing, fits, says }
+
+part proofs/audit
 
 // How far a zone may be overlapped and still count as only touched: 1.5 mm. Rounding a rotated
 // plan's corners to the millimetre changes a gap by at most 1.42 mm, so zones that touched still
@@ -30,25 +32,123 @@ pub fn Audit.passes(self) -> Bool {
   @zones.all(zone => zone is not none) and @conflicts.is_empty()
 }
 
-pub fn audit(pieces: [Piece], book: Rulebook) -> Audit {
-  zones = pieces.map(piece => book.clearance_rule(piece.kind))
-  boxes = pieces.map(piece => bounds.around(piece.outline))
-  reaches = zones.map(zone => (zone?.clearance else 0) + tolerance)
-  var conflicts = List<Conflict>()
-  for first, a in pieces {
-    for second in first + 1..pieces.size {
-      // Most pairs are too far apart to breach anything, and their boxes show that cheaply.
-      if boxes[first].is_apart(boxes[second], reaches[first] + reaches[second]) { continue }
-
-      b = pieces[second]
-      gap = outlines.gap(a.outline, b.outline)
-      sharing = book.sharing_for(a.kind, b.kind)
-      breaches = judge(gap.length, zones[first]?.clearance, zones[second]?.clearance, sharing)
-      if not breaches.is_empty() { conflicts.push(Conflict { first, second, gap, breaches }) }
+// The spec's rules for two pieces, each give or take 1.5 mm: they don't meet, neither is in the
+// other's zone, and their zones overlap only if the table allows that and doesn't forbid it.
+pub spec fn get_along(book: Rulebook, a: Piece, b: Piece) -> Bool {
+  opaque
+  may_share = says(book, true, a.kind, b.kind) and not says(book, false, a.kind, b.kind)
+  nobody_intrudes = every row in book.clearances {
+    if fits(a.kind, row.pieces) or fits(b.kind, row.pieces) {
+      keep_gap(a.outline, b.outline, row.clearance - 1500)
     }
   }
 
-  Audit { zones, conflicts }
+  zones_are_apart = every a_row in book.clearances {
+    every b_row in book.clearances {
+      if fits(a.kind, a_row.pieces) and fits(b.kind, b_row.pieces) {
+        keep_gap(a.outline, b.outline, a_row.clearance + b_row.clearance - 1500)
+      }
+    }
+  }
+
+  keep_gap(a.outline, b.outline, 1501) and nobody_intrudes and (may_share or zones_are_apart)
+}
+
+pub spec fn is_covered(book: Rulebook, kind: Kind) -> Bool {
+  any row in book.clearances { fits(kind, row.pieces) }
+}
+
+pub spec fn lists(conflicts: [Conflict], first: Int, second: Int) -> Bool {
+  any conflict in conflicts { conflict.first == first and conflict.second == second }
+}
+
+pub fn audit(pieces: [Piece], book: Rulebook) -> Audit {
+  // Just the illegal pairs are listed.
+  claim every j in 0..pieces.size {
+    every i in 0..j {
+      lists(result.conflicts, i, j) == not get_along(book, pieces[i], pieces[j])
+    }
+  }
+
+  claim every conflict in result.conflicts {
+    conflict.first < conflict.second < pieces.size and conflict.breaches.size > 0
+  }
+
+  // A plan passes just when the table covers every piece and every pair is legal.
+  claim result.passes()
+    == ((every piece in pieces { is_covered(book, piece.kind) }) and every j in 0..pieces.size {
+      every i in 0..j { get_along(book, pieces[i], pieces[j]) }
+    })
+
+  sites = pieces.map(piece => survey(piece, book))
+  prove every i in 0..pieces.size { describes(sites[i], pieces[i], book) }
+  var conflicts = List<Conflict>()
+  for first, a in pieces {
+    invariant every conflict in conflicts {
+      conflict.first < first and is_sound(conflict, pieces, book)
+    }
+
+    invariant every j in 0..pieces.size {
+      every i in 0..min(j, first) {
+        get_along(book, pieces[i], pieces[j]) or lists(conflicts, i, j)
+      }
+    }
+
+    for second in first + 1..pieces.size {
+      invariant every conflict in conflicts {
+        conflict.first <= first and is_sound(conflict, pieces, book)
+      }
+
+      invariant every j in 0..pieces.size {
+        every i in 0..min(j, first) {
+          get_along(book, pieces[i], pieces[j]) or lists(conflicts, i, j)
+        }
+      }
+
+      invariant every j in first + 1..second {
+        get_along(book, a, pieces[j]) or lists(conflicts, first, j)
+      }
+
+      if compare(a, sites[first], pieces[second], sites[second], book) is some((gap, breaches)) {
+        conflicts.push(Conflict { first, second, gap, breaches })
+      }
+    }
+  }
+
+  Audit { zones: sites.map(site => site.zone), conflicts }
+}
+
+// What's worked out once for each piece.
+type Site { zone: ClearanceRule?, box: Bounds }
+
+fn survey(piece: Piece, book: Rulebook) -> Site {
+  claim describes(result, piece, book)
+
+  Site { zone: book.clearance_rule(piece.kind), box: bounds.around(piece.outline) }
+}
+
+// Returns the gap between two pieces and what's wrong with it, or none if nothing is.
+fn compare(a: Piece, a_site: Site, b: Piece, b_site: Site, book: Rulebook) -> (Gap, List<Breach>)? {
+  proved require describes(a_site, a, book), describes(b_site, b, book)
+
+  claim (result is none) == get_along(book, a, b)
+  claim if result is some((_, breaches)) { breaches.size > 0 }
+
+  a_clearance = a_site.zone?.clearance
+  b_clearance = b_site.zone?.clearance
+
+  // Most pairs are too far apart to breach anything, and their boxes show that cheaply.
+  reach = (a_clearance else 0) + (b_clearance else 0) + 2 * tolerance
+  if a_site.box.is_apart(b_site.box, reach) {
+    proof bounds.boxes_keep_apart(a.outline, b.outline, a_site.box, b_site.box, reach)
+    proof keeps_smaller_gaps(a.outline, b.outline, reach)
+    return none
+  }
+
+  gap = outlines.gap(a.outline, b.outline)
+  proof length_decides(a.outline, b.outline, gap.length)
+  breaches = judge(gap.length, a_clearance, b_clearance, book.sharing_for(a.kind, b.kind))
+  if breaches.is_empty() { none } else { (gap, breaches) }
 }
 
 // Judges two pieces that are `gap` apart, given their clearances. A piece with no clearance has no

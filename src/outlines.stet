@@ -48,6 +48,11 @@ pub spec fn are_apart(a: Outline, b: Outline, distance: Int) -> Bool {
     and corners_keep(b, a, distance * distance)
 }
 
+// Whether the distance between the outlines, to the nearest 0.1 mm, is at least `least`.
+pub spec fn keep_gap(a: Outline, b: Outline, least: Int) -> Bool {
+  least <= 0 or are_apart(a, b, (least + 99) / 100 * 100 - 50)
+}
+
 pub fn gap(first: Outline, second: Outline) -> Gap {
   claim never panics
   claim terminates
