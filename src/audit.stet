@@ -1,9 +1,10 @@
 // Judges a plan against the table.
 import ./bounds { Bounds }
-import ./outlines { Gap, Outline, keep_gap }
+import ./outlines { Gap, Outline, edge_end, keep_gap }
 import ./rulebook { ClearanceRule, Kind, Rulebook, Sharing, fits, says }
+import ./segments { Point, cross, crosses, distance_formula, dot }
 
-part proofs/audit
+part proofs/audit, proofs/motion
 
 // How far a zone may be overlapped and still count as only touched: 1.5 mm. Rounding a rotated
 // plan's corners to the millimetre changes a gap by at most 1.42 mm, so zones that touched still

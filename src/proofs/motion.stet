@@ -1,0 +1,171 @@
+// Rotating or moving the whole plan doesn't change the verdict.
+part of audit
+
+// A rotation whose cosine and sine are `cos / scale` and `sin / scale`, and then a shift by
+// `x / scale` and `y / scale`. Every rigid motion that takes a plan's corners exactly to whole
+// micrometres has this form.
+pub spec data Motion { cos: Int, sin: Int, x: Int, y: Int, scale: Int }
+
+pub spec fn moves_point(m: Motion, from: Point, to: Point) -> Bool {
+  opaque
+  m.scale > 0
+    and m.cos * m.cos + m.sin * m.sin == m.scale * m.scale
+    and m.scale * to.x == m.cos * from.x - m.sin * from.y + m.x
+    and m.scale * to.y == m.sin * from.x + m.cos * from.y + m.y
+}
+
+pub spec fn moves_outline(m: Motion, from: Outline, to: Outline) -> Bool {
+  from.size == to.size and every i in 0..from.size { moves_point(m, from[i], to[i]) }
+}
+
+pub spec fn moves_piece(m: Motion, from: Piece, to: Piece) -> Bool {
+  from.kind == to.kind and moves_outline(m, from.outline, to.outline)
+}
+
+pub proof fn motion_keeps_verdict(m: Motion, plan: [Piece], moved: [Piece], book: Rulebook) {
+  require plan.size == moved.size, every i in 0..plan.size { moves_piece(m, plan[i], moved[i]) }
+
+  claim audit(plan, book).passes() == audit(moved, book).passes()
+  claim every j in 0..plan.size {
+    every i in 0..j {
+      lists(audit(plan, book).conflicts, i, j) == lists(audit(moved, book).conflicts, i, j)
+    }
+  }
+
+  prove every j in 0..plan.size {
+    every i in 0..j {
+      get_along(book, plan[i], plan[j]) == get_along(book, moved[i], moved[j])
+    }
+  } by {
+    keeps_pair(m, book, plan[i], plan[j], moved[i], moved[j])
+  }
+
+  prove every i in 0..plan.size {
+    is_covered(book, plan[i].kind) == is_covered(book, moved[i].kind)
+  }
+}
+
+// From here on, a name that ends in 2 is the moved copy.
+proof fn keeps_pair(m: Motion, book: Rulebook, a: Piece, b: Piece, a2: Piece, b2: Piece) {
+  require moves_piece(m, a, a2), moves_piece(m, b, b2)
+
+  claim get_along(book, a, b) == get_along(book, a2, b2)
+  prove every least: Int {
+    keep_gap(a.outline, b.outline, least) == keep_gap(a2.outline, b2.outline, least)
+  } by {
+    keeps_apart(m, a.outline, b.outline, a2.outline, b2.outline, (least + 99) / 100 * 100 - 50)
+  }
+}
+
+proof fn keeps_apart(m: Motion, a: Outline, b: Outline, a2: Outline, b2: Outline, distance: Int) {
+  require moves_outline(m, a, a2), moves_outline(m, b, b2)
+
+  claim outlines.are_apart(a, b, distance) == outlines.are_apart(a2, b2, distance)
+
+  keeps_corners(m, a, b, a2, b2, distance * distance)
+  keeps_corners(m, b, a, b2, a2, distance * distance)
+  keeps_winding(m, b, a[0], b2, a2[0], b.size)
+  keeps_winding(m, a, b[0], a2, b2[0], a.size)
+  prove every i in 0..a.size {
+    every j in 0..b.size {
+      crosses(a[i], edge_end(a, i), b[j], edge_end(b, j))
+        == crosses(a2[i], edge_end(a2, i), b2[j], edge_end(b2, j))
+    }
+  } by {
+    keeps_products(m, a[i], edge_end(a, i), b[j], a2[i], edge_end(a2, i), b2[j])
+    keeps_products(m, a[i], edge_end(a, i), edge_end(b, j), a2[i], edge_end(a2, i), edge_end(b2, j))
+    keeps_products(m, b[j], edge_end(b, j), a[i], b2[j], edge_end(b2, j), a2[i])
+    keeps_products(m, b[j], edge_end(b, j), edge_end(a, i), b2[j], edge_end(b2, j), edge_end(a2, i))
+  }
+}
+
+proof fn keeps_corners(m: Motion, a: Outline, b: Outline, a2: Outline, b2: Outline, square: Int) {
+  require moves_outline(m, a, a2), moves_outline(m, b, b2)
+
+  claim outlines.corners_keep(a, b, square) == outlines.corners_keep(a2, b2, square)
+  prove every e in 0..b.size {
+    every c in 0..a.size {
+      distance_formula(a[c], b[e], edge_end(b, e))
+        == distance_formula(a2[c], b2[e], edge_end(b2, e))
+    }
+  } by {
+    keeps_distance(m, a[c], b[e], edge_end(b, e), a2[c], b2[e], edge_end(b2, e))
+  }
+}
+
+proof fn keeps_distance(m: Motion, p: Point, a: Point, b: Point, p2: Point, a2: Point, b2: Point) {
+  require moves_point(m, p, p2), moves_point(m, a, a2), moves_point(m, b, b2)
+
+  claim distance_formula(p, a, b) == distance_formula(p2, a2, b2)
+
+  keeps_products(m, a, b, p, a2, b2, p2)
+  keeps_products(m, a, b, b, a2, b2, b2)
+  keeps_products(m, a, p, p, a2, p2, p2)
+}
+
+proof fn keeps_winding(m: Motion, a: Outline, p: Point, a2: Outline, p2: Point, edge: Int) {
+  require moves_outline(m, a, a2), moves_point(m, p, p2), 0 <= edge <= a.size
+
+  claim outlines.winding_before(a, p, edge) == outlines.winding_before(a2, p2, edge)
+
+  if edge > 0 {
+    spec last = edge - 1
+    keeps_winding(m, a, p, a2, p2, last)
+    keeps_products(m, p, a[0], a[last], p2, a2[0], a2[last])
+    keeps_products(m, p, a[0], edge_end(a, last), p2, a2[0], edge_end(a2, last))
+    keeps_products(m, p, a[last], edge_end(a, last), p2, a2[last], edge_end(a2, last))
+  }
+}
+
+proof fn keeps_products(m: Motion, o: Point, a: Point, b: Point, o2: Point, a2: Point, b2: Point) {
+  require moves_point(m, o, o2), moves_point(m, a, a2), moves_point(m, b, b2)
+
+  claim dot(o, a, b) == dot(o2, a2, b2) and cross(o, a, b) == cross(o2, a2, b2)
+
+  spec u = arrow(o, a)
+  spec v = arrow(o, b)
+  spec u2 = arrow(o2, a2)
+  spec v2 = arrow(o2, b2)
+  prove turns(m, u, u2) and turns(m, v, v2)
+  keeps_dot(m, u, v, u2, v2)
+
+  // A cross product is a dot product with one vector turned by a right angle.
+  keeps_dot(m, u, Arrow { x: v.y, y: -v.x }, u2, Arrow { x: v2.y, y: -v2.x })
+}
+
+spec data Arrow { x: Int, y: Int }
+
+spec fn arrow(from: Point, to: Point) -> Arrow { Arrow { x: to.x - from.x, y: to.y - from.y } }
+
+spec fn turns(m: Motion, u: Arrow, u2: Arrow) -> Bool {
+  m.scale * u2.x == m.cos * u.x - m.sin * u.y and m.scale * u2.y == m.sin * u.x + m.cos * u.y
+}
+
+proof fn keeps_dot(m: Motion, u: Arrow, v: Arrow, u2: Arrow, v2: Arrow) {
+  require m.scale > 0, m.cos * m.cos + m.sin * m.sin == m.scale * m.scale
+  require turns(m, u, u2), turns(m, v, v2)
+
+  spec before = u.x * v.x + u.y * v.y
+  spec after = u2.x * v2.x + u2.y * v2.y
+  claim before == after
+  equal_products(
+    m.scale * u2.x,
+    m.scale * v2.x,
+    m.cos * u.x - m.sin * u.y,
+    m.cos * v.x - m.sin * v.y,
+  )
+  equal_products(
+    m.scale * u2.y,
+    m.scale * v2.y,
+    m.sin * u.x + m.cos * u.y,
+    m.sin * v.x + m.cos * v.y,
+  )
+  multiply_both_sides(m.cos * m.cos + m.sin * m.sin, m.scale * m.scale, before)
+  scaling_keeps_order(before, after, m.scale * m.scale)
+}
+
+proof fn equal_products(a: Int, b: Int, c: Int, d: Int) {
+  require a == c, b == d
+
+  claim a * b == c * d
+}
