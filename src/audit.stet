@@ -82,13 +82,8 @@ pub fn audit(pieces: [Piece], book: Rulebook) -> Audit {
     })
 
   sites = pieces.map(piece => survey(piece, book))
-  prove every i in 0..pieces.size { describes(sites[i], pieces[i], book) }
   var conflicts = List<Conflict>()
   for first, a in pieces {
-    invariant every conflict in conflicts {
-      conflict.first < first and is_sound(conflict, pieces, book)
-    }
-
     invariant every j in 0..pieces.size {
       every i in 0..min(j, first) {
         get_along(book, pieces[i], pieces[j]) or lists(conflicts, i, j)
@@ -106,6 +101,7 @@ pub fn audit(pieces: [Piece], book: Rulebook) -> Audit {
         }
       }
 
+      // The pairs of `first` that have been compared so far.
       invariant every j in first + 1..second {
         get_along(book, a, pieces[j]) or lists(conflicts, first, j)
       }
@@ -142,7 +138,6 @@ fn compare(a: Piece, a_site: Site, b: Piece, b_site: Site, book: Rulebook) -> (G
   reach = (a_clearance else 0) + (b_clearance else 0) + 2 * tolerance
   if a_site.box.is_apart(b_site.box, reach) {
     proof bounds.boxes_keep_apart(a.outline, b.outline, a_site.box, b_site.box, reach)
-    proof keeps_smaller_gaps(a.outline, b.outline, reach)
     return none
   }
 

@@ -167,6 +167,7 @@ fn rounded_root(square: SquaredDistance) -> Int {
 
   var low = 0, high = 3 * max_length  // No two points are this far apart.
   while high - low > 1 {
+    // The root is at least `low`, and less than `high`.
     invariant 0 <= low < high <= 3 * max_length and low * low <= square < high * high
     decreases high - low
 

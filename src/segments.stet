@@ -55,7 +55,6 @@ fn square_over(n: i128, divisor: i128) -> i128 {
     n * (n / divisor) + rest,
     n * (n % divisor) - rest * divisor,
   )
-  proof quotient_bound(n * n, divisor, i128.max_value() + 1)
   n * (n / divisor) + rest
 }
 

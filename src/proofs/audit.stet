@@ -18,30 +18,11 @@ spec fn is_sound(conflict: Conflict, pieces: [Piece], book: Rulebook) -> Bool {
     and not get_along(book, pieces[conflict.first], pieces[conflict.second])
 }
 
-proof fn apart_by_less(a: Outline, b: Outline, less: Int, more: Int) {
-  claim if 0 <= less <= more and outlines.are_apart(a, b, more) { outlines.are_apart(a, b, less) }
-
-  product_grows(less, less, more, more)
-}
-
-proof fn keeps_smaller_gaps(a: Outline, b: Outline, distance: Int) {
-  require outlines.are_apart(a, b, distance)
-
-  claim every least: Int {
-    if least + 50 <= distance { keep_gap(a, b, least) }
-  } by {
-    apart_by_less(a, b, (least + 99) / 100 * 100 - 50, distance)
-  }
-}
-
 // Comparing a number with the measured gap answers `keep_gap`.
 proof fn length_decides(a: Outline, b: Outline, length: Int) {
   require length >= 0, length % 100 == 0
   require length == 0 or outlines.are_apart(a, b, length - 50)
   require not outlines.are_apart(a, b, length + 50)
 
-  claim every least: Int { keep_gap(a, b, least) == (least <= length) } by {
-    apart_by_less(a, b, (least + 99) / 100 * 100 - 50, length - 50)
-    apart_by_less(a, b, length + 50, (least + 99) / 100 * 100 - 50)
-  }
+  claim every least: Int { keep_gap(a, b, least) == (least <= length) }
 }

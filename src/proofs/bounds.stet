@@ -45,8 +45,6 @@ proof fn wall_keeps_apart(a: Outline, b: Outline, way: Way, wall: Int, distance:
   require every corner in b { far(way, corner) >= wall + distance }
 
   claim are_apart(a, b, distance)
-  prove every corner in a { far(opposite(way), corner) >= -wall }
-  prove every corner in b { far(opposite(way), corner) <= -wall - distance }
 
   stays_clear(a, b, way, wall, distance)
   stays_clear(b, a, opposite(way), -wall - distance, distance)
@@ -105,10 +103,7 @@ proof fn blend_is_beyond(
   require offset * offset < (square + 1) * whole * whole
 
   claim distance * distance <= square
-  mul_monotonic(distance, to_start, whole - part)
-  mul_monotonic(distance, to_end, part)
   product_grows(distance * whole, distance * whole, offset, offset)
-  scaling_keeps_order(distance * distance, square + 1, whole * whole)
 }
 
 // Segments that crossed would share a point, which would be on both sides of the wall.
@@ -116,15 +111,13 @@ proof fn edges_miss(a: Point, b: Point, c: Point, d: Point, way: Way, wall: Int)
   require far(way, a) <= wall, far(way, b) <= wall, far(way, c) > wall, far(way, d) > wall
 
   claim not crosses(a, b, c, d)
-  prove cross(a, b, d) - cross(a, b, c) == cross(c, d, a) - cross(c, d, b)
+
+  // If they crossed, the two sides of this would have different signs.
   prove cross(a, b, d) * (far(way, c) - wall) - cross(a, b, c) * (far(way, d) - wall)
-      == cross(c, d, b) * (wall - far(way, a)) - cross(c, d, a) * (wall - far(way, b)) by {
-    cases way
-  }
+    == cross(c, d, b) * (wall - far(way, a)) - cross(c, d, a) * (wall - far(way, b))
 
   keeps_sign(cross(a, b, d), far(way, c) - wall)
   keeps_sign(cross(a, b, c), far(way, d) - wall)
-  keeps_sign(cross(c, d, b), wall - far(way, a))
   keeps_sign(cross(c, d, a), wall - far(way, b))
 }
 
@@ -160,12 +153,8 @@ proof fn passes_ahead(point: Point, toward: Point, start: Point, end: Point, way
   claim outlines.passing(point, toward, start, end)
     == is_left(point, toward, end) - is_left(point, toward, start)
   prove cross(point, start, end) * (far(way, toward) - base)
-      == cross(point, toward, end) * (far(way, start) - base)
-        - cross(point, toward, start) * (far(way, end) - base) by {
-    cases way
-  }
+    == cross(point, toward, end) * (far(way, start) - base)
+      - cross(point, toward, start) * (far(way, end) - base)
 
-  keeps_sign(cross(point, start, end), far(way, toward) - base)
   keeps_sign(cross(point, toward, end), far(way, start) - base)
-  keeps_sign(cross(point, toward, start), far(way, end) - base)
 }

@@ -39,10 +39,6 @@ pub proof fn motion_keeps_verdict(m: Motion, plan: [Piece], moved: [Piece], book
   } by {
     keeps_pair(m, book, plan[i], plan[j], moved[i], moved[j])
   }
-
-  prove every i in 0..plan.size {
-    is_covered(book, plan[i].kind) == is_covered(book, moved[i].kind)
-  }
 }
 
 // From here on, a name that ends in 2 is the moved copy.
@@ -75,6 +71,8 @@ proof fn keeps_apart(m: Motion, a: Outline, b: Outline, a2: Outline, b2: Outline
     keeps_products(m, a[i], edge_end(a, i), b[j], a2[i], edge_end(a2, i), b2[j])
     keeps_products(m, a[i], edge_end(a, i), edge_end(b, j), a2[i], edge_end(a2, i), edge_end(b2, j))
     keeps_products(m, b[j], edge_end(b, j), a[i], b2[j], edge_end(b2, j), a2[i])
+
+    // This one follows from those three, but it's the fourth side that `crosses` tests.
     keeps_products(m, b[j], edge_end(b, j), edge_end(a, i), b2[j], edge_end(b2, j), edge_end(a2, i))
   }
 }
@@ -126,7 +124,6 @@ proof fn keeps_products(m: Motion, o: Point, a: Point, b: Point, o2: Point, a2: 
   spec v = arrow(o, b)
   spec u2 = arrow(o2, a2)
   spec v2 = arrow(o2, b2)
-  prove turns(m, u, u2) and turns(m, v, v2)
   keeps_dot(m, u, v, u2, v2)
 
   // A cross product is a dot product with one vector turned by a right angle.
@@ -161,7 +158,6 @@ proof fn keeps_dot(m: Motion, u: Arrow, v: Arrow, u2: Arrow, v2: Arrow) {
     m.sin * v.x + m.cos * v.y,
   )
   multiply_both_sides(m.cos * m.cos + m.sin * m.sin, m.scale * m.scale, before)
-  scaling_keeps_order(before, after, m.scale * m.scale)
 }
 
 proof fn equal_products(a: Int, b: Int, c: Int, d: Int) {

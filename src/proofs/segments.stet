@@ -71,8 +71,6 @@ pub proof fn nothing_is_nearer(point: Point, start: Point, end: Point, part: Int
   claim distance_formula(point, start, end) * whole * whole
     <= scaled_distance(point, start, end, part, whole)
 
-  pythagoras(point, start, end)
-  expand(point, start, end, part, whole)
   is_least(triangle(point, start, end), part, whole)
 }
 
@@ -82,13 +80,13 @@ proof fn is_least(t: Triangle, part: Int, whole: Int) {
   claim height(t) * whole * whole <= expanded(t, part, whole)
 
   if t.along <= 0 {
+    // The start is nearest, since going along the segment only adds to the distance.
     mul_nonnegative(whole * part, -t.along)
-    mul_nonnegative(part * part, t.length)
   } else if t.along >= t.length {
+    // The end is nearest.
     mul_monotonic(t.length, t.along, whole)
-    mul_monotonic(part, whole, t.length)
-    mul_nonnegative(whole - part, 2 * whole * t.along - t.length * (whole + part))
   } else {
+    // The foot of the perpendicular is nearest, and `miss` is how far the spot is from it.
     spec miss = whole * t.along - part * t.length
     spec least = t.across * t.across / t.length
     prove t.length * expanded(t, part, whole) == whole * whole * t.across * t.across + miss * miss
@@ -103,7 +101,6 @@ pub proof fn something_is_that_near(point: Point, start: Point, end: Point) {
   spec part = min(max(dot(start, end, point), 0), whole)
   claim scaled_distance(point, start, end, part, whole)
     < (distance_formula(point, start, end) + 1) * whole * whole
-  pythagoras(point, start, end)
   expand(point, start, end, part, whole)
   is_reached(triangle(point, start, end), part, whole)
 }
@@ -112,16 +109,4 @@ proof fn is_reached(t: Triangle, part: Int, whole: Int) {
   require is_real(t), whole == max(t.length, 1), part == min(max(t.along, 0), whole)
 
   claim expanded(t, part, whole) < (height(t) + 1) * whole * whole
-
-  if t.along <= 0 {
-    prove expanded(t, part, whole) == t.reach * whole * whole
-  } else if t.along >= t.length {
-    prove t.length > 0
-    prove part == whole
-    prove expanded(t, part, whole) == (t.reach - 2 * t.along + t.length) * whole * whole
-  } else {
-    spec square = t.across * t.across
-    prove expanded(t, part, whole) == square * t.length
-    mul_monotonic(square + 1, (square / t.length + 1) * t.length, t.length)
-  }
 }
