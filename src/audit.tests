@@ -103,6 +103,24 @@ test "a plan that's drawn right at a limit keeps its verdict at every angle" {
   }
 }
 
+test "zones that touch still pass when a rotated plan is rounded to the millimetre" {
+  for tenths in 0..3600 by 7 {
+    angle = (F64(tenths) / 10).to_radians()
+    pieces = [
+      piece("still", 1, in_millimetres(turned(horseshoe(), angle, (0.0004, 0.0007)))),
+      piece("spin", 1, in_millimetres(turned(rectangle(4, 4, 2, 1), angle, (0.0004, 0.0007)))),
+    ]
+    expect audit(pieces, sample_book()).passes()
+  }
+}
+
+fn in_millimetres(outline: Outline) -> Outline {
+  outline.map(p => Point {
+    x: (p.x + 500).floor_div(1000) * 1000,
+    y: (p.y + 500).floor_div(1000) * 1000,
+  })
+}
+
 // The sample table again, written out by hand.
 fn model_breaches(a: Piece, b: Piece) -> List<Breach> {
   gap = (model_gap(a.outline, b.outline) * 1e4).round() / 1e4 + 1e-9

@@ -78,6 +78,8 @@ pub fn gap(first: Outline, second: Outline) -> Gap {
 
 // Edge number `edge` runs from the corner with that number to this one.
 pub fn edge_end(outline: Outline, edge: Size) -> Point {
+  claim if edge < outline.size { result == outline[(edge + 1) % outline.size] }
+
   if edge + 1 < outline.size { outline[edge + 1] } else { outline[0] }
 }
 
