@@ -9,6 +9,8 @@
   Draw a composite structure as one outline.
 - **Does the tolerance apply to equipment at the edge of a zone too?** Yes. Otherwise rounding the
   corners of a rotated plan could change that verdict.
+- **Does a swing need more room along its arc?** The spec has one clearance for each piece, so it's
+  the same all around. Draw the ground that the swing sweeps as its outline.
 
 ## Rules that must always hold
 1. A zone is all the ground within its clearance of the outline, however concave that is, and so
@@ -19,3 +21,20 @@
 4. Every illegal overlap is reported, with its pieces, place and rule, and nothing legal is.
 5. Rotating or moving the whole plan doesn't change the verdict.
 6. Zones that barely touch, within the stated tolerance, pass.
+
+## Other rules that a user would notice
+- A pair can have several violations: each piece's intrusion, and the overlap of their zones. Pieces
+  that touch get one intrusion, not two.
+- An intrusion's place is the intruder's nearest point. An overlap's place is on the shortest line
+  between the pieces, halfway between the zones' edges. Among equally short lines, the order of the
+  corners decides.
+- A piece with no clearance has no zone, but is still checked against the other pieces' zones.
+- A plan with no pieces passes.
+- An outline is refused if it's within 1.5 mm of a straight line, or crosses itself by more than
+  that. Repeated corners, a closing corner and edges that touch are accepted.
+- Pieces need distinct names, and so do rules. Names and motions are compared exactly, and can't be
+  blank or contain control characters.
+- An unknown field is refused. So is a row whose heights cover nothing, and a sharing row that names
+  a motion with no clearance row.
+- Coordinates, heights and clearances can be at most 100,000 km from 0, to keep the arithmetic exact.
+- The drawing is written whether the plan passes or fails, and never over an input file.
