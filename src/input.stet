@@ -7,7 +7,7 @@ import ./audit { Piece, tolerance }
 import ./outlines { Outline }
 import ./rulebook { ClearanceRule, Kind, Rulebook, Selector, SharingRule }
 import ./segments { Point }
-import ./units { metre }
+import ./units { Length, metre }
 
 pub data Invalid { message: Text }
 
@@ -19,7 +19,31 @@ type Corners = List<(Position, Position)> where it.size >= 3, "needs at least 3 
 data PlanFile is Json { pieces: List<PieceEntry> }
 data PieceEntry is Json { name: Name, motion: Name, height: Distance, outline: Corners }
 
+// Whether a length is that many metres, to the nearest micrometre. The 0.05 is for the rounding of
+// floats, at 100,000 km.
+spec fn measures(length: Int, metres: F64) -> Bool {
+  -units.max_length <= length <= units.max_length and (F64(length) - metres * 1e6).abs() <= 0.55
+}
+
+spec fn is_piece(piece: Piece, entry: PieceEntry) -> Bool {
+  piece.name == entry.name
+    and piece.kind.motion == entry.motion
+    and measures(piece.kind.height, entry.height)
+    and is_outline(piece.outline, entry.outline)
+}
+
+spec fn is_outline(outline: Outline, corners: Corners) -> Bool {
+  outline.size == corners.size
+    and every i, (x, y) in corners { measures(outline[i].x, x) and measures(outline[i].y, y) }
+}
+
 pub fn read_plan(source: [u8]) -> List<Piece> {
+  // The pieces are the file's, with nothing dropped, added or changed.
+  claim if succeeds { decode<PlanFile>(source) succeeds }
+  claim if succeeds and decode<PlanFile>(source) returns file {
+    result.size == file.pieces.size and every i, entry in file.pieces { is_piece(result[i], entry) }
+  }
+
   entries = decode<PlanFile>(source).pieces
   check_distinct(entries.map(entry => entry.name), "pieces")
   entries.map(entry => Piece {
@@ -30,6 +54,8 @@ pub fn read_plan(source: [u8]) -> List<Piece> {
 }
 
 fn read_outline(entry: PieceEntry) -> Outline {
+  claim if succeeds { is_outline(result, entry.outline) }
+
   outline: Outline = entry.outline.map(((x, y)) => Point { x: micrometres(x), y: micrometres(y) })
   subject = "the outline of {json.quote(entry.name)}"
   if outlines.is_flat(outline, tolerance) { fail Invalid { message: "{subject} has no area" } }
@@ -53,31 +79,80 @@ data ClearanceEntry is Json {
 data SharingEntry is Json { name: Name, first: SelectorEntry, second: SelectorEntry, allow: Bool }
 data SelectorEntry is Json { motion: Name?, above: Distance?, up_to: Distance? }
 
+spec fn is_limit(limit: Length?, written: Distance?) -> Bool {
+  if written is some(metres) {
+    limit is some(length) and measures(length, metres)
+  } else {
+    limit is none
+  }
+}
+
+spec fn is_selector(selector: Selector, entry: SelectorEntry) -> Bool {
+  selector.motion == entry.motion
+    and is_limit(selector.above, entry.above)
+    and is_limit(selector.up_to, entry.up_to)
+}
+
+spec fn is_clearance_rule(rule: ClearanceRule, row: ClearanceEntry) -> Bool {
+  rule.name == row.name
+    and rule.pieces.motion == row.motion
+    and is_limit(rule.pieces.above, row.above)
+    and is_limit(rule.pieces.up_to, row.up_to)
+    and measures(rule.clearance, row.clearance)
+}
+
+spec fn is_sharing_rule(rule: SharingRule, row: SharingEntry) -> Bool {
+  rule.name == row.name
+    and is_selector(rule.first, row.first)
+    and is_selector(rule.second, row.second)
+    and rule.allow == row.allow
+}
+
 pub fn read_rules(source: [u8]) -> Rulebook {
+  // The rules are the file's rows, with nothing dropped, added or changed.
+  claim if succeeds { decode<RulesFile>(source) succeeds }
+  claim if succeeds and decode<RulesFile>(source) returns file {
+    result.clearances.size == file.clearances.size
+      and result.sharing.size == file.sharing.size
+      and (every i, row in file.clearances { is_clearance_rule(result.clearances[i], row) })
+      and every i, row in file.sharing { is_sharing_rule(result.sharing[i], row) }
+  }
+
   file = decode<RulesFile>(source)
   check_distinct(file.clearances.map(row => row.name) + file.sharing.map(row => row.name), "rules")
   motions = Set.of(file.clearances.map(row => row.motion))
-  clearances = file.clearances.map(row => {
-    pieces = SelectorEntry { motion: row.motion, above: row.above, up_to: row.up_to }
-    ClearanceRule {
-      name: row.name,
-      pieces: read_selector(pieces, row.name, motions),
-      clearance: micrometres(row.clearance),
-    }
-  })
+  var book = Rulebook { clearances: [], sharing: [] }
+  for row in file.clearances { book.clearances.push(read_clearance_rule(row, motions)) }
+  for row in file.sharing { book.sharing.push(read_sharing_rule(row, motions)) }
+  book
+}
 
-  sharing = file.sharing.map(row => SharingRule {
+fn read_clearance_rule(row: ClearanceEntry, motions: Set<Name>) -> ClearanceRule {
+  claim if succeeds { is_clearance_rule(result, row) }
+
+  pieces = SelectorEntry { motion: row.motion, above: row.above, up_to: row.up_to }
+  ClearanceRule {
+    name: row.name,
+    pieces: read_selector(pieces, row.name, motions),
+    clearance: micrometres(row.clearance),
+  }
+}
+
+fn read_sharing_rule(row: SharingEntry, motions: Set<Name>) -> SharingRule {
+  claim if succeeds { is_sharing_rule(result, row) }
+
+  SharingRule {
     name: row.name,
     first: read_selector(row.first, row.name, motions),
     second: read_selector(row.second, row.name, motions),
     allow: row.allow,
-  })
-
-  Rulebook { clearances, sharing }
+  }
 }
 
 // Refuses a selector that looks like a slip, since a ban that matches nothing lets overlaps pass.
 fn read_selector(entry: SelectorEntry, rule: Str, motions: Set<Name>) -> Selector {
+  claim if succeeds { is_selector(result, entry) }
+
   subject = "the rule {json.quote(rule)}"
   if entry.motion is some(motion) and not motions.has(motion) {
     fail Invalid {
@@ -119,6 +194,8 @@ fn is_name(text: Str) -> Bool {
   not unicode.trim(text).is_empty() and text.chars.all(c => c >= ' ' and not c.is_unsafe_to_print())
 }
 
-fn micrometres(metres: F64) -> Int {
+fn micrometres(metres: Position) -> Int {
+  claim measures(result, metres)
+
   (metres * F64(metre)).round().to_int() else panic("the range was checked as the file was read")
 }

@@ -63,6 +63,54 @@ test "a table is read" {
   expect book.sharing == [SharingRule { name: "S1", first, second: Selector {}, allow: false }]
 }
 
+// Each way to write a selector's heights, and what it means.
+fn height_limits() -> (Text, Selector) {
+  each(
+    ("", Selector {}),
+    (`,"above":0`, Selector { above: 0 }),
+    (`,"up_to":0`, Selector { up_to: 0 }),
+    (`,"above":0.6,"up_to":0.600001`, Selector { above: 600_000, up_to: 600_001 }),
+  )
+}
+
+test "every part of a row is read, on both sides of a pairing" {
+  (first_limits, first) = height_limits()
+  (second_limits, second) = height_limits()
+  allow = each(true, false)
+  spin_row = "\{\"name\":\"C2\",\"motion\":\"spin\"{first_limits},\"clearance\":0}"
+  pairing = """
+    \{"name":"S","allow":{allow},
+    "first":\{"motion":"swing"{first_limits}},"second":\{"motion":"spin"{second_limits}}}
+    """
+
+  book = read_rules(rules_of("{swing_row},{spin_row}", pairing))
+  expect book.clearances[1]
+    == ClearanceRule { name: "C2", pieces: Selector { ..first, motion: "spin" }, clearance: 0 }
+  expect book.sharing == [
+    SharingRule {
+      name: "S",
+      first: Selector { ..first, motion: "swing" },
+      second: Selector { ..second, motion: "spin" },
+      allow,
+    },
+  ]
+}
+
+fn clearance_problem(row: Str) -> Text {
+  _ = read_rules(rules_of("{swing_row},{row}", "")) catch e { return e.message }
+  "none"
+}
+
+test clearance_problem {
+  `{"name":"C1","motion":"a","clearance":1}`                    => `two rules are named "C1"`
+  `{"name":"C","motion":"a","above":2,"up_to":1,"clearance":1}` => `the rule "C" covers no height: "above" must be less than "up_to"`
+  `{"name":"C","motion":"a","clearance":-1}`                    => `line 1: "clearances[1].clearance": must be from 0 to 100000000 metres`
+  `{"name":"C","motion":"a"}`                                   => `line 1: "clearances[1].clearance": is needed`
+  `{"name":"C","clearance":1}`                                  => `line 1: "clearances[1].motion": is needed`
+  `{"name":"C","motion":"","clearance":1}`                      => `line 1: "clearances[1].motion": can't be blank or contain control characters`
+  `{"name":"c1","motion":"Swing","clearance":1e8}`              => "none"
+}
+
 fn sharing_problem(row: Str) -> Text {
   _ = read_rules(rules_of(swing_row, row)) catch e { return e.message }
   "none"
@@ -79,4 +127,21 @@ test "a row that looks like a slip is refused" {
     == `"sharing[0].first": line 1: upto isn't allowed here. Did you mean up_to?`
   expect sharing_problem(`{"name":"S","first":{},"second":{}}`)
     == `line 1: "sharing[0].allow": is needed`
+}
+
+test "a slip is refused on either side of a pairing" {
+  (side, other_side) = each(("first", "second"), ("second", "first"))
+  (selector, problem) = each(
+    (`{"motion":"Swing"}`, `names the motion "Swing", which has no clearance`),
+    (`{"above":2,"up_to":2.0000001}`, `covers no height: "above" must be less than "up_to"`),
+  )
+
+  row = "\{\"name\":\"S\",\"allow\":false,\"{other_side}\":\{}"
+  expect sharing_problem("{row},\"{side}\":{selector}}") == "the rule \"S\" {problem}"
+  expect sharing_problem("{row}}") == "line 1: \"sharing[0].{side}\": is needed"
+}
+
+test "a field that's given twice is refused" {
+  expect sharing_problem(`{"name":"S","first":{},"second":{},"allow":false,"allow":true}`)
+    == `line 1: "sharing[0].allow": appears twice`
 }
