@@ -1,4 +1,5 @@
 import random
+import ./mazes { comb, cut_ring, listings, random_maze, spiral, traced }
 import ./shapes {
   at, horseshoe, model_distance, model_gap, polygon, random_outline, rectangle, turned,
 }
@@ -44,21 +45,67 @@ test "a gap can span the whole range of coordinates" {
   expect gap(low, high).length == 282_842_709_646_200
 }
 
+// Which way the ray goes depends on the corner that's listed first, so these try them all.
+test "a piece in a spiral or a comb has no gap just where the picture has a wall" {
+  cells = each(spiral(), comb())
+  for outline in listings(traced(cells, 1)) {
+    for x in -1..10 {
+      for y in -1..9 {
+        // Its first corner is in the middle of the cell, and so lines up with many of the walls'.
+        small = rectangle(F64(x) + 0.5, F64(y) + 0.5, 0.1, 0.1)
+        expect (shared_point(small, outline) is not none) == cells.has((x, y))
+        expect (shared_point(outline, small) is not none) == cells.has((x, y))
+      }
+    }
+  }
+}
+
+test "a gap is measured from the far end of a spiral's bay" {
+  for outline in listings(traced(spiral(), 1)) {
+    expect gap(outline, rectangle(5.25, 3.25, 0.5, 0.5)).length == 250_000
+  }
+}
+
+test "the middle of a ring that's cut open is outside it, however narrow the cut" {
+  ring = cut_ring(each(0.1, 0.0001, 0.0))
+  for outline in listings(ring) {
+    middle = polygon([(0, 0), (1, 0), (0, 1)])
+    expect (F64(gap(middle, outline).length) / 1e6 - model_gap(middle, ring)).abs() <= 0.000_051
+    expect gap(outline, middle).length > 2_800_000
+    expect gap(outline, rectangle(-4.5, 0, 0.1, 0.1)).length == 0  // in the ring's wall
+  }
+}
+
+fn expect_model_gap(first: Outline, second: Outline, edit rng: random.Rng) {
+  found = gap(first, second)
+  metres = F64(found.length) / 1e6
+  expect (metres - model_gap(first, second)).abs() <= 0.000_051
+  expect model_distance(found.start, first) < 0.000_002
+  expect model_distance(found.end, second) < 0.000_002
+
+  // Rounding the turned corners to the micrometre can tip a gap into the next step.
+  angle = rng.float() * 7
+  shift = (rng.float() * 1e7, rng.float() * -1e7)
+  moved = gap(turned(first, angle, shift), turned(second, angle, shift))
+  expect (moved.length - found.length).abs() <= 100
+}
+
 test "a gap matches the model's, at any angle and position" (seed: Int) {
   var rng = random.new(seed)
   for _ in 0..20 {
     first = random_outline(edit rng, 8)
     second = random_outline(edit rng, 8)
-    found = gap(first, second)
-    metres = F64(found.length) / 1e6
-    expect (metres - model_gap(first, second)).abs() <= 0.000_051
-    expect model_distance(found.start, first) < 0.000_002
-    expect model_distance(found.end, second) < 0.000_002
+    expect_model_gap(first, second, edit rng)
+  }
+}
 
-    // Rounding the turned corners to the micrometre can tip a gap into the next step.
-    angle = rng.float() * 7
-    shift = (rng.float() * 1e7, rng.float() * -1e7)
-    moved = gap(turned(first, angle, shift), turned(second, angle, shift))
-    expect (moved.length - found.length).abs() <= 100
+test "a gap matches the model's, for a piece anywhere in a maze" (seed: Int) {
+  var rng = random.new(seed)
+  ways = listings(traced(random_maze(edit rng), 8))
+  for _ in 0..5 {
+    maze = ways[rng.below(ways.size)]
+    piece = random_outline(edit rng, 56)
+    expect_model_gap(maze, piece, edit rng)
+    expect_model_gap(piece, maze, edit rng)
   }
 }
