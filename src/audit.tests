@@ -1,6 +1,8 @@
 import random
 import ./rulebook { Selector, SharingRule }
-import ./shapes { horseshoe, micrometres, model_gap, random_outline, rectangle, turned }
+import ./shapes {
+  horseshoe, in_millimetres, micrometres, model_gap, random_outline, rectangle, turned,
+}
 
 // "still" pieces may share ground, "swing" pieces never do, the table is silent on "spin" pieces'
 // sharing, and it doesn't know "slide" pieces at all.
@@ -112,13 +114,6 @@ test "zones that touch still pass when a rotated plan is rounded to the millimet
     ]
     expect audit(pieces, sample_book()).passes()
   }
-}
-
-fn in_millimetres(outline: Outline) -> Outline {
-  outline.map(p => Point {
-    x: (p.x + 500).floor_div(1000) * 1000,
-    y: (p.y + 500).floor_div(1000) * 1000,
-  })
 }
 
 // The sample table again, written out by hand.

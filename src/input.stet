@@ -4,6 +4,7 @@ import json { Json }
 import scan
 import unicode
 import ./audit { Piece, tolerance }
+import ./flaws
 import ./outlines { Outline }
 import ./rulebook { ClearanceRule, Kind, Rulebook, Selector, SharingRule }
 import ./segments { Point }
@@ -58,12 +59,16 @@ fn read_outline(entry: PieceEntry) -> Outline {
 
   outline: Outline = entry.outline.map(((x, y)) => Point { x: micrometres(x), y: micrometres(y) })
   subject = "the outline of {json.quote(entry.name)}"
-  if outlines.is_flat(outline, tolerance) { fail Invalid { message: "{subject} has no area" } }
-  if outlines.self_crossing(outline, tolerance) is some(point) {
-    fail Invalid { message: "{subject} crosses itself at {point.in_metres()}" }
+  if flaws.is_flat(outline, tolerance) { fail Invalid { message: "{subject} has no area" } }
+  match flaws.tangle(outline, tolerance) {
+    none => outline
+    some(:crossing(point)) => fail Invalid {
+      message: "{subject} crosses itself at {point.in_metres()}",
+    }
+    some(:stray_loop(point)) => fail Invalid {
+      message: "{subject} crosses itself to loop around {point.in_metres()}",
+    }
   }
-
-  outline
 }
 
 data RulesFile is Json { clearances: List<ClearanceEntry>, sharing: List<SharingEntry> }

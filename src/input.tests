@@ -48,6 +48,19 @@ test outline_problem {
   "[[-1e8,-1e8],[1e8,-1e8],[1e8,1e8]]"   => "none"
 }
 
+test "an outline that crosses itself at a corner is refused" {
+  (outline, place) = each(
+    ("[[0,0],[1,1],[2,2],[2,0],[0,2]]", "(1.501, 1.499)"),  // a corner of one edge
+    ("[[0,0],[1,1],[2,2],[2,0],[1,1],[0,2]]", "(1.501, 1.499)"),  // a corner of both
+    ("[[0,0],[1,1.001],[2,2],[2,0],[0,2]]", "(1.501, 1.500)"),  // near a corner
+    ("[[0,0],[1,1],[3,1],[4,2],[4,0],[3,1],[1,1],[0,2]]", "(3.501, 1.499)"),  // along a shared edge
+    ("[[0,0],[1,0],[0,1],[0,0],[1,0],[0,1]]", "(0.500, 0.001)"),  // twice around
+  )
+
+  expect outline_problem(outline)
+    == "the outline of \"Tower\" crosses itself to loop around {place}"
+}
+
 const swing_row = `{"name":"C1","motion":"swing","above":1,"up_to":2.5,"clearance":1.8288}`
 
 fn rules_of(clearances: Str, sharing: Str) -> Text {

@@ -87,8 +87,8 @@ pub fn edge_end(outline: Outline, edge: Size) -> Point {
 fn shared_point(first: Outline, second: Outline) -> Point? {
   claim (result is not none) == meet(first, second)
 
-  if encloses(second, first[0]) { return first[0] }
-  if encloses(first, second[0]) { return second[0] }
+  if turns_around(second, first[0]) != 0 { return first[0] }
+  if turns_around(first, second[0]) != 0 { return second[0] }
 
   for i, a in first {
     b = edge_end(first, i)
@@ -101,9 +101,10 @@ fn shared_point(first: Outline, second: Outline) -> Point? {
   none
 }
 
-// Whether the outline winds around the point. On the outline itself, the answer may be either.
-fn encloses(outline: Outline, point: Point) -> Bool {
-  claim result == (winding(outline, point) != 0)
+// How many times the outline goes counterclockwise around the point, which is 0 if the point is
+// outside it. On the outline itself, the answer may be that of either side.
+pub fn turns_around(outline: Outline, point: Point) -> Int {
+  claim result == winding(outline, point)
 
   var turns = 0
   for edge, start in outline {
@@ -112,7 +113,7 @@ fn encloses(outline: Outline, point: Point) -> Bool {
     turns += passing(point, outline[0], start, edge_end(outline, edge))
   }
 
-  turns != 0
+  turns
 }
 
 // 1 if the edge passes counterclockwise over the ray from `point` through `toward`, and -1 if it
@@ -178,37 +179,4 @@ fn rounded_root(square: SquaredDistance) -> Int {
   }
 
   (low + gap_step / 2) / gap_step * gap_step
-}
-
-// Whether every corner is within `margin` of one straight line.
-pub fn is_flat(outline: Outline, margin: Int) -> Bool {
-  start = farthest_corner(outline, outline[0])
-  end = farthest_corner(outline, start)
-  outline.all(corner => is_near(corner, start, end, margin))
-}
-
-fn farthest_corner(outline: Outline, from: Point) -> Point {
-  outline.max_by(corner => segments.dot(from, corner, corner)) else panic("an outline has corners")
-}
-
-// Finds where two edges cross by more than `margin`, as they do if corners are listed out of order.
-// Edges that just touch are let be, since rounding a rotated plan's corners can make those cross.
-pub fn self_crossing(outline: Outline, margin: Int) -> Point? {
-  for i, a in outline {
-    b = edge_end(outline, i)
-    for j in i + 1..outline.size {
-      c = outline[j]
-      d = edge_end(outline, j)
-      if not crosses(a, b, c, d) { continue }
-      if is_near(a, c, d, margin) or is_near(b, c, d, margin) { continue }
-      if is_near(c, a, b, margin) or is_near(d, a, b, margin) { continue }
-      return segments.crossing_point(a, b, c, d)
-    }
-  }
-
-  none
-}
-
-fn is_near(point: Point, start: Point, end: Point, margin: Int) -> Bool {
-  squared_distance(point, start, end) <= i128(margin) * margin
 }

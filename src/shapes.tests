@@ -1,6 +1,6 @@
 // Shapes for the tests, and a plain model of their geometry. The model uses floats and other
 // methods than the program does, and calls none of its code.
-import math { pi, tau }
+import math { tau }
 import random
 import vectors { Vec2, vec2 }
 import ./outlines { Outline }
@@ -54,6 +54,13 @@ pub fn turned(outline: Outline, radians: F64, shift: (F64, F64)) -> Outline {
   })
 }
 
+pub fn in_millimetres(outline: Outline) -> Outline {
+  outline.map(p => Point {
+    x: (p.x + 500).floor_div(1000) * 1000,
+    y: (p.y + 500).floor_div(1000) * 1000,
+  })
+}
+
 fn sides(outline: Outline) -> List<(Vec2<F64>, Vec2<F64>)> {
   List.filled_by(
     outline.size,
@@ -61,17 +68,24 @@ fn sides(outline: Outline) -> List<(Vec2<F64>, Vec2<F64>)> {
   )
 }
 
-// In metres, and 0 for a point inside, which is found by adding up the angles that the sides span.
+// How many times the outline goes around the point, by adding up the angles that its sides span.
+pub fn model_turns(point: Point, outline: Outline) -> F64 {
+  p = as_vector(point)
+  var angle = 0.0
+  for (a, b) in sides(outline) { angle += (a - p).cross(b - p).atan2((a - p).dot(b - p)) }
+  (angle / tau).round()
+}
+
+// In metres, and 0 for a point inside.
 pub fn model_distance(point: Point, outline: Outline) -> F64 {
   p = as_vector(point)
-  var nearest = F64.infinity(), angle = 0.0
+  var nearest = F64.infinity()
   for (a, b) in sides(outline) {
     t = if a == b { 0.0 } else { ((p - a).dot(b - a) / (b - a).length_squared()).clamp(0, 1) }
     nearest = min(nearest, (a + (b - a) * t - p).length())
-    angle += (a - p).cross(b - p).atan2((a - p).dot(b - p))
   }
 
-  if angle.abs() > pi { 0 } else { nearest }
+  if model_turns(point, outline) != 0 { 0 } else { nearest }
 }
 
 pub fn model_gap(first: Outline, second: Outline) -> F64 {

@@ -1,0 +1,131 @@
+// What makes a list of corners unfit to be a piece's outline.
+import ./outlines { Outline, edge_end, turns_around }
+import ./segments { Point, cross, crosses, squared_distance }
+import ./units { Coordinate }
+
+// Whether every corner is within `margin` of the straight line between the outline's two ends.
+pub fn is_flat(outline: Outline, margin: Int) -> Bool {
+  start = farthest_corner(outline, outline[0])
+  end = farthest_corner(outline, start)
+  outline.all(corner => is_near(corner, start, end, margin))
+}
+
+fn farthest_corner(outline: Outline, from: Point) -> Point {
+  outline.max_by(corner => segments.dot(from, corner, corner)) else panic("an outline has corners")
+}
+
+// The ways to see that an outline crosses itself.
+pub type Tangle =
+  | crossing(Point)    // Two edges pass through each other here.
+  | stray_loop(Point)  // The outline goes around this point twice, or the wrong way.
+
+// Finds where an outline crosses itself by more than `margin`, as it does if its corners are listed
+// out of order. Edges that just touch are let be, since rounding a rotated plan's corners can make
+// those cross.
+pub fn tangle(listed: Outline, margin: Int) -> Tangle? {
+  outline = try without_repeats(listed)
+  var touches_itself = false
+  for i, a in outline {
+    b = edge_end(outline, i)
+
+    // An edge's two neighbours can't cross it.
+    for j in i + 2..min(outline.size, i + outline.size - 1) {
+      c = outline[j]
+      d = edge_end(outline, j)
+      if is_to_one_side(a, b, c, d) or is_to_one_side(c, d, a, b) { continue }
+      if has_end_near(a, b, c, d, margin) or has_end_near(c, d, a, b, margin) {
+        touches_itself = true
+      } else if crosses(a, b, c, d) {
+        return :crossing(segments.crossing_point(a, b, c, d))
+      }
+    }
+  }
+
+  // This search is slower, and few outlines need it.
+  if touches_itself { :stray_loop(try stray_loop(outline, margin)) } else { none }
+}
+
+// Drops each corner that's the same as the next. Returns none if too few are left for an outline.
+fn without_repeats(outline: Outline) -> Outline? {
+  var corners = List<Point>()
+  for edge, corner in outline {
+    if corner != edge_end(outline, edge) { corners.push(corner) }
+  }
+
+  Outline.of(corners)
+}
+
+fn has_end_near(a: Point, b: Point, c: Point, d: Point, margin: Int) -> Bool {
+  is_near(a, c, d, margin) or is_near(b, c, d, margin)
+}
+
+// Whether `c` and `d` are on the same side of the line through `a` and `b`.
+fn is_to_one_side(a: Point, b: Point, c: Point, d: Point) -> Bool {
+  (first, second) = (cross(a, b, c), cross(a, b, d))
+  (first > 0 and second > 0) or (first < 0 and second < 0)
+}
+
+// Where an outline crosses itself at a corner, its edges only seem to touch. But then it doesn't go
+// around all of its ground once and the same way. This looks on both sides of each stretch of each
+// edge for ground that's the odd one out, and is more than `margin` wide.
+fn stray_loop(outline: Outline, margin: Int) -> Point? {
+  // The extra 25 micrometres keep a loop that's exactly `margin` wide well short of the limit.
+  probes = stretches(outline, margin)
+    .keys()
+    .flat_map(((start, end)) => points_beside(start, end, margin / 2 + 25))
+  var usual_turns = 0
+  for point in probes {
+    turns = turns_around(outline, point)
+    if turns == 0 or turns == usual_turns or is_near_outline(point, outline, margin / 2) {
+      continue
+    }
+
+    if usual_turns != 0 or turns.abs() > 1 { return point }
+    usual_turns = turns
+  }
+
+  none
+}
+
+// The outline's edges, cut wherever a corner comes within `margin` of one.
+fn stretches(outline: Outline, margin: Int) -> Set<(Point, Point)> {
+  var found = Set<(Point, Point)>()
+  for edge, start in outline {
+    end = edge_end(outline, edge)
+    cuts = outline
+      .filter(corner => is_near(corner, start, end, margin))
+      .map(corner => segments.nearest_point(corner, start, end))
+      .sorted_by(cut => segments.dot(start, end, cut))
+    for i in 1..cuts.size { found.add((cuts[i - 1], cuts[i])) }
+  }
+
+  found
+}
+
+// The points that are `distance` to each side of a segment's middle, if they're on the map.
+fn points_beside(start: Point, end: Point, distance: Int) -> List<Point> {
+  if start == end { return [] }
+
+  middle = segments.between(start, end, 1, 2)
+  length = F64(end.x - start.x).hypot(F64(end.y - start.y))
+  x = (F64((start.y - end.y) * distance) / length).round().to_int()
+    else panic("it's within `distance`")
+  y = (F64((end.x - start.x) * distance) / length).round().to_int()
+    else panic("it's within `distance`")
+  [1, -1].filter_map(side => Point {
+    x: try Coordinate.of(middle.x + side * x),
+    y: try Coordinate.of(middle.y + side * y),
+  })
+}
+
+fn is_near_outline(point: Point, outline: Outline, margin: Int) -> Bool {
+  for edge, start in outline {
+    if is_near(point, start, edge_end(outline, edge), margin) { return true }
+  }
+
+  false
+}
+
+fn is_near(point: Point, start: Point, end: Point, margin: Int) -> Bool {
+  squared_distance(point, start, end) <= i128(margin) * margin
+}

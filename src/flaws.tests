@@ -1,0 +1,68 @@
+import random
+import ./mazes { cut_ring, listings, spiral, traced }
+import ./shapes { at, in_millimetres, model_turns, polygon, rectangle, turned }
+
+test "an outline that only touches itself is accepted, however it's turned and rounded" {
+  outline = each(
+    cut_ring(0),
+    polygon([(0, 0), (4, 0), (4, 4), (2, 0), (0, 4)]),  // a corner on an edge
+    polygon([(0, 0), (1, 1), (2, 0), (2, 2), (1, 1), (0, 2)]),  // two on each other
+    polygon([(0, 0), (2, 0), (2, 1), (9, 1), (5, 1), (2, 1), (2, 2), (0, 2)]),  // a spur
+    traced(spiral(), 1).flat_map(corner => [corner, corner]),
+  )
+
+  for degrees in 0..360 by 7 {
+    rounded = in_millimetres(turned(outline, F64(degrees).to_radians(), (0.0004, 0.0007)))
+    expect tangle(rounded, 1500) is none and tangle(rounded.reversed(), 1500) is none
+  }
+}
+
+test "an outline that crosses itself at a corner is refused, however it's turned and rounded" {
+  for outline in listings(polygon([(0, 0), (1, 1), (3, 3), (3, -1), (0, 2)])) {
+    for degrees in 0..360 by 7 {
+      rounded = in_millimetres(turned(outline, F64(degrees).to_radians(), (0.0004, 0.0007)))
+      expect tangle(rounded, 1500) is some(:stray_loop(_))
+    }
+  }
+}
+
+// On so small a grid, most outlines touch or cross themselves, and often at a corner.
+test "an accepted outline goes around all of its ground once, and the same way" (seed: Int) {
+  var rng = random.new(seed)
+  for _ in 0..20 {
+    outline = List.filled_by(rng.between(4, 9), _ => at(F64(rng.below(4)), F64(rng.below(4))))
+    if tangle(outline, 1500) is not none { continue }
+    turns = List.filled_by(
+      225,
+      i => model_turns(at(F64(i % 15) / 5 + 0.1013, F64(i / 15) / 5 + 0.0871), outline),
+    )
+    expect turns.all(n => n == 0 or n == 1) or turns.all(n => n == 0 or n == -1)
+  }
+}
+
+test "a loop is found though no edge has its middle beside it" {
+  for outline in listings(polygon([(3, 2), (1, 2), (2, 0), (2, 2), (3, 2), (0, 3), (2, 1)])) {
+    expect tangle(outline, 1500) is some(:stray_loop(_))
+  }
+}
+
+test "an outline may cross itself by the margin, and no more" {
+  (depth, is_accepted) = each((0.0015, true), (0.0016, false))
+  tip = polygon([(0, 0), (4, 0), (4, 4), (2, -depth), (0, 4)])
+  strip = polygon([(0, 0), (4, 0), (4, 4), (3, -depth), (1, -depth), (0, 4)])
+  for outline in listings(tip) + listings(strip) {
+    expect (tangle(outline, 1500) is none) == is_accepted
+  }
+}
+
+test "an outline that touches itself can lie along the edge of the map" {
+  notched = polygon([(0, -1e8), (4, -1e8), (4, 0), (2, -1e8), (0, 0)])
+  expect tangle(notched, 1500) is none
+}
+
+test is_flat {
+  rectangle(0, 0, 9, 0.0015), 1500             => true
+  rectangle(0, 0, 9, 0.0016), 1500             => false
+  polygon([(4, 0.0015), (0, 0), (9, 0)]), 1500 => true
+  polygon([(4, 0.0016), (0, 0), (9, 0)]), 1500 => false
+}
