@@ -1,5 +1,7 @@
 // These tests run the real main on a simulated machine.
+import random
 import server/scenarios { CommandResult, read_file, run_command, start_command, write_file }
+import ./model
 
 const park: Str = embed "../examples/park.json"
 const park_report: Str = embed "../examples/park.txt"
@@ -28,6 +30,26 @@ test "a plan that passes exits with 0" with scenarios {
         PASS: 0 violations among 1 piece (tolerance 0.0015 m)
 
         """,
+    }
+  })
+}
+
+test "the report on any plan and table is the model's, however the plan is turned" (seed: Int)
+    with scenarios {
+  var rng = random.new(seed)
+  table = model.random_table(edit rng)
+  plan = model.random_plan(edit rng)
+
+  // An angle of a 3-4-5 triangle takes the half-metre grid to whole micrometres, with no rounding.
+  angle = F64(4).atan2(3) * F64(rng.between(-5, 5))
+  with_tool(() => {
+    write_file("table", table.file())
+    for (radians, shift) in [(0.0, (0.0, 0.0)), (angle, (512_345.678, -4_987_654.321))] {
+      write_file("plan", model.plan_file(plan, radians, shift))
+      ran = run_command("plan table")
+      expect ran.stderr == ""
+      expect (Int(ran.exit_code), model.without_places(ran.stdout))
+        == model.expected_run(plan, table)
     }
   })
 }

@@ -41,6 +41,17 @@ pub fn random_outline(edit rng: random.Rng, span: Int) -> Outline {
   corners
 }
 
+// The same, but never one that the grid has flattened or folded, which a plan's reader refuses.
+pub fn proper_outline(edit rng: random.Rng, span: Int) -> Outline {
+  loop {
+    outline = random_outline(edit rng, span)
+    middle =
+      vec2(outline.sum(p => as_vector(p).x), outline.sum(p => as_vector(p).y)) / F64(outline.size)
+    fan = sides(outline).map(((a, b)) => (a - middle).cross(b - middle))
+    if fan.all(area => area > 0.01) or fan.all(area => area < -0.01) { return outline }
+  }
+}
+
 fn as_vector(point: Point) -> Vec2<F64> { vec2(F64(point.x) / 1e6, F64(point.y) / 1e6) }
 
 // Rotates about the origin, and then moves by `shift` metres.

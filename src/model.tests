@@ -1,0 +1,188 @@
+// Random plans and tables as a user would write them, and the report that README.md promises for
+// each. This works in metres and floats, and calls none of the program's code.
+import random
+import ./mazes { random_maze, traced }
+import ./outlines { Outline }
+import ./shapes { model_gap, proper_outline, turned }
+
+// With few motions and heights, rows often overlap, and pieces are often right at a row's limit.
+const motions: List<Text> = ["still", "swing", "spin"]
+
+data Band { motion: Text?, above: F64?, up_to: F64? }
+data ClearanceRow { name: Text, band: Band, clearance: F64 }
+data SharingRow { name: Text, first: Band, second: Band, allow: Bool }
+pub data Table { clearances: List<ClearanceRow>, sharing: List<SharingRow> }
+pub data Equipment { name: Text, motion: Text, height: F64, outline: Outline }
+
+fn random_band(edit rng: random.Rng, motion: Text?) -> Band {
+  low = rng.below(3)
+  high = low + 1 + rng.below(2)
+  Band {
+    motion,
+    above: if rng.chance(0.3) { F64(low) } else { none },
+    up_to: if rng.chance(0.3) { F64(high) } else { none },
+  }
+}
+
+pub fn random_table(edit rng: random.Rng) -> Table {
+  var table = Table { clearances: [], sharing: [] }, known: List<Text?> = [none, none]
+  for i in 0..rng.between(2, 9) {
+    motion = motions[rng.below(3)]
+    known.push(motion)
+    band = random_band(edit rng, motion)
+    table.clearances.push(ClearanceRow { name: "C{i}", band, clearance: F64(rng.below(9)) / 2 })
+  }
+
+  for i in 0..rng.below(7) {
+    first = random_band(edit rng, known[rng.below(known.size)])
+    second = random_band(edit rng, known[rng.below(known.size)])
+    table.sharing.push(SharingRow { name: "S{i}", first, second, allow: rng.chance(0.7) })
+  }
+
+  table
+}
+
+pub fn random_plan(edit rng: random.Rng) -> List<Equipment> {
+  var plan = List<Equipment>()
+  for i in 0..rng.between(2, 6) {
+    outline = if rng.chance(0.1) {
+      traced(random_maze(edit rng), 3)
+    } else {
+      proper_outline(edit rng, 18)
+    }
+
+    plan.push(Equipment {
+      name: "P{i}",
+      motion: motions[rng.below(3)],
+      height: F64(rng.below(7)) / 2,
+      outline,
+    })
+  }
+
+  plan
+}
+
+fn Band.fields(self) -> List<Text> {
+  var fields = List<Text>()
+  if @motion is some(motion) { fields.push("\"motion\":\"{motion}\"") }
+  if @above is some(height) { fields.push("\"above\":{height}") }
+  if @up_to is some(height) { fields.push("\"up_to\":{height}") }
+  fields
+}
+
+pub fn Table.file(self) -> Text {
+  clearances = @clearances.map(row => """
+    \{"name":"{row.name}","clearance":{row.clearance},{row.band.fields().join(",")}}
+    """)
+  sharing = @sharing.map(row => """
+    \{"name":"{row.name}","allow":{row.allow},
+    "first":\{{row.first.fields().join(",")}},"second":\{{row.second.fields().join(",")}}}
+    """)
+  "\{\"clearances\":[{clearances.join(",")}],\"sharing\":[{sharing.join(",")}]}"
+}
+
+// The plan's file, after it's rotated about the origin and then moved.
+pub fn plan_file(plan: [Equipment], radians: F64, shift: (F64, F64)) -> Text {
+  entries = plan.map(piece => {
+    corners = turned(piece.outline, radians, shift).map(p => "[{F64(p.x) / 1e6},{F64(p.y) / 1e6}]")
+    """
+      \{"name":"{piece.name}","motion":"{piece.motion}","height":{piece.height},
+      "outline":[{corners.join(",")}]}
+      """
+  })
+
+  "\{\"pieces\":[{entries.join(",")}]}"
+}
+
+fn Band.has(self, piece: Equipment) -> Bool {
+  (@motion else piece.motion) == piece.motion and (@above else -1) < piece.height <= (@up_to else 9)
+}
+
+fn Table.zone(self, piece: Equipment) -> ClearanceRow? {
+  @clearances.sorted_by(row => -row.clearance).first_where(row => row.band.has(piece))
+}
+
+fn metres(length: F64) -> Text { "{length.to_fixed(4).trim_suffix("0")} m" }
+
+fn Equipment.kind(self) -> Text { "({@motion}, {metres(@height)} high)" }
+
+// Each violation's two lines, without its number or its place.
+fn pair_violations(a: Equipment, b: Equipment, table: Table) -> List<(Text, Text)> {
+  gap = (model_gap(a.outline, b.outline) * 1e4).round() / 1e4
+  apart = "They are {metres(gap)} apart and need"
+  var found = List<(Text, Text)>()
+  if gap < 0.00155 {
+    found.push(
+      (
+        "Intrusion: \"{a.name}\" and \"{b.name}\" touch or overlap",
+        "Equipment may never stand in another piece's zone.",
+      )
+    )
+  }
+
+  for (intruder, owner) in [(a, b), (b, a)] {
+    if table.zone(owner) is some(zone) and 0.00155 < gap < zone.clearance - 0.00155 {
+      found.push(
+        (
+          "Intrusion: \"{intruder.name}\" stands in the zone of \"{owner.name}\"",
+          "Rule \"{zone.name}\" keeps that ground clear. {apart} {metres(zone.clearance)}.",
+        )
+      )
+    }
+  }
+
+  a_zone = table.zone(a) else return found
+  b_zone = table.zone(b) else return found
+  needed = a_zone.clearance + b_zone.clearance
+  if gap > needed - 0.00155 { return found }
+
+  rows = table.sharing.filter(
+    row => (row.first.has(a) and row.second.has(b)) or (row.first.has(b) and row.second.has(a))
+  )
+  zones = "overlap: the zones of \"{a.name}\" and \"{b.name}\""
+  if rows.first_where(row => not row.allow) is some(ban) {
+    found.push(("Forbidden {zones}", "Rule \"{ban.name}\" forbids it. {apart} {metres(needed)}."))
+  } else if rows.is_empty() {
+    found.push(
+      (
+        "Uncovered {zones}",
+        "No sharing rule covers {a.kind()} with {b.kind()}. {apart} {metres(needed)}.",
+      )
+    )
+  }
+
+  found
+}
+
+// The exit code, and the report without its places.
+pub fn expected_run(plan: [Equipment], table: Table) -> (Int, Text) {
+  var lines: List<Text> = ["Clearances"], found = List<(Text, Text)>()
+  for piece in plan {
+    if table.zone(piece) is some(zone) {
+      lines.push(
+        "  \"{piece.name}\" {piece.kind()}: {metres(zone.clearance)} by rule \"{zone.name}\""
+      )
+    } else {
+      lines.push("  \"{piece.name}\" {piece.kind()}: no rule")
+      found.push(
+        ("No clearance: \"{piece.name}\" has no zone", "No clearance rule covers {piece.kind()}.")
+      )
+    }
+  }
+
+  for i, a in plan {
+    for b in plan[i + 1..] { found.append(pair_violations(a, b, table)) }
+  }
+
+  if not found.is_empty() { lines.push("\nViolations") }
+  for i, (title, detail) in found { lines.push("  {i + 1}. {title}\n     {detail}") }
+
+  (code, word) = if found.is_empty() { (0, "PASS") } else { (1, "FAIL") }
+  count = found.size.with_noun("violation", "violations")
+  lines.push("\n{word}: {count} among {plan.size} pieces (tolerance 0.0015 m)")
+  (code, lines.join("\n"))
+}
+
+pub fn without_places(report: Str) -> Text {
+  report.lines().map(line => line.cut_text(" at (").0).join("\n")
+}
