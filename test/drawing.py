@@ -1,0 +1,190 @@
+#!/usr/bin/env python3
+"""Paints the built program's drawing as a viewer would, and checks the colour of each spot.
+
+The right colour comes from the spot's distance to each piece, and not from the program's report.
+Points are complex numbers.
+"""
+import cmath
+import collections
+import itertools
+import json
+import math
+import os
+import re
+import subprocess
+import xml.etree.ElementTree
+
+GROUND, ZONE, OVERLAP, PIECE, INTRUSION = "#ffffff", "#86d19c", "#ef4444", "#cbd5e1", "#991b1b"
+CLEARANCES = {"still": 1, "swing": 3, "spin": 2}  # The table doesn't know slides.
+RULES = {
+    "clearances": [{"name": m, "motion": m, "clearance": c} for m, c in CLEARANCES.items()],
+    "sharing": [
+        {"name": "share", "first": {"motion": "still"}, "second": {}, "allow": True},
+        {"name": "ban", "first": {"motion": "swing"}, "second": {}, "allow": False},
+    ],
+}
+
+
+def may_share(a, b):
+    return "still" in (a, b) and "swing" not in (a, b)
+
+
+def box(corner, width, depth):
+    return [corner, corner + width, corner + width + depth * 1j, corner + depth * 1j]
+
+
+HORSESHOE = [0, 9, 9 + 6j, 8 + 6j, 8 + 1j, 1 + 1j, 1 + 6j, 6j]
+PLAN = [
+    ("still", HORSESHOE),
+    ("swing", box(3.5 + 3j, 2, 2)),  # in the bay, with both arms in its zone
+    ("spin", box(14, 2, 2)),
+    ("still", box(17.2, 3, 2)),  # intrudes, though their zones may overlap
+    ("spin", box(14 + 5j, 2, 2)),  # an overlap that no row covers
+    ("still", box(12j, 4, 2)),
+    ("still", box(3 + 13j, 4, 2)),  # partly on top of the last
+    ("slide", box(7.3 + 13j, 2, 2)),  # has no zone, and stands in one
+    ("slide", box(8.3 + 14j, 2, 2)),  # on top of a piece that has no zone
+    ("still", box(14 + 12j, 2, 2)),
+    ("still", box(17.3 + 12j, 2, 2)),  # a legal overlap
+]
+
+
+def sides(corners):
+    return zip(corners, corners[1:] + corners[:1])
+
+
+def turns(corners, p):
+    return round(sum(cmath.phase((b - p) / (a - p)) for a, b in sides(corners)) / math.tau)
+
+
+def distance(corners, p):
+    """Negative inside the outline."""
+    nearest = min(
+        abs(a + (b - a) * min(max(((p - a) / (b - a)).real, 0), 1) - p) for a, b in sides(corners)
+    )
+    return -nearest if turns(corners, p) else nearest
+
+
+def right_colour(plan, p):
+    """Returns None for a spot that's too near to an edge to say."""
+    spots = [(motion, distance(outline, p)) for motion, outline in plan]
+    if any(min(abs(d), abs(d - CLEARANCES.get(motion, 0))) < 0.02 for motion, d in spots):
+        return None
+
+    within = [motion for motion, d in spots if d < CLEARANCES.get(motion, 0)]
+    if any(d < 0 for _, d in spots):
+        return INTRUSION if len(within) > 1 else PIECE
+    if not all(may_share(a, b) for a, b in itertools.combinations(within, 2)):
+        return OVERLAP
+    return ZONE if within else GROUND
+
+
+def loops(path):
+    """The path's closed parts, with each arc as a few straight lines."""
+    found = []
+    for command, text in re.findall(r"([A-Za-z])([^A-Za-z]*)", path):
+        numbers = [float(word) for word in text.split()]
+        if command == "M":
+            found.append([complex(*numbers)])
+        elif command == "L":
+            found[-1].append(complex(*numbers))
+        elif command == "A":
+            found[-1] += arc(found[-1][-1], *numbers)
+        else:
+            assert command == "Z", command
+    return found
+
+
+def arc(start, radius, other_radius, _, is_large, sweep, x, y):
+    assert radius == other_radius and not is_large
+    end = complex(x, y)
+    if start == end:
+        return []
+
+    half = (end - start) / 2
+    rise = math.sqrt(radius**2 - abs(half) ** 2) * (1 if sweep else -1)
+    centre = start + half + 1j * half / abs(half) * rise
+    angle = cmath.phase((end - centre) / (start - centre))
+    return [centre + (start - centre) * cmath.rect(1, angle * i / 12) for i in range(1, 13)]
+
+
+class Picture:
+    def __init__(self, file):
+        self.root = xml.etree.ElementTree.parse(file).getroot()
+        shapes = self.root.iterfind("{*}defs/{*}path")
+        self.paths = {shape.get("id"): loops(shape.get("d")) for shape in shapes}
+        self.clips = {
+            f"url(#{clip.get('id')})": [use.get("href")[1:] for use in clip]
+            for clip in self.root.iterfind(".//{*}clipPath")
+        }
+
+    def colour(self, pixel):
+        """The fill of the topmost shape."""
+        inside = {name for name, path in self.paths.items() if is_filled(path, pixel)}
+        top = GROUND
+        for layer in self.root.iterfind("{*}g"):
+            for use in layer.iterfind(".//{*}use"):
+                clip = use.get("clip-path")
+                is_clipped = clip and inside.isdisjoint(self.clips[clip])
+                if use.get("href")[1:] in inside and not is_clipped and layer.get("fill") != "none":
+                    top = layer.get("fill")
+        return top
+
+    def markers(self):
+        """The pixel that each of the report's numbers points to."""
+        for layer in self.root.iterfind("{*}g[@text-anchor]"):
+            labels = layer.findall("{*}text[@fill]")
+            for pin, label in zip(layer.findall("{*}path"), labels, strict=True):
+                x, y = re.fullmatch(r"M(\S+) (\S+)v16", pin.get("d")).groups()
+                for number in label.text.split(","):
+                    yield number, complex(float(x), float(y))
+
+
+def is_filled(path, pixel):
+    return sum(turns(loop, pixel) for loop in path) != 0
+
+
+def check(plan):
+    pieces = [
+        dict(name=f"P{i}", motion=motion, height=1, outline=[[p.real, p.imag] for p in outline])
+        for i, (motion, outline) in enumerate(plan)
+    ]
+    for name, contents in ("plan.json", {"pieces": pieces}), ("rules.json", RULES):
+        with open(name, "w") as file:
+            json.dump(contents, file)
+
+    command = [os.environ["PROGRAM"], "plan.json", "rules.json", "--svg", "plan.svg"]
+    run = subprocess.run(command, capture_output=True, text=True)
+    assert run.returncode == 1, run.stderr
+    picture = Picture("plan.svg")
+
+    # One edge gives the scale and the origin. North has to be up.
+    (a, b, *_), (a_pixel, b_pixel, *_) = plan[0][1], picture.paths["piece0"][0]
+    scale = abs(b_pixel - a_pixel) / abs(b - a)
+
+    def on_plan(pixel):
+        return a + (pixel - a_pixel).conjugate() / scale
+
+    _, _, width, height = map(float, picture.root.get("viewBox").split())
+    for path in picture.paths.values():
+        assert all(0 < p.real < width and 0 < p.imag < height for loop in path for p in loop)
+
+    seen = collections.Counter()
+    for x, y in itertools.product(range(0, int(width), 18), range(0, int(height), 18)):
+        pixel = complex(x + 0.123, y + 0.456)
+        if expected := right_colour(plan, on_plan(pixel)):
+            assert picture.colour(pixel) == expected, (on_plan(pixel), expected)
+            seen[expected] += 1
+    assert len(seen) == 5 and min(seen.values()) > 30, seen
+
+    places = re.findall(r"^  (\d+)\. .* at \((.*), (.*)\)$", run.stdout, re.MULTILINE)
+    markers = dict(picture.markers())
+    assert len(markers) == len(places) > 0
+    for number, x, y in places:
+        assert abs(on_plan(markers[number]) - complex(float(x), float(y))) < 0.005, number
+
+
+# Reversing the plan swaps the first and second piece of each pair, and each outline's direction.
+check(PLAN)
+turn, shift = cmath.rect(1, math.radians(37.3)), 5e5 - 4e6j
+check([(motion, [p * turn + shift for p in outline[::-1]]) for motion, outline in PLAN[::-1]])
