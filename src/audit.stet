@@ -1,7 +1,7 @@
 // Judges a plan against the table.
 import ./bounds { Bounds }
-import ./outlines { Gap, Outline, edge_end, keep_gap }
-import ./rulebook { ClearanceRule, Kind, Rulebook, Sharing, fits, says }
+import ./outlines { Gap, Outline, edge_end, is_distance, keep_gap }
+import ./rulebook { ClearanceRule, Kind, Rulebook, Sharing, fits, forbids, says }
 import ./segments { Point, cross, crosses, distance_formula, dot }
 
 part proofs/audit, proofs/motion
@@ -59,6 +59,63 @@ pub spec fn is_covered(book: Rulebook, kind: Kind) -> Bool {
   any row in book.clearances { fits(kind, row.pieces) }
 }
 
+// Whether `zone` is the row with the largest clearance for this kind, or none if it has no row.
+pub spec fn is_zone(zone: ClearanceRule?, book: Rulebook, kind: Kind) -> Bool {
+  match zone {
+    none => not is_covered(book, kind)
+    some(chosen) => book.clearances.has(chosen)
+      and fits(kind, chosen.pieces)
+      and every row in book.clearances {
+        if fits(kind, row.pieces) { row.clearance <= chosen.clearance }
+      }
+  }
+}
+
+pub spec fn stands_in_zone(book: Rulebook, intruder: Piece, owner: Piece) -> Bool {
+  any row in book.clearances {
+    fits(owner.kind, row.pieces)
+      and not keep_gap(intruder.outline, owner.outline, row.clearance - 1500)
+  }
+}
+
+pub spec fn zones_overlap(book: Rulebook, a: Piece, b: Piece) -> Bool {
+  any a_row in book.clearances {
+    any b_row in book.clearances {
+      fits(a.kind, a_row.pieces)
+        and fits(b.kind, b_row.pieces)
+        and not keep_gap(a.outline, b.outline, a_row.clearance + b_row.clearance - 1500)
+    }
+  }
+}
+
+// Whether the list has each breach between two pieces once, and nothing else.
+pub spec fn are_breaches(list: [Breach], book: Rulebook, a: Piece, b: Piece) -> Bool {
+  opaque
+  touch = not keep_gap(a.outline, b.outline, 1501)
+  overlap = zones_overlap(book, a, b)
+  is_banned = says(book, false, a.kind, b.kind)
+  is_allowed = says(book, true, a.kind, b.kind)
+  list.count(breach => breach is :contact) == once_if(touch)
+    and list.count(breach => breach is :first_intrudes)
+      == once_if(not touch and stands_in_zone(book, a, b))
+    and list.count(breach => breach is :second_intrudes)
+      == once_if(not touch and stands_in_zone(book, b, a))
+    and list.count(breach => breach is :uncovered_overlap)
+      == once_if(overlap and not is_banned and not is_allowed)
+    and list.count(breach => breach is :forbidden_overlap(_)) == once_if(overlap and is_banned)
+    and every breach in list {
+      if breach is :forbidden_overlap(rule) { forbids(book, rule, a.kind, b.kind) }
+    }
+}
+
+pub spec fn once_if(condition: Bool) -> Int {
+  if condition { 1 } else { 0 }
+}
+
+pub spec fn comes_before(a: Conflict, b: Conflict) -> Bool {
+  a.first < b.first or (a.first == b.first and a.second < b.second)
+}
+
 pub spec fn lists(conflicts: [Conflict], first: Int, second: Int) -> Bool {
   any conflict in conflicts { conflict.first == first and conflict.second == second }
 }
@@ -75,6 +132,22 @@ pub fn audit(pieces: [Piece], book: Rulebook) -> Audit {
     conflict.first < conflict.second < pieces.size and conflict.breaches.size > 0
   }
 
+  // Each is listed once, in the plan's order, with its gap and just the breaches that it has.
+  claim every j in 0..result.conflicts.size {
+    every i in 0..j { comes_before(result.conflicts[i], result.conflicts[j]) }
+  }
+
+  claim every conflict in result.conflicts {
+    is_distance(
+      conflict.gap.length,
+      pieces[conflict.first].outline,
+      pieces[conflict.second].outline,
+    ) and are_breaches(conflict.breaches, book, pieces[conflict.first], pieces[conflict.second])
+  }
+
+  claim result.zones.size == pieces.size
+    and every i, piece in pieces { is_zone(result.zones[i], book, piece.kind) }
+
   // A plan passes just when the table covers every piece and every pair is legal.
   claim result.passes()
     == ((every piece in pieces { is_covered(book, piece.kind) }) and every j in 0..pieces.size {
@@ -84,6 +157,10 @@ pub fn audit(pieces: [Piece], book: Rulebook) -> Audit {
   sites = pieces.map(piece => survey(piece, book))
   var conflicts = List<Conflict>()
   for first, a in pieces {
+    invariant is_in_order(conflicts) and every conflict in conflicts {
+      conflict.first < first and is_sound(conflict, pieces, book)
+    }
+
     invariant every j in 0..pieces.size {
       every i in 0..min(j, first) {
         get_along(book, pieces[i], pieces[j]) or lists(conflicts, i, j)
@@ -91,8 +168,9 @@ pub fn audit(pieces: [Piece], book: Rulebook) -> Audit {
     }
 
     for second in first + 1..pieces.size {
-      invariant every conflict in conflicts {
-        conflict.first <= first and is_sound(conflict, pieces, book)
+      invariant is_in_order(conflicts) and every conflict in conflicts {
+        (conflict.first < first or (conflict.first == first and conflict.second < second))
+          and is_sound(conflict, pieces, book)
       }
 
       invariant every j in 0..pieces.size {
@@ -129,7 +207,11 @@ fn compare(a: Piece, a_site: Site, b: Piece, b_site: Site, book: Rulebook) -> (G
   proved require describes(a_site, a, book), describes(b_site, b, book)
 
   claim (result is none) == get_along(book, a, b)
-  claim if result is some((_, breaches)) { breaches.size > 0 }
+  claim if result is some((gap, breaches)) {
+    is_distance(gap.length, a.outline, b.outline)
+      and breaches.size > 0
+      and are_breaches(breaches, book, a, b)
+  }
 
   a_clearance = a_site.zone?.clearance
   b_clearance = b_site.zone?.clearance
@@ -143,6 +225,7 @@ fn compare(a: Piece, a_site: Site, b: Piece, b_site: Site, book: Rulebook) -> (G
 
   gap = outlines.gap(a.outline, b.outline)
   proof length_decides(a.outline, b.outline, gap.length)
+  proof zones_decide(book, a, b, a_site.zone, b_site.zone, gap.length)
   breaches = judge(gap.length, a_clearance, b_clearance, book.sharing_for(a.kind, b.kind))
   if breaches.is_empty() { none } else { (gap, breaches) }
 }

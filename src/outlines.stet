@@ -53,14 +53,18 @@ pub spec fn keep_gap(a: Outline, b: Outline, least: Int) -> Bool {
   least <= 0 or are_apart(a, b, (least + 99) / 100 * 100 - 50)
 }
 
+// Whether `length` is the distance between the outlines, to the nearest 0.1 mm.
+pub spec fn is_distance(length: Int, a: Outline, b: Outline) -> Bool {
+  length >= 0
+    and length % 100 == 0
+    and (length == 0 or are_apart(a, b, length - 50))
+    and not are_apart(a, b, length + 50)
+}
+
 pub fn gap(first: Outline, second: Outline) -> Gap {
   claim never panics
   claim terminates
-
-  // The length is the distance between the outlines, to the nearest 0.1 mm.
-  claim result.length >= 0 and result.length % 100 == 0
-  claim result.length == 0 or are_apart(first, second, result.length - 50)
-  claim not are_apart(first, second, result.length + 50)
+  claim is_distance(result.length, first, second)
 
   if shared_point(first, second) is some(point) {
     return Gap { length: 0, start: point, end: point }

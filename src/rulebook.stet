@@ -29,6 +29,13 @@ pub spec fn is_about(rule: SharingRule, a: Kind, b: Kind) -> Bool {
   (fits(a, rule.first) and fits(b, rule.second)) or (fits(b, rule.first) and fits(a, rule.second))
 }
 
+// Whether a row with this name forbids the two kinds to share ground.
+pub spec fn forbids(book: Rulebook, name: Str, a: Kind, b: Kind) -> Bool {
+  any rule in book.sharing {
+    rule.name == name and not rule.allow and is_about(rule, a, b)
+  }
+}
+
 pub fn Selector.matches(self, kind: Kind) -> Bool {
   claim result == fits(kind, self)
 
@@ -58,11 +65,7 @@ pub fn Rulebook.clearance_rule(self, kind: Kind) -> ClearanceRule? {
 pub fn Rulebook.sharing_for(self, a: Kind, b: Kind) -> Sharing {
   claim (result is :allowed) == (says(self, true, a, b) and not says(self, false, a, b))
   claim (result is :forbidden(_)) == says(self, false, a, b)
-  claim if result is :forbidden(name) {
-    any rule in @sharing {
-      rule.name == name and not rule.allow and is_about(rule, a, b)
-    }
-  }
+  claim if result is :forbidden(name) { forbids(self, name, a, b) }
 
   if @sharing.first_where(rule => not rule.allow and rule.covers(a, b)) is some(ban) {
     return :forbidden(ban.name)
