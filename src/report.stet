@@ -1,6 +1,6 @@
 // Puts an audit into words.
 import json { quote }
-import ./audit { Audit, Breach, Piece }
+import ./audit { Audit, Breach, Conflict, Piece }
 import ./outlines { Gap }
 import ./rulebook { ClearanceRule, Kind }
 import ./segments { Point }
@@ -8,8 +8,76 @@ import ./units { in_metres }
 
 pub data Violation { title: Text, place: Point, detail: Text }
 
+// Whether the violation names the breach's kind, its pieces in their roles, and its rule.
+pub spec fn tells(
+  violation: Violation,
+  breach: Breach,
+  a: Piece,
+  a_zone: ClearanceRule?,
+  b: Piece,
+  b_zone: ClearanceRule?,
+) -> Bool {
+  opaque
+  both = "{quote(a.name)} and {quote(b.name)}"
+  match breach {
+    :contact => violation.title == "Intrusion: {both} touch or overlap"
+    :first_intrudes => tells_intrusion(violation, a, b, b_zone)
+    :second_intrudes => tells_intrusion(violation, b, a, a_zone)
+    :forbidden_overlap(rule) => violation.title == "Forbidden overlap: the zones of {both}"
+      and violation.detail.starts_with("Rule {quote(rule)} ")
+    :uncovered_overlap => violation.title == "Uncovered overlap: the zones of {both}"
+      and violation.detail.starts_with("No sharing rule ")
+  }
+}
+
+pub spec fn tells_intrusion(
+  violation: Violation,
+  intruder: Piece,
+  owner: Piece,
+  zone: ClearanceRule?,
+) -> Bool {
+  violation.title == "Intrusion: {quote(intruder.name)} stands in the zone of {quote(owner.name)}"
+    and zone is some(rule)
+    and violation.detail.starts_with("Rule {quote(rule.name)} ")
+}
+
+pub spec fn tells_all(
+  list: [Violation],
+  conflict: Conflict,
+  pieces: [Piece],
+  zones: [ClearanceRule?],
+) -> Bool {
+  (i, j) = (conflict.first, conflict.second)
+  i < j < pieces.size and j < zones.size and every breach in conflict.breaches {
+    any violation in list {
+      tells(violation, breach, pieces[i], zones[i], pieces[j], zones[j])
+    }
+  }
+}
+
 // Lists the pieces that have no clearance, and then each breach, in the plan's order.
 pub fn violations(pieces: [Piece], found: Audit) -> List<Violation> {
+  proved require found.zones.size == pieces.size
+  proved require every conflict in found.conflicts {
+    conflict.first < conflict.second < pieces.size
+  }
+
+  // All that the audit found is listed.
+  claim every i, piece in pieces {
+    if found.zones[i] is none {
+      any violation in result {
+        violation.title == "No clearance: {quote(piece.name)} has no zone"
+      }
+    }
+  }
+
+  claim every conflict in found.conflicts { tells_all(result, conflict, pieces, found.zones) }
+
+  // And nothing else is.
+  claim result.size
+    == found.zones.count(zone => zone is none)
+      + found.conflicts.sum(conflict => conflict.breaches.size)
+
   var list = List<Violation>()
   for i, piece in pieces {
     if found.zones[i] is none { list.push(missing_clearance(piece)) }
@@ -25,6 +93,9 @@ pub fn violations(pieces: [Piece], found: Audit) -> List<Violation> {
 }
 
 pub fn write(pieces: [Piece], found: Audit, listed: [Violation]) -> Text {
+  claim every i, violation in listed { result.contains(entry(i + 1, violation)) }
+  claim result.ends_with("{verdict(found, listed)}\n")
+
   var text = ""
   if not pieces.is_empty() { text.add("Clearances\n") }
   for i, piece in pieces {
@@ -38,16 +109,19 @@ pub fn write(pieces: [Piece], found: Audit, listed: [Violation]) -> Text {
   }
 
   if not listed.is_empty() { text.add("\nViolations\n") }
-  for i, violation in listed {
-    text.add("  {i + 1}. {violation.title} at {violation.place.in_metres()}\n")
-    text.add("     {violation.detail}\n")
-  }
+  for i, violation in listed { text.add(entry(i + 1, violation)) }
 
   if not pieces.is_empty() { text.add("\n") }
   text + verdict(found, listed) + "\n"
 }
 
+fn entry(number: Int, violation: Violation) -> Text {
+  "  {number}. {violation.title} at {violation.place.in_metres()}\n     {violation.detail}\n"
+}
+
 pub fn verdict(found: Audit, listed: [Violation]) -> Text {
+  claim result.starts_with(if found.passes() { "PASS: " } else { "FAIL: " })
+
   word = if found.passes() { "PASS" } else { "FAIL" }
   count = listed.size.with_noun("violation", "violations")
   pieces = found.zones.size.with_noun("piece", "pieces")
@@ -70,6 +144,8 @@ fn missing_clearance(piece: Piece) -> Violation {
 }
 
 fn describe(breach: Breach, gap: Gap, first: Party, second: Party) -> Violation {
+  claim tells(result, breach, first.piece, first.zone, second.piece, second.zone)
+
   match breach {
     :contact => Violation {
       title: "Intrusion: {first.name()} and {second.name()} touch or overlap",
