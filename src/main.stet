@@ -38,8 +38,31 @@ fn refuse_to_overwrite(output: cli.File, options: Options) {
   }
 }
 
+fn print_report(text: Str) {
+  claim if succeeds { io.printed() == text.bytes }
+
+  io.with_stdout(add => add(text)) catch e {
+    fail Failure.write_failed("the report is incomplete: {e.text()}")
+  }
+}
+
 // Returns whether the plan passes.
 fn run(options: Options) -> Bool {
+  // What's audited is what was read.
+  claim before audit.audit(pieces, book) {
+    (any input.read_plan(_) returned plan { plan == pieces })
+      and any input.read_rules(_) returned table { table == book }
+  }
+
+  // There's only a verdict once the whole report of that audit is printed.
+  claim if succeeds {
+    any audit.audit(pieces, _) returned found {
+      result == found.passes() and any print_report(text) returned _ {
+        text == report.write(pieces, found, report.violations(pieces, found))
+      }
+    }
+  }
+
   pieces = load(options.plan, input.read_plan)
   book = load(options.rules, input.read_rules)
   if options.svg is some(file) { refuse_to_overwrite(file, options) }
@@ -52,10 +75,7 @@ fn run(options: Options) -> Bool {
     }
   }
 
-  io.with_stdout(add => add(report.write(pieces, found, violations))) catch e {
-    fail Failure.write_failed("the report is incomplete: {e.text()}")
-  }
-
+  print_report(report.write(pieces, found, violations))
   found.passes()
 }
 
@@ -64,6 +84,10 @@ fn report_error(exit_code: u8, message: Str) -> u8 {
 }
 
 fn main() -> u8 {
+  claim if run returned true { result == 0 }
+  claim if run returned false { result == 1 }
+  claim if run failed _ { result == 2 or result == 3 }
+
   options = cli.read<Options>("fallzone") catch e { return cli.report(e) }
   passes = run(options) catch failure {
     return match failure {

@@ -78,6 +78,14 @@ test "--svg draws the plan, and leaves the report as it was" with scenarios {
   })
 }
 
+test "a plan that passes is drawn too" with scenarios {
+  with_tool(() => {
+    write_file("empty", `{"pieces":[]}`)
+    expect run_command("empty rules --svg out").exit_code == 0
+    expect read_file("out") is some(picture) and picture.contains(">PASS: ")
+  })
+}
+
 test "the drawing never replaces an input" with scenarios {
   with_tool(() => {
     name = each("park", "./rules")
@@ -93,6 +101,7 @@ test "the drawing never replaces an input" with scenarios {
 test "a drawing that can't be saved exits with 3" with scenarios {
   with_tool(() => {
     expect run_command("park rules --svg nowhere/out").exit_code == 3
+    expect run_command("park rules --svg park/out").exit_code == 3
   })
 }
 

@@ -29,6 +29,20 @@ echo '{"pieces": []}' > empty.json
 expect_exit 0 "$PROGRAM" empty.json rules.json
 expect_text out PASS
 
+# A report that's lost isn't a pass.
+if [ -w /dev/full ]; then
+  expect_exit 3 sh -c '"$PROGRAM" empty.json rules.json > /dev/full'
+  expect_text err 'the report is incomplete'
+fi
+
+# The drawing doesn't replace an input under another name.
+ln -s park.json soft-link
+ln rules.json hard-link
+expect_exit 2 "$PROGRAM" park.json rules.json --svg soft-link
+expect_exit 2 "$PROGRAM" park.json rules.json --svg hard-link
+cmp "$examples/park.json" park.json
+cmp "$examples/rules.json" rules.json
+
 expect_exit 2 "$PROGRAM" missing rules.json
 expect_text err 'no such file or folder'
 
