@@ -29,3 +29,42 @@ pub spec fn edges_keep(a: Point, b: Point, c: Point, d: Point, square: Int) -> B
     if is_on_both(at) { square * at.whole * at.whole <= squared_span(a, b, c, d, at) }
   }
 }
+
+// 1 if the edge passes upward to the east of the point, and -1 if it passes downward there.
+pub spec fn passes_east(point: Point, start: Point, end: Point) -> Int {
+  // Where the edge is level with the point, it's `lead / rise` to the east of it.
+  rise = end.y - start.y
+  lead = (start.x - point.x) * rise + (point.y - start.y) * (end.x - start.x)
+  if start.y <= point.y < end.y and lead > 0 { return 1 }
+  if end.y <= point.y < start.y and lead < 0 { return -1 }
+  0
+}
+
+pub spec fn after(outline: [Point], corner: Int) -> Point {
+  require 0 <= corner < outline.size
+
+  outline[(corner + 1) % outline.size]
+}
+
+// Whether the outline's winding number around the point is 0.
+pub spec fn is_outside(point: Point, outline: [Point]) -> Bool {
+  passes_before(point, outline, outline.size) == 0
+}
+
+pub spec fn passes_before(point: Point, outline: [Point], edge: Int) -> Int {
+  if edge <= 0 or edge > outline.size { return 0 }
+  passes_before(point, outline, edge - 1)
+    + passes_east(point, outline[edge - 1], after(outline, edge - 1))
+}
+
+// Whether two shapes are at least `distance` apart: their edges are that far apart everywhere, and
+// no corner of either is inside the other.
+pub spec fn stay_apart(a: [Point], b: [Point], distance: Int) -> Bool {
+  (every corner in a { is_outside(corner, b) })
+    and (every corner in b { is_outside(corner, a) })
+    and every i in 0..a.size {
+      every j in 0..b.size {
+        edges_keep(a[i], after(a, i), b[j], after(b, j), distance * distance)
+      }
+    }
+}

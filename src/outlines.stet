@@ -1,13 +1,13 @@
 // The gap between two pieces. A zone is all the ground within a clearance of its outline, so two
 // zones overlap just when this gap is less than their clearances added up. No zone has to be built
 // as a shape, and concave outlines and round corners need no special care.
-import ./geometry { Spots, edges_keep, is_on_both, offset, squared_span }
+import ./geometry { Spots, after, edges_keep, is_on_both, offset, passes_before, squared_span }
 import ./segments {
   Point, cross, crosses, distance_formula, dot, scaled_distance, squared_distance,
 }
 import ./units { max_length }
 
-part proofs/edges
+part proofs/edges, proofs/nesting
 
 // A polygon's corners, in order around it in either direction.
 pub type Outline = List<Point> where it.size >= 3
@@ -47,6 +47,7 @@ pub spec fn corners_keep(corners: Outline, edges: Outline, square: Int) -> Bool 
   }
 }
 
+// This and `meet` follow the program's method. `matches_geometry` proves that the method is right.
 pub spec fn are_apart(a: Outline, b: Outline, distance: Int) -> Bool {
   not meet(a, b)
     and corners_keep(a, b, distance * distance)
@@ -70,6 +71,15 @@ pub fn gap(first: Outline, second: Outline) -> Gap {
   claim never panics
   claim terminates
   claim is_distance(result.length, first, second)
+
+  // The shapes are never nearer than that, or further apart, by more than the rounding.
+  claim if result.length > 0 { geometry.stay_apart(first, second, result.length - 50) } by {
+    matches_geometry(first, second, result.length - 50)
+  }
+
+  claim not geometry.stay_apart(first, second, result.length + 50) by {
+    matches_geometry(first, second, result.length + 50)
+  }
 
   if shared_point(first, second) is some(point) {
     return Gap { length: 0, start: point, end: point }
