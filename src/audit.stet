@@ -1,10 +1,11 @@
 // Judges a plan against the table.
 import ./bounds { Bounds }
+import ./geometry
 import ./outlines { Gap, Outline, edge_end, is_distance, keep_gap }
 import ./rulebook { ClearanceRule, Kind, Rulebook, Sharing, fits, forbids, says }
 import ./segments { Point, cross, crosses, distance_formula, dot }
 
-part proofs/audit, proofs/motion
+part proofs/audit, proofs/motion, proofs/safety
 
 // How far a zone may be overlapped and still count as only touched: 1.5 mm. Rounding a rotated
 // plan's corners to the millimetre changes a gap by at most 1.42 mm, so zones that touched still
