@@ -37,9 +37,21 @@ test plan_problem {
   entry(outline: "[[0,0],[1,1],[1,0,5]]") => `line 2: "pieces[0].outline[2][2]": has the wrong number of items`
 }
 
+// A default for one of these would let a plan pass on a guess, or on the wrong file.
+test "a piece needs each of its fields, and a file needs each of its lists" {
+  fields = [("name", `"A"`), ("motion", `"still"`), ("height", "1"), ("outline", square)]
+  missing = each("name", "motion", "height", "outline")
+  rest = fields.filter(((name, _)) => name != missing).map(((name, value)) => "\"{name}\":{value}")
+  expect plan_problem("\{{rest.join(",")}}") == "line 2: \"pieces[0].{missing}\": is needed"
+  expect read_plan("\{}") fails Invalid { message: `line 1: "pieces": is needed` }
+  expect read_rules(`{"clearances":[]}`) fails Invalid { message: `line 1: "sharing": is needed` }
+}
+
 fn outline_problem(outline: Str) -> Text { plan_problem(entry(outline: outline)) }
 
 test outline_problem {
+  "[[0,0],[9,0],[4,0.0015]]"             => `the outline of "Tower" has no area`
+  "[[0,0],[9,0],[4,0.0016]]"             => "none"
   "[[0,0],[1,1],[3,3]]"                  => `the outline of "Tower" has no area`
   "[[1,1],[1,1],[1,1]]"                  => `the outline of "Tower" has no area`
   "[[0,0],[2,2],[2,0],[0,2]]"            => `the outline of "Tower" crosses itself at (1.000, 1.000)`
@@ -157,4 +169,14 @@ test "a slip is refused on either side of a pairing" {
 test "a field that's given twice is refused" {
   expect sharing_problem(`{"name":"S","first":{},"second":{},"allow":false,"allow":true}`)
     == `line 1: "sharing[0].allow": appears twice`
+}
+
+test "no name or motion can be blank, or change how the report is shown" {
+  bad = each("", `\u00a0`, `a\nPASS`, `a\u001b[2J`, `a\u0085`, `a\u202e`)
+  problem = ": can't be blank or contain control characters"
+  expect plan_problem(entry(name: bad)).ends_with("name\"{problem}")
+  expect plan_problem(entry().replace("still", bad)).ends_with("motion\"{problem}")
+  expect clearance_problem(swing_row.replace("C1", bad)).ends_with("name\"{problem}")
+  ban = `{"name":"S1","first":{},"second":{},"allow":false}`
+  expect sharing_problem(ban.replace("S1", bad)).ends_with("name\"{problem}")
 }
