@@ -158,10 +158,6 @@ pub fn audit(pieces: [Piece], book: Rulebook) -> Audit {
   sites = pieces.map(piece => survey(piece, book))
   var conflicts = List<Conflict>()
   for first, a in pieces {
-    invariant is_in_order(conflicts) and every conflict in conflicts {
-      conflict.first < first and is_sound(conflict, pieces, book)
-    }
-
     invariant every j in 0..pieces.size {
       every i in 0..min(j, first) {
         get_along(book, pieces[i], pieces[j]) or lists(conflicts, i, j)
@@ -172,12 +168,6 @@ pub fn audit(pieces: [Piece], book: Rulebook) -> Audit {
       invariant is_in_order(conflicts) and every conflict in conflicts {
         (conflict.first < first or (conflict.first == first and conflict.second < second))
           and is_sound(conflict, pieces, book)
-      }
-
-      invariant every j in 0..pieces.size {
-        every i in 0..min(j, first) {
-          get_along(book, pieces[i], pieces[j]) or lists(conflicts, i, j)
-        }
       }
 
       // The pairs of `first` that have been compared so far.

@@ -74,7 +74,7 @@ pub fn gap(first: Outline, second: Outline) -> Gap {
 
   // The shapes are never nearer than that, or further apart, by more than the rounding.
   claim if result.length > 0 { geometry.stay_apart(first, second, result.length - 50) } by {
-    matches_geometry(first, second, result.length - 50)
+    matches_geometry(first, second, result.length - 50)  // This gets there from `is_distance`.
   }
 
   claim not geometry.stay_apart(first, second, result.length + 50) by {

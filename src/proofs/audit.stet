@@ -50,8 +50,6 @@ proof fn zones_decide(
       and b_zone is some(b_row)
       and length < a_row.clearance + b_row.clearance - 1500)
 
-  prove outlines.meet(a.outline, b.outline) == outlines.meet(b.outline, a.outline)
-
   length_decides(a.outline, b.outline, length)
   length_decides(b.outline, a.outline, length)
 }

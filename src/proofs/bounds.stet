@@ -152,6 +152,8 @@ proof fn passes_ahead(point: Point, toward: Point, start: Point, end: Point, way
 
   claim outlines.passing(point, toward, start, end)
     == is_left(point, toward, end) - is_left(point, toward, start)
+
+  // All three arrows point away from the wall, so this ties the edge's side to its ends' sides.
   prove cross(point, start, end) * (far(way, toward) - base)
     == cross(point, toward, end) * (far(way, start) - base)
       - cross(point, toward, start) * (far(way, end) - base)

@@ -60,9 +60,6 @@ proof fn lines_do_meet(a: Point, b: Point, c: Point, d: Point) {
   claim cross(c, d, a) - cross(c, d, b) == cross(a, b, d) - cross(a, b, c)
   claim coincide(a, b, c, d, where_lines_meet(a, b, c, d))
   claim squared_span(a, b, c, d, where_lines_meet(a, b, c, d)) == 0
-
-  spec at = where_lines_meet(a, b, c, d)
-  squares_scale(offset(a.x, b.x, c.x, d.x, at), offset(a.y, b.y, c.y, d.y, at), 0, 0, 0)
 }
 
 proof fn spots_keep(a: Point, b: Point, c: Point, d: Point, square: Int, at: Spots) {
@@ -79,7 +76,7 @@ proof fn kept_edges_keep_ends(a: Point, b: Point, c: Point, d: Point, square: In
   prove edges_keep(c, d, a, b, square) by { swap_edges(a, b, c, d, square) }
 
   first_ends_keep(a, b, c, d, square)
-  first_ends_keep(c, d, a, b, square)
+  first_ends_keep(c, d, a, b, square)  // The same goes for the other edge's ends.
 }
 
 proof fn swap_edges(a: Point, b: Point, c: Point, d: Point, square: Int) {
@@ -102,12 +99,11 @@ proof fn first_ends_keep(a: Point, b: Point, c: Point, d: Point, square: Int) {
   spec whole = max(dot(c, d, d), 1)
   spec near_a = Spots { first: 0, second: min(max(dot(c, d, a), 0), whole), whole }
   spec near_b = Spots { first: whole, second: min(max(dot(c, d, b), 0), whole), whole }
+  segments.something_is_that_near(a, c, d)  // That spot is `near_a`.
+  segments.something_is_that_near(b, c, d)  // And this one is `near_b`.
   spots_keep(a, b, c, d, square, near_a)
   spots_keep(a, b, c, d, square, near_b)
-  spans_from_ends(a, b, c, d, near_a.second, whole)
   spans_from_ends(a, b, c, d, near_b.second, whole)
-  segments.something_is_that_near(a, c, d)
-  segments.something_is_that_near(b, c, d)
   cancel_square(square, distance_formula(a, c, d) + 1, whole)
   cancel_square(square, distance_formula(b, c, d) + 1, whole)
 }
@@ -149,7 +145,6 @@ proof fn end_keeps(point: Point, start: Point, end: Point, square: Int, part: In
   claim square * whole * whole <= scaled_distance(point, start, end, part, whole)
 
   segments.nothing_is_nearer(point, start, end, part, whole)
-  cancel_square(square, distance_formula(point, start, end), whole)
 }
 
 // Two spots that are both midway can slide toward where the lines meet, or along them if they're
@@ -193,8 +188,6 @@ proof fn goal_is_beyond_an_end(a: Point, b: Point, c: Point, d: Point) {
   require not crosses(a, b, c, d)
 
   claim is_beyond_an_end(slide_goal(a, b, c, d)) and coincide(a, b, c, d, slide_goal(a, b, c, d))
-
-  lines_do_meet(a, b, c, d)
 }
 
 // The weights of the spots and of their goal, partway through a slide.
@@ -249,31 +242,6 @@ proof fn mixing_scales_span(
   claim squared_span(a, b, c, d, mixed(at, goal, mix))
     == mix.keep * mix.keep * squared_span(a, b, c, d, at)
   claim squared_span(a, b, c, d, at) >= 0
-
-  spec end = mixed(at, goal, mix)
-  offsets_mix(a.x, b.x, c.x, d.x, at, goal, mix)
-  offsets_mix(a.y, b.y, c.y, d.y, at, goal, mix)
-  squares_scale(
-    offset(a.x, b.x, c.x, d.x, end),
-    offset(a.y, b.y, c.y, d.y, end),
-    offset(a.x, b.x, c.x, d.x, at),
-    offset(a.y, b.y, c.y, d.y, at),
-    mix.keep,
-  )
-}
-
-proof fn offsets_mix(a: Int, b: Int, c: Int, d: Int, at: Spots, goal: Spots, mix: Mix) {
-  require offset(a, b, c, d, goal) == 0
-
-  claim offset(a, b, c, d, mixed(at, goal, mix)) == mix.keep * offset(a, b, c, d, at)
-
-  multiply_both_sides(offset(a, b, c, d, goal), 0, mix.add)
-}
-
-proof fn squares_scale(x2: Int, y2: Int, x: Int, y: Int, factor: Int) {
-  require x2 == factor * x, y2 == factor * y
-
-  claim x2 * x2 + y2 * y2 == factor * factor * (x * x + y * y) and x * x + y * y >= 0
 }
 
 proof fn unscale(square: Int, whole: Int, keep: Int, new_whole: Int, span: Int) {

@@ -70,6 +70,8 @@ proof fn keeps_apart(m: Motion, a: Outline, b: Outline, a2: Outline, b2: Outline
   } by {
     keeps_products(m, a[i], edge_end(a, i), b[j], a2[i], edge_end(a2, i), b2[j])
     keeps_products(m, a[i], edge_end(a, i), edge_end(b, j), a2[i], edge_end(a2, i), edge_end(b2, j))
+
+    // And the same from the other edge.
     keeps_products(m, b[j], edge_end(b, j), a[i], b2[j], edge_end(b2, j), a2[i])
 
     // This one follows from those three, but it's the fourth side that `crosses` tests.

@@ -13,7 +13,7 @@ pub proof fn matches_geometry(a: Outline, b: Outline, distance: Int) {
   if all_edges_keep(a, b, square) {
     swap_outlines(a, b, square)
     first_corner_decides(a, b, square)
-    first_corner_decides(b, a, square)
+    first_corner_decides(b, a, square)  // Either outline could be the inner one.
   }
 }
 
@@ -83,7 +83,6 @@ proof fn corners_agree(a: Outline, b: Outline, square: Int, i: Int) {
 
   if i > 0 {
     corners_agree(a, b, square, i - 1)
-    prove after(a, i - 1) == a[i]
     ends_agree(a[i - 1], a[i], b, square)
   }
 }
@@ -121,11 +120,6 @@ proof fn passes_both(a: Point, b: Point, c: Point, d: Point, square: Int) {
   claim passes(ray, arrow(a, c), arrow(a, d)) == passes(ray, arrow(b, c), arrow(b, d))
 
   kept_edges_miss(a, b, c, d, square)
-  lines_do_meet(a, b, c, d)
-  prove wedge(ray, arrow(a, c)) == cross(a, b, c) and wedge(ray, arrow(b, c)) == cross(a, b, c)
-  prove wedge(ray, arrow(a, d)) == cross(a, b, d) and wedge(ray, arrow(b, d)) == cross(a, b, d)
-  prove wedge(arrow(a, c), arrow(a, d)) == cross(c, d, a)
-  prove wedge(arrow(b, c), arrow(b, d)) == cross(c, d, b)
 }
 
 spec data Arrow { x: Int, y: Int }
@@ -154,10 +148,8 @@ proof fn stays_off(start: Point, end: Point, outline: Outline, square: Int) {
   } by {
     first_ends_keep(start, end, outline[j], after(outline, j), square)
     distant_point_misses(start, outline[j], after(outline, j))
-    distant_point_misses(end, outline[j], after(outline, j))
+    distant_point_misses(end, outline[j], after(outline, j))  // The same goes for this end.
   }
-
-  prove misses(arrow(start, outline[0]), arrow(start, after(outline, 0)))
 }
 
 proof fn distant_point_misses(point: Point, start: Point, end: Point) {
@@ -166,9 +158,6 @@ proof fn distant_point_misses(point: Point, start: Point, end: Point) {
   claim misses(arrow(point, start), arrow(point, end))
 
   prove wedge(arrow(point, start), arrow(point, end)) == cross(start, end, point)
-  prove dot(point, start, end) == dot(start, point, point) - dot(start, end, point)
-
-  segments.is_zero_on_segment(point, start, end)
 }
 
 // Like `passing`, for a ray in any direction.
@@ -224,10 +213,7 @@ proof fn rays_differ_by_sector(outline: Outline, point: Point, ray: Arrow, edge:
     arrow(point, outline[edge - 1]),
     arrow(point, after(outline, edge - 1)),
   )
-  if edge > 1 {
-    prove after(outline, edge - 2) == outline[edge - 1]
-    rays_differ_by_sector(outline, point, ray, edge - 1)
-  }
+  if edge > 1 { rays_differ_by_sector(outline, point, ray, edge - 1) }
 }
 
 spec fn east() -> Arrow { Arrow { x: 1, y: 0 } }
@@ -252,21 +238,4 @@ proof fn edge_differs_by_sector(ray: Arrow, u: Arrow, v: Arrow) {
 
   // With this identity, only the signs matter.
   prove wedge(u, v) * ray.y == wedge(ray, v) * u.y - wedge(ray, u) * v.y
-
-  signs_multiply(wedge(u, v), ray.y)
-  signs_multiply(wedge(ray, v), u.y)
-  signs_multiply(wedge(ray, u), v.y)
-  signs_multiply(ray.x, u.y)
-  signs_multiply(ray.y, u.x)
-  signs_multiply(ray.x, v.y)
-  signs_multiply(ray.y, v.x)
-  signs_multiply(u.x, v.y)
-  signs_multiply(u.y, v.x)
-  signs_multiply(u.x, v.x)
-  signs_multiply(u.y, v.y)
-}
-
-proof fn signs_multiply(m: Int, n: Int) {
-  claim (m * n > 0) == ((m > 0 and n > 0) or (m < 0 and n < 0))
-  claim (m * n < 0) == ((m > 0 and n < 0) or (m < 0 and n > 0))
 }

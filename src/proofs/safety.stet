@@ -21,9 +21,7 @@ pub proof fn pass_keeps_ground_clear(
 
   if get_along(book, a, b) {
     prove keep_gap(a.outline, b.outline, max(row.clearance - 1500, 1501))
-    spec kept = (max(row.clearance - 1500, 1501) + 99) / 100 * 100 - 50
     spec promised = max(row.clearance - 1550, 1550)
-    prove promised * promised <= kept * kept
     outlines.matches_geometry(a.outline, b.outline, promised)
   }
 }

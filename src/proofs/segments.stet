@@ -110,19 +110,3 @@ proof fn is_reached(t: Triangle, part: Int, whole: Int) {
 
   claim expanded(t, part, whole) < (height(t) + 1) * whole * whole
 }
-
-// A point is on a segment if it's in line with the ends, and doesn't see both in one direction.
-pub proof fn is_zero_on_segment(point: Point, start: Point, end: Point) {
-  claim if cross(start, end, point) == 0 and dot(start, point, point) <= dot(start, end, point) {
-    distance_formula(point, start, end) == 0
-  }
-
-  pythagoras(point, start, end)
-  flat_triangle(triangle(point, start, end))
-}
-
-proof fn flat_triangle(t: Triangle) {
-  require is_real(t)
-
-  claim if t.across == 0 and t.reach <= t.along { height(t) <= 0 }
-}
