@@ -64,17 +64,33 @@ rotate the plan and round its corners to the millimetre. Rounding corners does r
 little, so it can tip a gap that was already within that rounding of the tolerance's edge.
 
 ## How sure it is
-**Proved,** for every plan and table once they've been read:
-- A plan passes just when the table gives every piece a clearance, no pieces touch, none stands in
-  another's zone, and zones overlap only where a row allows it and none forbids it.
-- The audit finds every pair of pieces that breaks one of those rules, and no other pair.
-- Any rotation or move that takes the corners exactly to whole micrometres leaves the verdict and
-  those pairs as they were.
-- The gap in those rules is the least distance from a corner of one outline to any spot on an edge
-  of the other, rounded as above, or 0 if the outlines are found to cross or nest.
+**Proved,** for every plan and table, in any run that doesn't crash or run out of memory:
+- **Reading.** If a file is accepted, its pieces or rows are the ones that the JSON decoder found in
+  it, with every field kept and every length rounded to the micrometre.
+- **The gap** is the distance between the two shapes, to the nearest 0.1 mm. It's the least distance
+  between any spots on their edges, or 0 if a corner of one is inside the other. That holds for any
+  outline, however concave, by [definitions](src/geometry.stet) that share no code with the program.
+- **The verdict.** A plan passes just when the table gives every piece a clearance, no pieces touch,
+  none stands in another's zone, and zones overlap only where a row allows it and none forbids it.
+  So in a plan that passes, no piece is more than 1.55 mm inside the clearance that any row gives
+  another.
+- **The findings.** The audit finds each breach of those rules once, and nothing else. Each has the
+  right pair, kind, intruder and gap. A forbidden overlap names a row that forbids it, and a zone
+  comes from the row with the largest clearance for its piece.
+- **The report** has an entry for each breach, with its kind, its pieces and any row that it breaks,
+  and one for each piece that has no clearance. It counts no others, and ends with the verdict.
+- **The exit code.** Once the command line is accepted, the code is 0 for a pass or 1 for a fail
+  only after that audit's whole report is printed. Otherwise it's 2 or 3.
+- **Rotating or moving.** Any rotation or move that takes the corners exactly to whole micrometres
+  leaves the verdict and the pairs that are listed as they were.
 
 **Only tested:**
-- That outlines are found to cross or nest just when they do, and that the gap is then the true
-  distance between the shapes. Both are compared with a separate model, on random concave outlines.
+- Opening the files and decoding their JSON, and which files are accepted or refused. That includes
+  finding flat and self-crossing outlines, and that rotating a plan doesn't get it refused.
 - Rotations that need rounding, at every whole degree and right at the tolerance.
-- Each violation's kind, place, rule and wording, the exit codes, reading the files, and the drawing.
+- Each violation's place, the lengths that it prints, the layout of its entry, and the report's list
+  of clearances. Whole runs on random plans and tables are compared with a separate model.
+- The drawing. A script paints it, and checks each spot's colour and each marker's place.
+- That the drawing never replaces an input, and whether an error exits with 2 or with 3.
+- That the program doesn't crash. Measuring a gap is proved not to. Elsewhere, any overflow or bad
+  index that the compiler can't rule out is checked at run time, and ends the run with 101.
