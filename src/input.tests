@@ -1,4 +1,4 @@
-import ./shapes { rectangle }
+import ./shapes { polygon, rectangle, turned }
 
 const square = "[[0,0],[1,0],[1,1],[0,1]]"
 
@@ -71,6 +71,24 @@ test "an outline that crosses itself at a corner is refused" {
 
   expect outline_problem(outline)
     == "the outline of \"Tower\" crosses itself to loop around {place}"
+}
+
+fn problem_with(outline: Outline) -> Text {
+  outline_problem(json.encode(outline.map(p => (F64(p.x) / 1e6, F64(p.y) / 1e6))))
+}
+
+test "an outline that crosses itself by just the tolerance is accepted at every angle" {
+  outline = polygon([(0, 0), (4, 0), (4, 4), (2, -0.0015), (0, 4)])
+  for degrees in 0..360 {
+    expect problem_with(turned(outline, F64(degrees).to_radians(), (0, 0))) == "none"
+  }
+}
+
+test "a sheet that's just as thick as the tolerance is refused at every angle" {
+  for degrees in 0..360 {
+    sheet = turned(rectangle(0, 0, 2, 0.0015), F64(degrees).to_radians(), (0, 0))
+    expect problem_with(sheet) == `the outline of "Tower" has no area`
+  }
 }
 
 const swing_row = `{"name":"C1","motion":"swing","above":1,"up_to":2.5,"clearance":1.8288}`
