@@ -1,3 +1,4 @@
+import math { tau }
 import random
 import ./mazes { cut_ring, listings, spiral, traced }
 import ./shapes { at, in_millimetres, model_turns, polygon, rectangle, turned }
@@ -65,4 +66,37 @@ test is_flat {
   rectangle(0, 0, 9, 0.0016), 1500             => false
   polygon([(4, 0.0015), (0, 0), (9, 0)]), 1500 => true
   polygon([(4, 0.0016), (0, 0), (9, 0)]), 1500 => false
+}
+
+// The outline from each of its corners, in each direction, each at an angle and a place of its own.
+fn placements(outline: Outline, edit rng: random.Rng) -> List<Outline> {
+  listings(outline)
+    .map(listed => turned(listed, rng.float() * tau, (rng.float() * 1e7, rng.float() * -1e7)))
+}
+
+test "only its depth decides whether a crossing is refused, wherever it's placed" (seed: Int) {
+  var rng = random.new(seed)
+  tenths = rng.between(12, 19)  // of a millimetre
+  depth = F64(tenths) / 1e4
+  (left, right) = (1 + rng.float(), 3 + rng.float())
+  dips: List<List<(F64, F64)>> = [
+    [(left, -depth)],
+    [(right, -depth), (left, -depth)],
+    [(right, 0), (right, -depth), (left, -depth), (left, 0)],  // It crosses at corners.
+  ]
+
+  for dip in dips {
+    outline = [at(0, 4), at(0, 0), at(5, 0), at(5, 4)] + dip.map(((x, y)) => at(x, y))
+    for placed in placements(outline, edit rng) {
+      expect (tangle(placed, 1500) is none) == (tenths <= 15)
+    }
+  }
+}
+
+test "only its width decides whether a sheet is flat, wherever it's placed" (seed: Int) {
+  var rng = random.new(seed)
+  tenths = rng.between(12, 19)  // of a millimetre
+  for placed in placements(rectangle(0, 0, 1 + 9 * rng.float(), F64(tenths) / 1e4), edit rng) {
+    expect is_flat(placed, 1500) == (tenths <= 15)
+  }
 }
