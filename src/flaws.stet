@@ -1,10 +1,15 @@
 // What makes a list of corners unfit to be a piece's outline.
-import ./outlines { Outline, edge_end, turns_around }
+import ./outlines { Outline, edge_end, gap_step, turns_around }
 import ./segments { Point, cross, crosses, squared_distance }
 import ./units { Coordinate }
 
-// Whether every corner is within `margin` of the straight line between the outline's two ends.
-pub fn is_flat(outline: Outline, margin: Int) -> Bool {
+// Lengths count to the nearest 0.1 mm here, as gaps do, so that rotating a plan doesn't tip one
+// that was drawn exactly at the tolerance.
+fn margin_for(tolerance: Int) -> Int { tolerance + gap_step / 2 }
+
+// Whether every corner is within `tolerance` of the straight line between the outline's two ends.
+pub fn is_flat(outline: Outline, tolerance: Int) -> Bool {
+  margin = margin_for(tolerance)
   start = farthest_corner(outline, outline[0])
   end = farthest_corner(outline, start)
   outline.all(corner => is_near(corner, start, end, margin))
@@ -19,10 +24,11 @@ pub type Tangle =
   | crossing(Point)    // Two edges pass through each other here.
   | stray_loop(Point)  // The outline goes around this point twice, or the wrong way.
 
-// Finds where an outline crosses itself by more than `margin`, as it does if its corners are listed
-// out of order. Edges that just touch are let be, since rounding a rotated plan's corners can make
-// those cross.
-pub fn tangle(listed: Outline, margin: Int) -> Tangle? {
+// Finds where an outline crosses itself by more than `tolerance`, as it does if its corners are
+// listed out of order. Edges that just touch are let be, since rounding a rotated plan's corners
+// can make those cross.
+pub fn tangle(listed: Outline, tolerance: Int) -> Tangle? {
+  margin = margin_for(tolerance)
   outline = try without_repeats(listed)
   var touches_itself = false
   for i, a in outline {

@@ -14,7 +14,7 @@ pub type Outline = List<Point> where it.size >= 3
 
 // Gaps are rounded to 0.1 mm, so that noise in the last digits of a rotated plan's corners doesn't
 // tip a gap that was drawn exactly at a limit.
-const gap_step = 100
+pub const gap_step = 100
 
 // The shortest line from one outline to another. Its length is 0 if they share any ground.
 pub data Gap { length: Int, start: Point, end: Point }
