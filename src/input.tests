@@ -91,6 +91,13 @@ test "a sheet that's just as thick as the tolerance is refused at every angle" {
   }
 }
 
+test "a sheet that's 2 mm thick is accepted at every angle, though its ends are thinner" {
+  sheet = polygon([(0, 0), (9, 0), (3, 0.002), (0, 0.001)])
+  for degrees in 0..360 {
+    expect problem_with(turned(sheet, F64(degrees).to_radians(), (0, 0))) == "none"
+  }
+}
+
 const swing_row = `{"name":"C1","motion":"swing","above":1,"up_to":2.5,"clearance":1.8288}`
 
 fn rules_of(clearances: Str, sharing: Str) -> Text {
