@@ -93,10 +93,25 @@ test "only its depth decides whether a crossing is refused, wherever it's placed
   }
 }
 
+// A sheet with a straight back, an uneven face, and ends that may be square or pointed.
+fn random_sheet(width: F64, edit rng: random.Rng) -> Outline {
+  length = rng.between(1, 9)
+  widest = rng.below(length + 1)
+  var corners: List<Point> = [at(0, 0), at(F64(length), 0)]
+  corners.push(at(F64(length + rng.below(2)), width * rng.float()))
+  for x in reverse 0..=length {
+    corners.push(at(F64(x), if x == widest { width } else { width * F64(rng.below(5)) / 4 }))
+  }
+
+  corners.push(at(F64(-rng.below(2)), width * rng.float()))
+  corners
+}
+
 test "only its width decides whether a sheet is flat, wherever it's placed" (seed: Int) {
   var rng = random.new(seed)
   tenths = rng.between(12, 19)  // of a millimetre
-  for placed in placements(rectangle(0, 0, 1 + 9 * rng.float(), F64(tenths) / 1e4), edit rng) {
-    expect is_flat(placed, 1500) == (tenths <= 15)
+  width = F64(tenths) / 1e4
+  for sheet in [rectangle(0, 0, 1 + 9 * rng.float(), width), random_sheet(width, edit rng)] {
+    for placed in placements(sheet, edit rng) { expect is_flat(placed, 1500) == (tenths <= 15) }
   }
 }
