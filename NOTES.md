@@ -30,7 +30,7 @@
   corners decides.
 - A piece with no clearance has no zone, but is still checked against the other pieces' zones.
 - A plan with no pieces passes.
-- An outline is refused if it's within 1.5 mm of the straight line between its two ends, or crosses
+- An outline is refused if it fits in a straight strip that's 1.5 mm wide, or crosses
   itself by more than that, even at a corner. Going around the same ground twice counts as crossing.
   Repeated corners, a closing corner and edges that touch are accepted.
 - Pieces need distinct names, and so do rules. Names and motions are compared exactly, and can't be

@@ -7,17 +7,38 @@ import ./units { Coordinate }
 // that was drawn exactly at the tolerance.
 fn margin_for(tolerance: Int) -> Int { tolerance + gap_step / 2 }
 
-// Whether every corner is within `tolerance` of the straight line between the outline's two ends.
+// Whether the outline fits in a straight strip that's `tolerance` wide.
 pub fn is_flat(outline: Outline, tolerance: Int) -> Bool {
-  margin = margin_for(tolerance)
-  start = farthest_corner(outline, outline[0])
-  end = farthest_corner(outline, start)
-  outline.all(corner => is_near(corner, start, end, margin))
+  margin = F64(margin_for(tolerance))
+  corners = outline.sorted_by(corner => (corner.x, corner.y))
+
+  // The narrowest strip has an edge of the convex hull on one side.
+  for side in [hull_side(corners), hull_side(corners.reversed())] {
+    for i in 1..side.size {
+      (start, end) = (side[i - 1], side[i])
+      limit = margin * length(start, end)
+      if corners.all(corner => F64(cross(start, end, corner)) <= limit) { return true }
+    }
+  }
+
+  false
 }
 
-fn farthest_corner(outline: Outline, from: Point) -> Point {
-  outline.max_by(corner => segments.dot(from, corner, corner)) else panic("an outline has corners")
+// The convex hull of sorted corners, counterclockwise from the first as far as the last.
+fn hull_side(corners: [Point]) -> List<Point> {
+  var side = List<Point>()
+  for corner in corners {
+    while side.size >= 2 and cross(side[side.size - 2], side[side.size - 1], corner) <= 0 {
+      _ = side.pop()
+    }
+
+    side.push(corner)
+  }
+
+  side
 }
+
+fn length(start: Point, end: Point) -> F64 { F64(end.x - start.x).hypot(F64(end.y - start.y)) }
 
 // The ways to see that an outline crosses itself.
 pub type Tangle =
@@ -113,10 +134,9 @@ fn points_beside(start: Point, end: Point, distance: Int) -> List<Point> {
   if start == end { return [] }
 
   middle = segments.between(start, end, 1, 2)
-  length = F64(end.x - start.x).hypot(F64(end.y - start.y))
-  x = (F64((start.y - end.y) * distance) / length).round().to_int()
+  x = (F64((start.y - end.y) * distance) / length(start, end)).round().to_int()
     else panic("it's within `distance`")
-  y = (F64((end.x - start.x) * distance) / length).round().to_int()
+  y = (F64((end.x - start.x) * distance) / length(start, end)).round().to_int()
     else panic("it's within `distance`")
   [1, -1].filter_map(side => Point {
     x: try Coordinate.of(middle.x + side * x),
