@@ -60,4 +60,23 @@ test "violations at one place share a marker" {
   expect marks.size == 2 and marks[0].text().contains(">1,3<") and marks[1].text().contains(">2<")
 }
 
+// The x of the middle of the label that says `text`.
+fn middle_of(text: Str, picture: Str) -> F64 {
+  line = picture.lines().first_where(line => line.ends_with(">{text}</text>"))
+    else panic("it isn't drawn")
+  line.replace("'", "\"").split('"').get(1)?.to_float() else panic("x is its first attribute")
+}
+
+test "a name at the side of the plan isn't cut off" {
+  kind = Kind { motion: "still", height: 0 }
+  (west, east) = ("Wheelchair-accessible roundabout", "Toddler swings by the east gate")
+  picture = drawn([
+    Piece { name: west, kind, outline: rectangle(0, 0, 2, 2) },
+    Piece { name: east, kind, outline: rectangle(60, 0, 2, 2) },
+  ])
+
+  // Each is at least 200 pixels wide, in a picture of 1,000.
+  expect middle_of(west, picture) >= 100 and middle_of(east, picture) <= 900
+}
+
 expect drawn([]).contains("PASS: 0 violations")
