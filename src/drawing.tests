@@ -1,3 +1,4 @@
+import random
 import ./audit { Breach }
 import ./outlines { Gap }
 import ./rulebook { Kind, Rulebook }
@@ -77,6 +78,30 @@ test "a name at the side of the plan isn't cut off" {
 
   // Each is at least 200 pixels wide, in a picture of 1,000.
   expect middle_of(west, picture) >= 100 and middle_of(east, picture) <= 900
+}
+
+// The label has to be in the picture, and right over its place if it has room to spare.
+fn expect_placed(middle: F64, width: F64, place: F64) {
+  expect width / 2 <= middle <= 1000 - width / 2
+  if width <= place <= 1000 - width { expect middle == place }
+}
+
+test "each name and marker is in the picture, wherever its place is" (seed: Int) {
+  var rng = random.new(seed)
+  view = View { left: 0, top: 0, scale: 1 / F64(metre), height: 0 }
+  x = F64(rng.below(901))
+
+  // About how many pixels each takes in a sans-serif font.
+  (letter, pixels) = each(("n", 8.5), ("N", 10.8), ("滑", 15.0))
+  name = letter.repeat(rng.between(1, 40))
+  outline = polygon([(x - 1, 0), (x + 1, 0), (x, 1)])
+  label = name_label(Piece { name, kind: Kind { motion: "still", height: 0 }, outline }, view)
+  expect_placed(middle_of(name, label.text()), pixels * F64(name.char_count()), x + 50)
+
+  count = rng.between(1, 20)
+  numbers = List.filled_by(count, i => "{i + 1}").join(",")
+  marks = markers(List.filled(count, Violation { title: "", place: at(x, 0), detail: "" }), view)
+  expect_placed(middle_of(numbers, marks[0].text()), 7 * F64(numbers.size), x + 50)
 }
 
 expect drawn([]).contains("PASS: 0 violations")
