@@ -1,5 +1,6 @@
 // Draws an audited plan as SVG, with y pointing up. Nothing here affects the verdict.
 import markup
+import unicode
 import vectors { Vec2, vec2 }
 import ./audit { Audit, Conflict, Piece }
 import ./bounds
@@ -11,7 +12,9 @@ import ./units { metre }
 // In pixels.
 const plan_size = 900.0
 const margin = 50.0
+const picture_width = plan_size + 2 * margin
 const caption_height = 70.0
+const letter_width = 11.0  // This is a generous guess, since the viewer picks the font.
 
 // Maps micrometres to pixels. Viewers have too few digits to be given a map grid's coordinates.
 type View { left: Int, top: Int, scale: F64, height: F64 }
@@ -61,7 +64,7 @@ pub fn draw(pieces: [Piece], found: Audit, violations: [Violation]) -> Text {
     names.push(name_label(piece, view))
   }
 
-  width = number(plan_size + 2 * margin)
+  width = number(picture_width)
   height = number(view.height + 2 * margin + caption_height)
   picture: Html = """
     <svg xmlns="http://www.w3.org/2000/svg" viewBox="0 0 {width} {height}" font-family="sans-serif" font-size="15">
@@ -136,7 +139,8 @@ fn name_label(piece: Piece, view: View) -> Html {
   top = bounds.around(piece.outline).top
   highest = piece.outline.filter(corner => corner.y == top).map(corner => view.pixel(corner))
   at = (highest[0] + highest[highest.size - 1]) / 2
-  "<text x='{number(at.x)}' y='{number(at.y - 14)}'>{piece.name}</text>\n"
+  middle = label_middle(at.x, letter_width * F64(unicode.display_width(piece.name)))
+  "<text x='{number(middle)}' y='{number(at.y - 14)}'>{piece.name}</text>\n"
 }
 
 // Hangs the report's numbers under each place, where they won't hide a small overlap.
@@ -147,15 +151,22 @@ fn markers(violations: [Violation], view: View) -> List<Html> {
     at = view.pixel(place)
     label = here.join(",")
     width = 12 + 8 * F64(label.size)
+    middle = label_middle(at.x, width)
     marks.push("""
       <path d="M{pair(at)}v16" stroke="#991b1b" stroke-width="2"/>
-      <rect x="{number(at.x - width / 2)}" y="{number(at.y + 16)}" width="{number(width)}" height="20" rx="10" fill="#ffffff" stroke="#991b1b"/>
-      <text x="{number(at.x)}" y="{number(at.y + 31)}" font-size="13" fill="#991b1b">{label}</text>
+      <rect x="{number(middle - width / 2)}" y="{number(at.y + 16)}" width="{number(width)}" height="20" rx="10" fill="#ffffff" stroke="#991b1b"/>
+      <text x="{number(middle)}" y="{number(at.y + 31)}" font-size="13" fill="#991b1b">{label}</text>
 
       """)
   }
 
   marks
+}
+
+// Centres a label on `x`, or as near to that as keeps it in the picture.
+fn label_middle(x: F64, width: F64) -> F64 {
+  half = min(width, picture_width) / 2
+  x.clamp(half, picture_width - half)
 }
 
 // The verdict, a key to the colours, and a scale bar whose length is a power of ten.
