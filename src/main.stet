@@ -84,6 +84,7 @@ fn report_error(exit_code: u8, message: Str) -> u8 {
 }
 
 fn main() -> u8 {
+  claim not (cli.read<Options> returned _) or run called
   claim if run returned true { result == 0 }
   claim if run returned false { result == 1 }
   claim if run failed _ { result == 2 or result == 3 }

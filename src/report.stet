@@ -116,11 +116,16 @@ pub fn write(pieces: [Piece], found: Audit, listed: [Violation]) -> Text {
 }
 
 fn entry(number: Int, violation: Violation) -> Text {
+  claim result.contains(violation.title)
+    and result.contains(violation.place.in_metres())
+    and result.contains(violation.detail)
+
   "  {number}. {violation.title} at {violation.place.in_metres()}\n     {violation.detail}\n"
 }
 
 pub fn verdict(found: Audit, listed: [Violation]) -> Text {
   claim result.starts_with(if found.passes() { "PASS: " } else { "FAIL: " })
+  claim result.contains(": {listed.size.with_noun("violation", "violations")} ")
 
   word = if found.passes() { "PASS" } else { "FAIL" }
   count = listed.size.with_noun("violation", "violations")
