@@ -25,3 +25,31 @@ pub proof fn pass_keeps_ground_clear(
     outlines.matches_geometry(a.outline, b.outline, promised)
   }
 }
+
+// In a plan that passes, two pieces that the table doesn't let share ground are as far apart as any
+// two of their rows' clearances added up, less the same 1.55 mm.
+pub proof fn pass_keeps_zones_apart(
+  plan: [Piece],
+  book: Rulebook,
+  first: Size,
+  second: Size,
+  a_row: ClearanceRule,
+  b_row: ClearanceRule,
+) {
+  require first < second < plan.size
+  require book.clearances.has(a_row), fits(plan[first].kind, a_row.pieces)
+  require book.clearances.has(b_row), fits(plan[second].kind, b_row.pieces)
+
+  spec a = plan[first]
+  spec b = plan[second]
+  spec may_share = says(book, true, a.kind, b.kind) and not says(book, false, a.kind, b.kind)
+  spec promised = max(a_row.clearance + b_row.clearance - 1550, 1550)
+  claim if audit(plan, book).passes() and not may_share {
+    geometry.stay_apart(a.outline, b.outline, promised)
+  }
+
+  if get_along(book, a, b) and not may_share {
+    prove keep_gap(a.outline, b.outline, max(a_row.clearance + b_row.clearance - 1500, 1501))
+    outlines.matches_geometry(a.outline, b.outline, promised)
+  }
+}
