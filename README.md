@@ -11,7 +11,8 @@ That prints [examples/park.txt](examples/park.txt), and draws this:
 ![The example park, with its zones and four violations](examples/park.svg)
 
 It exits with 0 if the plan passes, 1 if it fails, 2 for bad input, and 3 if the output can't be
-written. The numbers in the examples are made up, and aren't from any safety standard.
+written. If a pipe's reader leaves early, as `head` may, it stops quietly with 141. The numbers in
+the examples are made up, and aren't from any safety standard.
 
 ## The files
 Both are JSON, with lengths in metres.
@@ -61,7 +62,8 @@ to the micrometre, and each gap is found with exact integers and then rounded to
 **The tolerance is 1.5 mm.** A gap that falls short by no more than that passes, and pieces within
 1.5 mm of each other count as touching. So zones that are drawn just touching still pass after you
 rotate the plan and round its corners to the millimetre. Rounding corners does reshape a plan a
-little, so it can tip a gap that was already within that rounding of the tolerance's edge.
+little, so it can tip a gap that was already within that rounding of the tolerance's edge. If the
+corners are written in full, that's only a gap that falls short by 1.55 mm, give or take 0.002 mm.
 
 ## How sure it is
 **Proved,** for every plan and table, in any run that doesn't crash or run out of memory:
@@ -73,24 +75,27 @@ little, so it can tip a gap that was already within that rounding of the toleran
 - **The verdict.** A plan passes just when the table gives every piece a clearance, no pieces touch,
   none stands in another's zone, and zones overlap only where a row allows it and none forbids it.
   So in a plan that passes, no piece is more than 1.55 mm inside the clearance that any row gives
-  another.
+  another, and zones that mayn't share ground overlap by no more than that.
 - **The findings.** The audit finds each breach of those rules once, and nothing else. Each has the
   right pair, kind, intruder and gap. A forbidden overlap names a row that forbids it, and a zone
   comes from the row with the largest clearance for its piece.
 - **The report** has an entry for each breach, with its kind, its pieces and any row that it breaks,
-  and one for each piece that has no clearance. It counts no others, and ends with the verdict.
+  and one for each piece that has no clearance. It ends with the verdict, which counts just those.
 - **The exit code.** Once the command line is accepted, the code is 0 for a pass or 1 for a fail
-  only after that audit's whole report is printed. Otherwise it's 2 or 3.
+  only after that audit's whole report is printed. Otherwise it's 2 or 3, unless a closed pipe or a
+  signal stops the run.
 - **Rotating or moving.** Any rotation or move that takes the corners exactly to whole micrometres
-  leaves the verdict and the pairs that are listed as they were.
+  leaves the verdict and the pairs that are listed as they were, if both plans are accepted.
 
 **Only tested:**
 - Opening the files and decoding their JSON, and which files are accepted or refused. That includes
   finding flat and self-crossing outlines, and that rotating a plan doesn't get it refused.
 - Rotations that need rounding, at every whole degree and right at the tolerance.
-- Each violation's place, the lengths that it prints, the layout of its entry, and the report's list
-  of clearances. Whole runs on random plans and tables are compared with a separate model.
-- The drawing. A script paints it, and checks each spot's colour and each marker's place.
+- Each violation's place, the lengths that it prints, the layout of its entry, the report's list of
+  clearances, and that the report has nothing else in it. Whole runs on random plans and tables are
+  compared with a separate model, apart from their places.
+- The drawing. A script paints it, and checks each spot's colour and each marker's place. Labels
+  are checked against typical letter widths, and not in a real viewer.
 - That the drawing never replaces an input, and whether an error exits with 2 or with 3.
 - That the program doesn't crash. Measuring a gap is proved not to. Elsewhere, any overflow or bad
   index that the compiler can't rule out is checked at run time, and ends the run with 101.
