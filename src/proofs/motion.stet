@@ -69,6 +69,8 @@ proof fn keeps_apart(m: Motion, a: Outline, b: Outline, a2: Outline, b2: Outline
     }
   } by {
     keeps_products(m, a[i], edge_end(a, i), b[j], a2[i], edge_end(a2, i), b2[j])
+
+    // The same for the far end of the other edge.
     keeps_products(m, a[i], edge_end(a, i), edge_end(b, j), a2[i], edge_end(a2, i), edge_end(b2, j))
 
     // And the same from the other edge.
