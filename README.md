@@ -63,7 +63,7 @@ to the micrometre, and each gap is found with exact integers and then rounded to
 1.5 mm of each other count as touching. So zones that are drawn just touching still pass after you
 rotate the plan and round its corners to the millimetre. Rounding corners does reshape a plan a
 little, so it can tip a gap that was already within that rounding of the tolerance's edge. If the
-corners are written in full, that's only a gap that falls short by 1.55 mm, give or take 0.002 mm.
+corners are written in full, that's only a gap within 0.002 mm of where passing ends.
 
 ## How sure it is
 **Proved,** for every plan and table, in any run that doesn't crash or run out of memory:
