@@ -112,3 +112,94 @@ test "a reader that goes away ends the tool with 141" with scenarios {
     expect process.wait_for_exit(1m) == 141
   })
 }
+
+// Audits stationary pieces, given their names and outlines. Each needs 1 m, and none may share it.
+fn audit_outlines(pieces: [(Str, Str)]) -> CommandResult {
+  entries = pieces.map(
+    ((
+      name,
+      outline,
+    )) => "\{\"name\":\"{name}\",\"motion\":\"stationary\",\"height\":1,\"outline\":{outline}}"
+  )
+  write_file("plan", "\{\"pieces\":[{entries.join(",")}]}")
+  write_file(
+    "table",
+    """
+      \{"clearances":[\{"name":"low","motion":"stationary","clearance":1}],
+      "sharing":[\{"name":"no-sharing","first":\{},"second":\{},"allow":false}]}
+      """,
+  )
+  run_command("plan table --svg out")
+}
+
+test "an outline that only retraces itself gets no verdict" with scenarios {
+  with_tool(() => {
+    plans: List<List<(Str, Str)>> = [
+      [
+        ("Deck", "[[0,0],[10,0],[10,10],[0,10],[0,0],[0,10],[10,10],[10,0]]"),
+        ("Spinner", "[[4,4],[6,4],[6,6],[4,6]]"),
+      ],
+      [
+        (
+          "Deck",
+          "[[102,-36],[94,-42],[100,-50],[100,-50],[94,-42],[102,-36],[108,-44],[100,-50],[108,-44],[102,-36]]",
+        ),
+        ("Spinner", "[[100.8,-44.4],[102.4,-43.2],[101.2,-41.6],[99.6,-42.8]]"),
+      ],
+      [("Rail", "[[0,0],[6,0],[6,4],[6,0]]")],
+      [("Rail", "[[0,0],[4,4],[4,0],[0,4],[4,0],[4,4]]")],  // It crosses itself too.
+    ]
+
+    for plan in plans {
+      expect audit_outlines(plan) == CommandResult {
+        exit_code: 2,
+        stderr: "fallzone: plan: the outline of \"{plan[0].0}\" has no area\n",
+      }
+
+      expect read_file("out") is none
+    }
+  })
+}
+
+test "a rail that sticks out of a deck has a zone" with scenarios {
+  with_tool(() => {
+    expect audit_outlines([
+      ("Deck", "[[0,0],[4,0],[4,2],[8,2],[4,2],[4,4],[0,4]]"),
+      ("Steps", "[[9.5,1],[11,1],[11,3],[9.5,3]]"),
+    ])
+      == CommandResult {
+        exit_code: 1,
+        stdout: """
+          Clearances
+            "Deck" (stationary, 1.000 m high): 1.000 m by rule "low"
+            "Steps" (stationary, 1.000 m high): 1.000 m by rule "low"
+
+          Violations
+            1. Forbidden overlap: the zones of "Deck" and "Steps" at (8.750, 2.000)
+               Rule "no-sharing" forbids it. They are 1.500 m apart and need 2.000 m.
+
+          FAIL: 1 violation among 2 pieces (tolerance 0.0015 m)
+
+          """,
+      }
+  })
+}
+
+test "a piece can stand in a ring that's joined to its hole by a slit" with scenarios {
+  with_tool(() => {
+    expect audit_outlines([
+      ("Ring", "[[0,0],[10,0],[10,10],[0,10],[0,5],[1,5],[1,9],[9,9],[9,1],[1,1],[1,5],[0,5]]"),
+      ("Spinner", "[[4,4],[6,4],[6,6],[4,6]]"),
+    ])
+      == CommandResult {
+        stdout: """
+          Clearances
+            "Ring" (stationary, 1.000 m high): 1.000 m by rule "low"
+            "Spinner" (stationary, 1.000 m high): 1.000 m by rule "low"
+
+          PASS: 0 violations among 2 pieces (tolerance 0.0015 m)
+
+          """,
+      }
+  })
+}
