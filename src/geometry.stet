@@ -68,3 +68,16 @@ pub spec fn stay_apart(a: [Point], b: [Point], distance: Int) -> Bool {
       }
     }
 }
+
+// Whether the outline steps from any corner to another as often as it steps back.
+pub spec fn only_retraces(outline: [Point]) -> Bool {
+  every from: Point {
+    every to: Point {
+      times_stepped(outline, from, to) == times_stepped(outline, to, from)
+    }
+  }
+}
+
+pub spec fn times_stepped(outline: [Point], from: Point, to: Point) -> Int {
+  range_list(0, outline.size).count(i => outline[i] == from and after(outline, i) == to)
+}

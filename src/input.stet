@@ -5,6 +5,7 @@ import scan
 import unicode
 import ./audit { Piece, tolerance }
 import ./flaws
+import ./geometry
 import ./outlines { Outline }
 import ./rulebook { ClearanceRule, Kind, Rulebook, Selector, SharingRule }
 import ./segments { Point }
@@ -45,6 +46,10 @@ pub fn read_plan(source: [u8]) -> List<Piece> {
     result.size == file.pieces.size and every i, entry in file.pieces { is_piece(result[i], entry) }
   }
 
+  claim if succeeds {
+    every piece in result { not geometry.only_retraces(piece.outline) }
+  }
+
   entries = decode<PlanFile>(source).pieces
   check_distinct(entries.map(entry => entry.name), "pieces")
   entries.map(entry => Piece {
@@ -56,6 +61,7 @@ pub fn read_plan(source: [u8]) -> List<Piece> {
 
 fn read_outline(entry: PieceEntry) -> Outline {
   claim if succeeds { is_outline(result, entry.outline) }
+  claim if succeeds { not geometry.only_retraces(result) }
 
   outline: Outline = entry.outline.map(((x, y)) => Point { x: micrometres(x), y: micrometres(y) })
   subject = "the outline of {json.quote(entry.name)}"

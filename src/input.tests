@@ -1,4 +1,7 @@
-import ./shapes { polygon, rectangle, turned }
+import math { tau }
+import random
+import ./mazes { listings }
+import ./shapes { at, in_millimetres, polygon, proper_outline, rectangle, turned }
 
 const square = "[[0,0],[1,0],[1,1],[0,1]]"
 
@@ -96,6 +99,47 @@ test "a sheet that's 2 mm thick is accepted at every angle, though its ends are 
   for degrees in 0..360 {
     expect problem_with(turned(sheet, F64(degrees).to_radians(), (0, 0))) == "none"
   }
+}
+
+// Trips out and back, each from a corner of the earlier ones. On so small a grid they often cross,
+// close loops, repeat a step or stand still.
+fn random_retracing(edit rng: random.Rng) -> Outline {
+  var corners: List<Point> = [at(0, 0)]
+  for _ in 0..rng.between(2, 5) {
+    from = rng.below(corners.size)
+    out = List.filled_by(rng.between(1, 4), _ => at(F64(rng.below(3)), F64(rng.below(3))))
+    corners = corners[..from + 1] + out + out.reversed()[1..] + corners[from..]
+  }
+
+  corners
+}
+
+test "any outline that only retraces itself is refused, wherever it starts and is placed" (
+  seed: Int,
+) {
+  var rng = random.new(seed)
+  for listed in listings(random_retracing(edit rng)) {
+    placed = turned(listed, rng.float() * tau, (rng.float() * 1e7, rng.float() * -1e7))
+    for outline in [listed, placed, in_millimetres(placed)] {
+      expect problem_with(outline) == `the outline of "Tower" has no area`
+    }
+  }
+}
+
+test "an outline that retraces some of its way and still goes around is accepted" (seed: Int) {
+  var rng = random.new(seed)
+  outline = proper_outline(edit rng, 10)
+
+  // If it goes all the way around and back first, it takes each step both ways, but not as often.
+  out = (outline + [outline[0]])[..rng.between(2, outline.size + 1)]
+  for listed in listings(out + out.reversed() + outline) { expect problem_with(listed) == "none" }
+}
+
+test "the way back is compared with the way out to the micrometre" {
+  expect outline_problem("[[0,0],[6,0],[6,4],[6.0000004,0]]")
+    == `the outline of "Tower" has no area`
+  expect outline_problem("[[0,0],[6,0],[6,4],[6.000001,0]]") == "none"
+  expect outline_problem("[[0,0],[6,0],[6,4],[6,0],[3,0]]") == "none"
 }
 
 const swing_row = `{"name":"C1","motion":"swing","above":1,"up_to":2.5,"clearance":1.8288}`

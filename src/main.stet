@@ -6,6 +6,7 @@ import io
 import system
 import ./audit
 import ./drawing
+import ./geometry
 import ./input
 import ./report
 
@@ -52,6 +53,11 @@ fn run(options: Options) -> Bool {
   claim before audit.audit(pieces, book) {
     (any input.read_plan(_) returned plan { plan == pieces })
       and any input.read_rules(_) returned table { table == book }
+  }
+
+  // An outline that only retraces itself has no inside, so a piece in its middle would pass.
+  claim before audit.audit(pieces, _) {
+    every piece in pieces { not geometry.only_retraces(piece.outline) }
   }
 
   // There's only a verdict once the whole report of that audit is printed.
