@@ -17,9 +17,6 @@
   on outlines have such an edge too. Reading more digits would narrow it, but can't remove it.
 - **Should a very thin piece be refused?** It is at 1.5 mm, as a likely slip. So a 2 mm sheet can be
   refused once it's rotated and rounded to the millimetre. It could be audited as a line instead.
-- **Should an outline that retraces itself be refused?** Unless it's straight, it's audited as a
-  fence with no thickness. So if a square is listed forward and then backward, its middle is outside
-  it, and a piece there can pass.
 - **Is an uncovered pairing flagged even if the zones don't overlap?** No, only if they do.
 
 ## Rules that must always hold
@@ -31,6 +28,8 @@
 4. Every illegal overlap is reported, with its pieces, place and rule, and nothing legal is.
 5. Rotating or moving the whole plan doesn't change the verdict, but for the rounding above.
 6. Zones that barely touch, within the stated tolerance, pass.
+7. An outline that only retraces itself never gets a verdict, wherever its list starts and however
+   the plan is turned or moved.
 
 ## Other rules that a user would notice
 - A pair can have several violations: each piece's intrusion, and the overlap of their zones. Pieces
@@ -44,6 +43,7 @@
   than that. Both are judged to the nearest 0.1 mm. A crossing at a corner counts if the loop that
   it makes is wider than that, and so does going around the same ground twice in one direction.
   Repeated corners, a closing corner and edges that touch are accepted.
+- An outline that's flat or only retraces itself is said to have no area, even if it crosses itself.
 - Pieces need distinct names, and so do rules. Names and motions are compared exactly, and can't be
   blank or contain control characters.
 - An unknown field is refused. So is a row whose heights cover nothing, and a sharing row that names

@@ -26,6 +26,13 @@ either direction, and may be concave. A motion is any word that your table uses.
 ] }
 ```
 
+An outline that only retraces itself is refused as having no area, like a square that's listed
+forward and then backward, or a bent line that's drawn out and back. That means that for any two of
+its corners, it steps from the first to the second as often as from the second to the first. The
+closing step counts, and corners are compared to the micrometre. An outline that retraces only part
+of its way, like a deck with a rail sticking out, is audited. **A way back that uses other corners
+isn't recognized.** Such an outline is audited as a fence, so a piece in its middle can pass.
+
 **The rules table** gives the clearances, and says which zones may overlap.
 
 ```json
@@ -69,6 +76,8 @@ corners are written in full, that's only a gap within 0.002 mm of where passing 
 **Proved,** for every plan and table, in any run that doesn't crash or run out of memory:
 - **Reading.** If a file is accepted, its pieces or rows are the ones that the JSON decoder found in
   it, with every field kept and every length rounded to the micrometre.
+- **Retracing.** No plan is audited if one of its outlines, as read, only retraces itself. The check
+  for that picks out no other outline.
 - **The gap** is the distance between the two shapes, to the nearest 0.1 mm. It's the least distance
   between any spots on their edges, or 0 if a corner of one is inside the other. That holds for any
   outline, however concave, by [definitions](src/geometry.stet) that share no code with the program.
@@ -88,8 +97,9 @@ corners are written in full, that's only a gap within 0.002 mm of where passing 
   leaves the verdict and the pairs that are listed as they were, if both plans are accepted.
 
 **Only tested:**
-- Opening the files and decoding their JSON, and which files are accepted or refused. That includes
-  finding flat and self-crossing outlines, and that rotating a plan doesn't get it refused.
+- Opening the files and decoding their JSON, and which other files are accepted or refused. That
+  includes the messages, finding flat and self-crossing outlines, and that rotating a plan or
+  starting an outline at another corner doesn't change whether it's refused.
 - Rotations that need rounding, at every whole degree and right at the tolerance.
 - Each violation's place, the lengths that it prints, the layout of its entry, the report's list of
   clearances, and that the report has nothing else in it. Whole runs on random plans and tables are

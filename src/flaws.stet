@@ -1,4 +1,5 @@
 // What makes a list of corners unfit to be a piece's outline.
+import ./geometry
 import ./outlines { Outline, edge_end, gap_step, turns_around }
 import ./segments { Point, cross, crosses, squared_distance }
 import ./units { Coordinate }
@@ -39,6 +40,38 @@ fn hull_side(corners: [Point]) -> List<Point> {
 }
 
 fn length(start: Point, end: Point) -> F64 { F64(end.x - start.x).hypot(F64(end.y - start.y)) }
+
+// Whether the outline takes each of its steps backward as often as forward. Then it goes around no
+// ground, however wide it looks.
+pub fn is_retraced(outline: Outline) -> Bool {
+  claim result == geometry.only_retraces(outline)
+
+  steps = count_steps(outline)
+  steps.all(((start, end), times) => steps.get((end, start)) == times)
+}
+
+fn count_steps(outline: Outline) -> Map<(Point, Point), Int> {
+  claim every _, times in result { times > 0 }
+  claim every from: Point {
+    every to: Point {
+      (result.get((from, to)) else 0) == geometry.times_stepped(outline, from, to)
+    }
+  }
+
+  var steps = Map<(Point, Point), Int>()
+  for edge, start in outline {
+    invariant every from: Point {
+      every to: Point {
+        (steps.get((from, to)) else 0)
+          == range_list(0, edge).count(i => outline[i] == from and geometry.after(outline, i) == to)
+      }
+    }
+
+    steps.increment((start, edge_end(outline, edge)))
+  }
+
+  steps
+}
 
 // The ways to see that an outline crosses itself.
 pub type Tangle =

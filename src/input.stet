@@ -65,7 +65,10 @@ fn read_outline(entry: PieceEntry) -> Outline {
 
   outline: Outline = entry.outline.map(((x, y)) => Point { x: micrometres(x), y: micrometres(y) })
   subject = "the outline of {json.quote(entry.name)}"
-  if flaws.is_flat(outline, tolerance) { fail Invalid { message: "{subject} has no area" } }
+  if flaws.is_retraced(outline) or flaws.is_flat(outline, tolerance) {
+    fail Invalid { message: "{subject} has no area" }
+  }
+
   match flaws.tangle(outline, tolerance) {
     none => outline
     some(:crossing(point)) => fail Invalid {
