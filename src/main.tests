@@ -2,6 +2,7 @@
 import random
 import server/scenarios { CommandResult, read_file, run_command, start_command, write_file }
 import ./model
+import ./pictures
 
 const park: Str = embed "../examples/park.json"
 const park_report: Str = embed "../examples/park.txt"
@@ -201,5 +202,39 @@ test "a piece can stand in a ring that's joined to its hole by a slit" with scen
 
           """,
       }
+  })
+}
+
+test "violations that are close together in a wide park can all be read" with scenarios {
+  with_tool(() => {
+    expect audit_outlines([
+      ("Beam", "[[0,0],[4,0],[4,2],[0,2]]"),
+      ("Steps", "[[4.3,1],[6,0],[6,2]]"),
+      ("Hut", "[[50,0],[52,0],[52,2],[50,2]]"),
+    ])
+      == CommandResult {
+        exit_code: 1,
+        stdout: """
+          Clearances
+            "Beam" (stationary, 1.000 m high): 1.000 m by rule "low"
+            "Steps" (stationary, 1.000 m high): 1.000 m by rule "low"
+            "Hut" (stationary, 1.000 m high): 1.000 m by rule "low"
+
+          Violations
+            1. Intrusion: "Beam" stands in the zone of "Steps" at (4.000, 1.000)
+               Rule "low" keeps that ground clear. They are 0.300 m apart and need 1.000 m.
+            2. Intrusion: "Steps" stands in the zone of "Beam" at (4.300, 1.000)
+               Rule "low" keeps that ground clear. They are 0.300 m apart and need 1.000 m.
+            3. Forbidden overlap: the zones of "Beam" and "Steps" at (4.150, 1.000)
+               Rule "no-sharing" forbids it. They are 0.300 m apart and need 2.000 m.
+
+          FAIL: 3 violations among 3 pieces (tolerance 0.0015 m)
+
+          """,
+      }
+
+    seen = pictures.markers_in(read_file("out") else panic("it's drawn"))
+    expect seen.map(marker => marker.text) == ["1", "2", "3"]
+    for i, marker in seen { expect not seen[..i].any(other => marker.overlaps(other)) }
   })
 }
