@@ -1,6 +1,7 @@
 import random
 import ./audit { Breach }
 import ./outlines { Gap }
+import ./pictures { expect_readable, markers_in }
 import ./rulebook { Kind, Rulebook }
 import ./shapes { at, polygon, rectangle }
 
@@ -102,6 +103,70 @@ test "each name and marker is in the picture, wherever its place is" (seed: Int)
   numbers = List.filled_by(count, i => "{i + 1}").join(",")
   marks = markers(List.filled(count, Violation { title: "", place: at(x, 0), detail: "" }), view)
   expect_placed(middle_of(numbers, marks[0].text()), 7 * F64(numbers.size), x + 50)
+}
+
+// Draws violations at these pixels, on a plan that's 900 pixels wide and just deep enough for them.
+fn marked(pixels: [Vec2<F64>]) -> Text {
+  depth = max((pixels.map(pixel => pixel.y).max() else 0) - 50, 1)
+  kind = Kind { motion: "still", height: 0 }
+  pieces = [Piece { name: "Park", kind, outline: rectangle(50, -50, 900, -depth) }]
+  found = audit.audit(pieces, Rulebook { clearances: [], sharing: [] })
+  draw(pieces, found, pixels.map(pixel => Violation {
+    title: "",
+    place: at(pixel.x, -pixel.y),
+    detail: "",
+  }))
+}
+
+// A few crowds of places, from a single point to the whole plan, and often at its sides or corners.
+fn random_places(count: Int, edit rng: random.Rng) -> List<Vec2<F64>> {
+  var places = List<Vec2<F64>>()
+  while places.size < count {
+    middle = vec2(rng.float(), rng.float()) * 1200 - 100
+    spread = [0.0, 1.0, 30.0, 150.0, 900.0][rng.below(5)]
+    for _ in 0..rng.between(1, count - places.size) {
+      place = middle + (vec2(rng.float(), rng.float()) - 0.5) * spread
+      places.push(vec2(place.x.clamp(50, 950), place.y.clamp(50, 950)))
+    }
+  }
+
+  rng.shuffle(edit places)
+  places
+}
+
+test "up to 100 numbers can be read and followed, however crowded they are" (seed: Int) {
+  var rng = random.new(seed)
+  places = random_places(rng.between(1, 100), edit rng)
+  expect_readable(marked(places), places)
+}
+
+test "100 numbers can be read at one place or nearly so, even in a corner" {
+  corner = each(vec2(50.0, 50.0), vec2(500.0, 500.0), vec2(949.0, 950.0))
+  step = each(0.0, 0.01)
+  places = List.filled_by(100, i => corner + vec2(F64(i) * step, 0))
+  expect_readable(marked(places), places)
+}
+
+test "a marker that's in nothing's way hangs right under its place" (seed: Int) {
+  var rng = random.new(seed)
+
+  // Each marker is 20 pixels square, and hangs from 16 to 36 pixels below its place.
+  places = List.filled_by(9, _ => vec2(rng.float(), rng.float()) * 150 + 50)
+  for i, marker in markers_in(marked(places)) {
+    others = (places[..i] + places[i + 1..]).map(other => other - places[i])
+    meets_marker = others.any(to => to.x.abs() < 21.1 and to.y.abs() < 21.1)
+    hides_place = others.any(to => to.x.abs() < 11.1 and 14.9 < to.y < 37.1)
+    if meets_marker or hides_place { continue }
+    expect (vec2(marker.left + 10, marker.top - 16) - places[i]).length() < 0.01
+  }
+}
+
+test "with more than 100 violations, every number is still in the picture" (seed: Int) {
+  var rng = random.new(seed)
+  count = rng.between(101, 400)
+  seen = markers_in(marked(random_places(count, edit rng)))
+  expect seen.flat_map(marker => marker.numbers()).sorted() == List.filled_by(count, i => i + 1)
+  expect seen.all(marker => 0 <= marker.left and marker.right <= 1000)
 }
 
 expect drawn([]).contains("PASS: 0 violations")

@@ -8,6 +8,16 @@ pub fn Seen.overlaps(self, other: Seen) -> Bool {
   @left < other.right and other.left < @right and @top < other.bottom and other.top < @bottom
 }
 
+// How far the pixel is inside the marker, whose ends are round. It's negative outside.
+pub fn Seen.depth(self, pixel: Vec2<F64>) -> F64 {
+  beyond = max(max(@left + 10 - pixel.x, pixel.x - @right + 10), 0)
+  10 - beyond.hypot(pixel.y - (@top + @bottom) / 2)
+}
+
+pub fn Seen.numbers(self) -> List<Int> {
+  @text.split(',').map(number => number.to_int() else panic("it's a number"))
+}
+
 pub fn markers_in(picture: Str) -> List<Seen> {
   elements = picture.lines()
   var seen = List<Seen>()
@@ -25,6 +35,58 @@ pub fn markers_in(picture: Str) -> List<Seen> {
   }
 
   seen
+}
+
+// Each number can be read, and followed to its place. Violation 1 is at the pixel `places[0]`.
+pub fn expect_readable(picture: Str, places: [Vec2<F64>]) {
+  (markers, lines) = (markers_in(picture), lines_in(picture))
+  expect markers.flat_map(marker => marker.numbers()).sorted()
+    == List.filled_by(places.size, i => i + 1)
+  expect lines.size == markers.size
+
+  size = point(between(picture, "viewBox=\"0 0 ", "\""))
+  caption_top = point(between(picture, "translate(", ")")).y - 15
+  expect caption_top + 60 <= size.y
+  for i, marker in markers {
+    expect 0 <= marker.left and marker.right <= size.x
+    expect 0 <= marker.top and marker.bottom <= caption_top
+    expect not markers[..i].any(other => marker.overlaps(other))
+
+    // Its text is inside it, in a wide font.
+    half = vec2(4.2 * F64(marker.text.size) - 2 * F64(marker.text.count(",")), 0)
+    expect marker.depth(marker.text_at - half) > 0
+      and marker.depth(marker.text_at + half - vec2(0.0, 10.0)) > 0
+
+    // Its line runs from its place, which no marker hides, to its rim.
+    (start, end) = lines[i]
+    for number in marker.numbers() { expect (start - places[number - 1]).length() < 0.01 }
+    expect markers.all(other => other.depth(start) < 0)
+    expect marker.depth(end).abs() < 0.02
+  }
+
+  // Whatever comes later in an SVG is painted on top.
+  if not markers.is_empty() {
+    expect not between(picture, " rx=", "translate(").contains("<path")
+  }
+}
+
+// Where each marker's line starts and ends.
+pub fn lines_in(picture: Str) -> List<(Vec2<F64>, Vec2<F64>)> {
+  picture.lines()
+    .filter(element => element.starts_with("<path") and element.contains("#991b1b"))
+    .map(element => {
+      if element.contains("v16") {
+        start = point(between(element, "M", "v"))
+        return (start, start + vec2(0.0, 16.0))
+      }
+
+      (point(between(element, "M", "L")), point(between(element, "L", "\"")))
+    })
+}
+
+fn point(pair: Str) -> Vec2<F64> {
+  [x, y] = pair.words().filter_map(word => word.to_float()) else panic("it's two numbers")
+  vec2(x, y)
 }
 
 fn length(element: Str, attribute: Str) -> F64 {
