@@ -30,6 +30,7 @@
 6. Zones that barely touch, within the stated tolerance, pass.
 7. An outline that only retraces itself never gets a verdict, wherever its list starts and however
    the plan is turned or moved.
+8. With up to 100 violations, every number in the drawing can be read and followed to its place.
 
 ## Other rules that a user would notice
 - A pair can have several violations: each piece's intrusion, and the overlap of their zones. Pieces
@@ -52,3 +53,8 @@
 - The drawing is written whether the plan passes or fails, and never over an input file. Bad input
   leaves an earlier drawing as it was. If the drawing can't be written, no report is printed.
 - A label that would run over the side of the drawing is moved in.
+- A marker hangs right under its place, unless it would hide a violation's place, or come within a
+  pixel of a marker with a lower number that stays. One that moves keeps off names, lines and other
+  places where it can. One that stays may cover a piece's name.
+- Numbers at one place that don't fit across the picture are split into markers of five.
+- Markers are moved if there are at most 100 of them, however many numbers they hold.

@@ -61,6 +61,13 @@ isn't recognized.** Such an outline is audited as a fence, so a piece in its mid
 | Uncovered overlap | Two zones overlap, and no sharing row covers the pairing. |
 | No clearance | No clearance row covers a piece. |
 
+## The drawing
+Each violation's number is in one marker, and a line joins that to its place. Violations at one place
+may share a marker. With up to 100 violations, markers move aside so that none overlaps another or
+the caption, and the picture grows downward if they need the room. In a dense crowd a line may pass
+behind a marker, but it's never painted over a number. **With more than 100 violations, every number
+is still drawn, but markers may overlap.**
+
 ## Method and tolerance
 A zone is all the ground within the clearance of its outline, so its corners are round. Two zones
 overlap when the gap between the outlines is less than the two clearances added up. Lengths are read

@@ -4,17 +4,21 @@ import unicode
 import vectors { Vec2, vec2 }
 import ./audit { Audit, Conflict, Piece }
 import ./bounds
+import ./layout { Frame, Marker, Spot, from_pixels, in_pixels }
 import ./outlines { Outline }
 import ./report { Violation }
 import ./segments { Point }
 import ./units { metre }
 
 // In pixels.
-const plan_size = 900.0
+const picture_width = in_pixels(layout.picture_width)
 const margin = 50.0
-const picture_width = plan_size + 2 * margin
+const plan_size = picture_width - 2 * margin
 const caption_height = 70.0
 const letter_width = 11.0  // This is a generous guess, since the viewer picks the font.
+
+// Any more markers than this are left where they hang, since arranging them takes quadratic time.
+const max_arranged = 100
 
 // Maps micrometres to pixels. Viewers have too few digits to be given a map grid's coordinates.
 type View { left: Int, top: Int, scale: F64, height: F64 }
@@ -64,8 +68,17 @@ pub fn draw(pieces: [Piece], found: Audit, violations: [Violation]) -> Text {
     names.push(name_label(piece, view))
   }
 
+  marks = markers(violations, pieces.map(piece => name_frame(piece, view)), view)
+  var caption_y = view.height + 2 * margin
+  for (marker, _) in marks {
+    caption_y = max(caption_y, in_pixels(marker.frame.bottom()) + 20)
+  }
+
+  // The markers' lines come before all of the text, so that none is painted over a number.
+  lines = marks.map(((marker, _)) => marker_line(marker))
+  labels = marks.map(((marker, text)) => marker_label(marker.frame, text))
   width = number(picture_width)
-  height = number(view.height + 2 * margin + caption_height)
+  height = number(caption_y + caption_height)
   picture: Html = """
     <svg xmlns="http://www.w3.org/2000/svg" viewBox="0 0 {width} {height}" font-family="sans-serif" font-size="15">
     <rect width="100%" height="100%" fill="#ffffff"/>
@@ -78,8 +91,8 @@ pub fn draw(pieces: [Piece], found: Audit, violations: [Violation]) -> Text {
     <g fill="#991b1b">{found.conflicts.flat_map(intrusions)}</g>
     <g fill="none" stroke="#1e293b" stroke-width="1.5">{uses}</g>
     <g text-anchor="middle">
-    {names}{markers(violations, view)}</g>
-    {caption(report.verdict(found, violations), view)}
+    {lines}{names}{labels}</g>
+    {caption(report.verdict(found, violations), view, caption_y)}
     </svg>
 
     """
@@ -135,32 +148,84 @@ fn intrusions(conflict: Conflict) -> List<Html> {
 }
 
 // The name goes over the highest corner, since the middle of a concave piece may be outside it.
-fn name_label(piece: Piece, view: View) -> Html {
+// Returns the middle of its baseline.
+fn name_anchor(piece: Piece, view: View) -> Vec2<F64> {
   top = bounds.around(piece.outline).top
   highest = piece.outline.filter(corner => corner.y == top).map(corner => view.pixel(corner))
   at = (highest[0] + highest[highest.size - 1]) / 2
-  middle = label_middle(at.x, letter_width * F64(unicode.display_width(piece.name)))
-  "<text x='{number(middle)}' y='{number(at.y - 14)}'>{piece.name}</text>\n"
+  vec2(label_middle(at.x, name_width(piece)), at.y - 14)
 }
 
-// Hangs the report's numbers under each place, where they won't hide a small overlap.
-fn markers(violations: [Violation], view: View) -> List<Html> {
-  var numbers = Map<Point, List<Text>>(), marks = List<Html>()
+fn name_width(piece: Piece) -> F64 { letter_width * F64(unicode.display_width(piece.name)) }
+
+fn name_frame(piece: Piece, view: View) -> Frame {
+  (at, width) = (name_anchor(piece, view), from_pixels(name_width(piece)))
+  Frame {
+    left: from_pixels(at.x) - width / 2,
+    top: from_pixels(at.y - 14),
+    width,
+    height: 18 * layout.pixel,
+  }
+}
+
+fn name_label(piece: Piece, view: View) -> Html {
+  at = name_anchor(piece, view)
+  "<text x='{number(at.x)}' y='{number(at.y)}'>{piece.name}</text>\n"
+}
+
+// Returns each marker, with the report's numbers that it holds.
+fn markers(violations: [Violation], names: [Frame], view: View) -> List<(Marker, Text)> {
+  var numbers = Map<Point, List<Text>>(), hung = List<Marker>(), texts = List<Text>()
   for i, violation in violations { numbers.get_or_insert(violation.place, []).push("{i + 1}") }
   for place, here in numbers {
-    at = view.pixel(place)
-    label = here.join(",")
-    width = 12 + 8 * F64(label.size)
-    middle = label_middle(at.x, width)
-    marks.push("""
-      <path d="M{pair(at)}v16" stroke="#991b1b" stroke-width="2"/>
-      <rect x="{number(middle - width / 2)}" y="{number(at.y + 16)}" width="{number(width)}" height="20" rx="10" fill="#ffffff" stroke="#991b1b"/>
-      <text x="{number(middle)}" y="{number(at.y + 31)}" font-size="13" fill="#991b1b">{label}</text>
-
-      """)
+    for text in marker_texts(here) {
+      hung.push(hang(view.pixel(place), marker_width(text)))
+      texts.push(text)
+    }
   }
 
-  marks
+  placed = if hung.size <= max_arranged { layout.arrange(hung, names) } else { hung }
+  List.filled_by(texts.size, i => (placed[i], texts[i]))
+}
+
+// The numbers at one place share a marker, unless it would be wider than the picture.
+fn marker_texts(numbers: [Text]) -> List<Text> {
+  all = numbers.join(",")
+  if marker_width(all) <= picture_width {
+    [all]
+  } else {
+    numbers.chunks(5).map(few => few.join(","))
+  }
+}
+
+fn marker_width(text: Str) -> F64 { 12 + 8 * F64(text.size) }
+
+fn hang(at: Vec2<F64>, width: F64) -> Marker {
+  place = Spot { x: from_pixels(at.x), y: from_pixels(at.y) }
+  frame = Frame {
+    left: from_pixels(label_middle(at.x, width) - width / 2),
+    top: place.y + layout.drop,
+    width: from_pixels(width),
+    height: layout.marker_height,
+  }
+
+  Marker { place, frame }
+}
+
+fn marker_line(marker: Marker) -> Html {
+  """
+    <path d="M{pair(marker.place.in_pixels())}L{pair(marker.joint())}" stroke="#991b1b" stroke-width="2"/>
+
+    """
+}
+
+fn marker_label(frame: Frame, text: Str) -> Html {
+  (left, top, width) = (in_pixels(frame.left), in_pixels(frame.top), in_pixels(frame.width))
+  """
+    <rect x="{number(left)}" y="{number(top)}" width="{number(width)}" height="20" rx="10" fill="#ffffff" stroke="#991b1b"/>
+    <text x="{number(left + width / 2)}" y="{number(top + 15)}" font-size="13" fill="#991b1b">{text}</text>
+
+    """
 }
 
 // Centres a label on `x`, or as near to that as keeps it in the picture.
@@ -170,11 +235,11 @@ fn label_middle(x: F64, width: F64) -> F64 {
 }
 
 // The verdict, a key to the colours, and a scale bar whose length is a power of ten.
-fn caption(verdict: Str, view: View) -> Html {
+fn caption(verdict: Str, view: View, y: F64) -> Html {
   var bar = 1
   while F64(bar * 10) * view.scale <= 300 { bar *= 10 }
   """
-    <g transform="translate({number(margin)} {number(view.height + 2 * margin)})">
+    <g transform="translate({number(margin)} {number(y)})">
     <text font-weight="bold">{verdict}</text>
     <rect y="20" width="16" height="16" fill="#cfedd7" stroke="#a1baab"/><text x="22" y="33">zone</text>
     <rect x="90" y="20" width="16" height="16" fill="#d68278"/><text x="112" y="33">illegal overlap</text>

@@ -1,7 +1,7 @@
 import random
 import ./audit { Breach }
 import ./outlines { Gap }
-import ./pictures { expect_readable, markers_in }
+import ./pictures { expect_readable, lines_in, markers_in }
 import ./rulebook { Kind, Rulebook }
 import ./shapes { at, polygon, rectangle }
 
@@ -58,8 +58,8 @@ test "a name can't add markup" {
 
 test "violations at one place share a marker" {
   here = Violation { title: "", place: at(0, 0), detail: "" }
-  marks = markers([here, Violation { ..here, place: at(1, 0) }, here], fit([], []))
-  expect marks.size == 2 and marks[0].text().contains(">1,3<") and marks[1].text().contains(">2<")
+  marks = markers([here, Violation { ..here, place: at(1, 0) }, here], [], fit([], []))
+  expect marks.map(((_, text)) => text) == ["1,3", "2"]
 }
 
 // The x of the middle of the label that says `text`.
@@ -101,8 +101,14 @@ test "each name and marker is in the picture, wherever its place is" (seed: Int)
 
   count = rng.between(1, 20)
   numbers = List.filled_by(count, i => "{i + 1}").join(",")
-  marks = markers(List.filled(count, Violation { title: "", place: at(x, 0), detail: "" }), view)
-  expect_placed(middle_of(numbers, marks[0].text()), 7 * F64(numbers.size), x + 50)
+  marks =
+    markers(List.filled(count, Violation { title: "", place: at(x, 0), detail: "" }), [], view)
+  (marker, text) = marks[0]
+  expect_placed(
+    middle_of(numbers, marker_label(marker.frame, text).text()),
+    7 * F64(numbers.size),
+    x + 50,
+  )
 }
 
 // Draws violations at these pixels, on a plan that's 900 pixels wide and just deep enough for them.
@@ -158,6 +164,28 @@ test "a marker that's in nothing's way hangs right under its place" (seed: Int) 
     hides_place = others.any(to => to.x.abs() < 11.1 and 14.9 < to.y < 37.1)
     if meets_marker or hides_place { continue }
     expect (vec2(marker.left + 10, marker.top - 16) - places[i]).length() < 0.01
+  }
+}
+
+test "where there's room, markers stay near their places, and off each other's lines and the names" (
+  seed: Int,
+) {
+  var rng = random.new(seed)
+
+  // A pair's three violations, near the name, whose middle is at (500, 31).
+  middle = vec2(450 + 100 * rng.float(), 60 + 20 * rng.float())
+  half = (vec2(rng.float(), rng.float()) - 0.5) * 20
+  picture = marked([middle - half, middle + half, middle])
+  seen = markers_in(picture)
+  for x in 482..=518 {
+    expect seen.all(marker => marker.depth(vec2(F64(x), 31)) < 0)
+  }
+
+  for (start, end) in lines_in(picture) {
+    expect (end - start).length() < 120
+    for step in 0..50 {
+      expect seen.all(marker => marker.depth(start.mix(end, F64(step) / 50)) < 0)
+    }
   }
 }
 

@@ -74,14 +74,7 @@ pub fn expect_readable(picture: Str, places: [Vec2<F64>]) {
 pub fn lines_in(picture: Str) -> List<(Vec2<F64>, Vec2<F64>)> {
   picture.lines()
     .filter(element => element.starts_with("<path") and element.contains("#991b1b"))
-    .map(element => {
-      if element.contains("v16") {
-        start = point(between(element, "M", "v"))
-        return (start, start + vec2(0.0, 16.0))
-      }
-
-      (point(between(element, "M", "L")), point(between(element, "L", "\"")))
-    })
+    .map(element => (point(between(element, "M", "L")), point(between(element, "L", "\""))))
 }
 
 fn point(pair: Str) -> Vec2<F64> {

@@ -135,7 +135,7 @@ class Picture:
         for layer in self.root.iterfind("{*}g[@text-anchor]"):
             labels = layer.findall("{*}text[@fill]")
             for pin, label in zip(layer.findall("{*}path"), labels, strict=True):
-                x, y = re.fullmatch(r"M(\S+) (\S+)v16", pin.get("d")).groups()
+                x, y = re.fullmatch(r"M(\S+) (\S+)L\S+ \S+", pin.get("d")).groups()
                 for number in label.text.split(","):
                     yield number, complex(float(x), float(y))
 

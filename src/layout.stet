@@ -1,0 +1,162 @@
+// Finds room in the drawing for the markers that hold the violations' numbers. Lengths are whole
+// hundredths of a pixel, as the drawing writes them, and y points down.
+import math { tau }
+import vectors { Vec2, vec2 }
+
+pub const pixel = 100
+pub const picture_width = 1000 * pixel
+pub const marker_height = 20 * pixel
+
+// A marker hangs this far under its place, where it won't hide a small overlap.
+pub const drop = 16 * pixel
+
+pub data Spot { x: Int, y: Int }
+pub data Frame { left: Int, top: Int, width: Int, height: Int }
+pub data Marker { place: Spot, frame: Frame }
+
+type Pixels = Decimal(2)
+
+pub fn from_pixels(pixels: F64) -> Int {
+  Pixels.from_float(pixels, :half_up)?.units else panic("it's a length in the picture")
+}
+
+pub fn in_pixels(length: Int) -> F64 { F64(length) / F64(pixel) }
+
+pub fn Spot.in_pixels(self) -> Vec2<F64> { vec2(in_pixels(@x), in_pixels(@y)) }
+
+fn Frame.right(self) -> Int { @left + @width }
+
+pub fn Frame.bottom(self) -> Int { @top + @height }
+
+// Leaves each marker where it hangs, unless it would hide a place or an earlier marker. Those that
+// would are moved, and if possible not onto one of the `names`.
+pub fn arrange(hung: [Marker], names: [Frame]) -> List<Marker> {
+  // All that stay are settled first, so that one that moves can't push them out.
+  var settled = List<Marker?>()
+  for marker in hung {
+    settled.push(if is_free(marker.frame, hung, settled) { marker } else { none })
+  }
+
+  for i, marker in hung {
+    if settled[i] is none { settled[i] = moved(marker, hung, settled, names) }
+  }
+
+  settled.map(marker => marker else panic("each is settled"))
+}
+
+// Whether the frame hides no place, and no marker that's settled.
+fn is_free(frame: Frame, hung: [Marker], settled: [Marker?]) -> Bool {
+  settled.all(entry => if entry is some(other) { are_apart(frame, other.frame) } else { true })
+    and hung.all(other => are_apart(frame, around(other.place, 0)))
+}
+
+// The pixel between them is for their rims.
+fn are_apart(a: Frame, b: Frame) -> Bool {
+  b.left - a.right() >= pixel
+    or a.left - b.right() >= pixel
+    or b.top - a.bottom() >= pixel
+    or a.top - b.bottom() >= pixel
+}
+
+fn around(spot: Spot, reach: Int) -> Frame {
+  Frame { left: spot.x - reach, top: spot.y - reach, width: 2 * reach, height: 2 * reach }
+}
+
+fn span(a: Spot, b: Spot) -> Frame {
+  Frame {
+    left: min(a.x, b.x),
+    top: min(a.y, b.y),
+    width: (a.x - b.x).abs(),
+    height: (a.y - b.y).abs(),
+  }
+}
+
+// Searches outward from the marker's place for the free spot with the least clutter.
+fn moved(marker: Marker, hung: [Marker], settled: [Marker?], names: [Frame]) -> Marker {
+  // In a crowd it starts further out, since a tight ring of markers would wall in the other lines.
+  place = marker.place.in_pixels()
+  crowd = hung.count(other => (other.place.in_pixels() - place).length() < 50)
+  nearest = in_pixels(drop + marker_height / 2) + 3 * F64(crowd)
+
+  var best = below_all(marker, hung, settled), least = Int.max_value()
+  for step in 0..1000 {
+    // Turning by the golden angle spreads the tries evenly.
+    tried = toward(marker, 0.381966 * tau * F64(step), nearest + 0.3 * F64(step))
+    if tried.frame.top < pixel or not is_free(tried.frame, hung, settled) { continue }
+
+    // Every step out costs 1, so a long line has to be worth it.
+    cost = step + clutter(tried, hung, settled, names)
+    if cost < least { (best, least) = (tried, cost) }
+    if least <= step { break }
+  }
+
+  best
+}
+
+// There's always room here, since the picture can grow downward.
+fn below_all(marker: Marker, hung: [Marker], settled: [Marker?]) -> Marker {
+  var lowest = 0
+  for other in hung { lowest = max(lowest, other.place.y) }
+  for entry in settled {
+    if entry is some(other) { lowest = max(lowest, other.frame.bottom()) }
+  }
+
+  Marker { ..marker, frame: Frame { ..marker.frame, top: lowest + drop } }
+}
+
+// Puts the marker about `distance` pixels from its place, but not over a side of the picture.
+fn toward(marker: Marker, angle: F64, distance: F64) -> Marker {
+  Frame { width, height, .. } = marker.frame
+  x = marker.place.x + from_pixels(angle.cos() * (distance + in_pixels(width - height) / 2))
+  y = marker.place.y + from_pixels(angle.sin() * distance)
+  left = (x - width / 2).clamp(0, picture_width - width)
+  Marker { ..marker, frame: Frame { left, top: y - height / 2, width, height } }
+}
+
+// How much harder the marker and its line would make the drawing to follow.
+fn clutter(marker: Marker, hung: [Marker], settled: [Marker?], names: [Frame]) -> Int {
+  line = marker.line()
+  var total = if names.all(name => are_apart(name, marker.frame)) { 0 } else { 500 }
+  for entry in settled {
+    other = entry else continue
+    other_line = other.line()
+    if line.meets(other.frame) { total += 1000 }
+    if other_line.meets(marker.frame) { total += 1000 }
+    if line.divides(other_line) and other_line.divides(line) { total += 50 }
+  }
+
+  // A line that runs through another's place could be taken to end there.
+  total + 200 * hung.count(other => line.meets(around(other.place, 3 * pixel)))
+}
+
+type Line { start: Spot, end: Spot }
+
+// From the place to the nearest spot between the centres of the marker's round ends.
+fn Marker.line(self) -> Line {
+  radius = @frame.height / 2
+  x = @place.x.clamp(@frame.left + radius, @frame.right() - radius)
+  Line { start: @place, end: Spot { x, y: @frame.top + radius } }
+}
+
+// The pixel where the line from the place meets the marker's rim.
+pub fn Marker.joint(self) -> Vec2<F64> {
+  end = @line().end.in_pixels()
+  end + (@place.in_pixels() - end).normalize_or_zero() * in_pixels(@frame.height / 2)
+}
+
+// A line through a frame cuts one of its diagonals.
+fn Line.meets(self, frame: Frame) -> Bool {
+  if are_apart(span(@start, @end), frame) { return false }
+
+  [(frame.top, frame.bottom()), (frame.bottom(), frame.top)].any(((from, to)) => @divides(Line {
+    start: Spot { x: frame.left, y: from },
+    end: Spot { x: frame.right(), y: to },
+  }))
+}
+
+// Whether the other's ends are on opposite sides of this line.
+fn Line.divides(self, other: Line) -> Bool { @side(other.start) * @side(other.end) < 0 }
+
+fn Line.side(self, spot: Spot) -> Int {
+  ((@end.x - @start.x) * (spot.y - @start.y) - (@end.y - @start.y) * (spot.x - @start.x)).sign()
+}
