@@ -1,23 +1,7 @@
 # Notes
 
 ## Open questions about the spec
-- **Is a pair that overlaps in two separate places one overlap or two?** It's one here. The report
-  names the place where the pieces are closest, and the drawing shades all of the shared ground.
-- **What if rows of the table disagree?** The safer one wins: the largest clearance, and a row that
-  forbids over one that allows. So a narrow row can't make an exception to a broad ban.
-- **May two pieces touch, as the parts of one structure do?** No, even if their clearances are 0.
-  Draw a composite structure as one outline.
-- **Does the tolerance apply to equipment at the edge of a zone too?** Yes. Otherwise rounding the
-  corners of a rotated plan could change that verdict.
-- **Does a swing need more room along its arc?** The spec has one clearance for each piece, so it's
-  the same all around. Draw the ground that the swing sweeps as its outline.
-- **Is a micrometre fine enough for "rotating mustn't change the verdict"?** Corners are read to the
-  micrometre, so a rotation can tip a gap that's within 0.002 mm of where passing ends. Two corners
-  that are 2.698 m by 2.951 m apart, and need 4 m, pass upright and fail at some angles. The limits
-  on outlines have such an edge too. Reading more digits would narrow it, but can't remove it.
-- **Should a very thin piece be refused?** It is at 1.5 mm, as a likely slip. So a 2 mm sheet can be
-  refused once it's rotated and rounded to the millimetre. It could be audited as a line instead.
-- **Is an uncovered pairing flagged even if the zones don't overlap?** No, only if they do.
+None.
 
 ## Rules that must always hold
 1. A zone is all the ground within its clearance of the outline, however concave that is, and so
@@ -26,15 +10,22 @@
    pairing that the table doesn't cover never passes.
 3. Equipment in another piece's zone always fails, whatever the table allows.
 4. Every illegal overlap is reported, with its pieces, place and rule, and nothing legal is.
-5. Rotating or moving the whole plan doesn't change the verdict, but for the rounding above.
+5. Rotating or moving the whole plan doesn't change the verdict, with one exception. Corners are read
+   to the micrometre, so a rotation can tip a gap that's within 0.002 mm of where passing ends. The
+   limits on outlines have such an edge too.
 6. Zones that barely touch, within the stated tolerance, pass.
 7. An outline that only retraces itself never gets a verdict, wherever its list starts and however
    the plan is turned or moved.
 8. With up to 100 violations, every number in the drawing can be read and followed to its place.
 
 ## Other rules that a user would notice
-- A pair can have several violations: each piece's intrusion, and the overlap of their zones. Pieces
-  that touch get one intrusion, not two.
+- A pair has one violation of each kind, at its closest place, even if it overlaps in several. Each
+  piece's intrusion counts separately, but pieces that touch get one intrusion, not two.
+- The safer row wins, so a narrow row can't make an exception to a broad ban.
+- Pieces that touch fail, even if their clearances are 0. Draw a composite structure as one outline.
+- The tolerance applies to intrusions too.
+- A piece's clearance is the same all around. Draw the ground that a swing sweeps as its outline.
+- An uncovered pairing is flagged only if its zones overlap.
 - An intrusion's place is the intruder's nearest point. An overlap's place is on the shortest line
   between the pieces, as near as it gets to halfway between the zones' edges. Among equally short
   lines, the order of the corners and their rounding decide.

@@ -61,6 +61,9 @@ isn't recognized.** Such an outline is audited as a fence, so a piece in its mid
 | Uncovered overlap | Two zones overlap, and no sharing row covers the pairing. |
 | No clearance | No clearance row covers a piece. |
 
+A pair has one violation of each kind, at its closest place, even if it overlaps in several. Each
+piece's intrusion counts separately. The drawing shades all of the shared ground.
+
 ## The drawing
 Each violation's number is in one marker, and a line joins that to its place. Violations at one place
 may share a marker. With up to 100 violations, markers move aside so that none overlaps another or
