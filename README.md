@@ -105,6 +105,8 @@ corners are written in full, that's only a gap within 0.002 mm of where passing 
   signal stops the run.
 - **Rotating or moving.** Any rotation or move that takes the corners exactly to whole micrometres
   leaves the verdict and the pairs that are listed as they were, if both plans are accepted.
+- **Moving markers aside** loses none, leaves none over another or over a violation's place, takes
+  none past the picture's top or sides, and leaves alone one that's over no marker or place.
 
 **Only tested:**
 - Opening the files and decoding their JSON, and which other files are accepted or refused. That
@@ -114,8 +116,11 @@ corners are written in full, that's only a gap within 0.002 mm of where passing 
 - Each violation's place, the lengths that it prints, the layout of its entry, the report's list of
   clearances, and that the report has nothing else in it. Whole runs on random plans and tables are
   compared with a separate model, apart from their places.
-- The drawing. A script paints it, and checks each spot's colour and each marker's place. Labels
-  are checked against typical letter widths, and not in a real viewer.
+- The drawing. A script paints it, and checks each spot's colour and each marker's place. Random
+  crowds of up to 100 violations are read back from the SVG, to check that each number is in one
+  marker, that the markers are drawn apart, inside the picture and above the caption, and that their
+  lines join them to their places and cover no number. Labels are checked against typical letter
+  widths, and not in a real viewer.
 - That the drawing never replaces an input, and whether an error exits with 2 or with 3.
 - That the program doesn't crash. Measuring a gap is proved not to. Elsewhere, any overflow or bad
   index that the compiler can't rule out is checked at run time, and ends the run with 101.

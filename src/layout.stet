@@ -3,6 +3,8 @@
 import math { tau }
 import vectors { Vec2, vec2 }
 
+part proofs/layout
+
 pub const pixel = 100
 pub const picture_width = 1000 * pixel
 pub const marker_height = 20 * pixel
@@ -31,21 +33,38 @@ pub fn Frame.bottom(self) -> Int { @top + @height }
 // Leaves each marker where it hangs, unless it would hide a place or an earlier marker. Those that
 // would are moved, and if possible not onto one of the `names`.
 pub fn arrange(hung: [Marker], names: [Frame]) -> List<Marker> {
+  claim result.size == hung.size and every i, marker in result { is_intact(marker, hung[i]) }
+  claim every i, marker in result {
+    every j in 0..i { not collide(marker.frame, result[j].frame) }
+  }
+
+  claim every marker in result { hides_no_place(marker.frame, hung) }
+  claim every i, marker in result {
+    if is_in_nothings_way(hung, i) { marker == hung[i] }
+  }
+
   // All that stay are settled first, so that one that moves can't push them out.
   var settled = List<Marker?>()
-  for marker in hung {
+  for i, marker in hung {
+    invariant settled.size == i and is_sound(settled, hung)
+
     settled.push(if is_free(marker.frame, hung, settled) { marker } else { none })
   }
 
   for i, marker in hung {
+    invariant settled.size == hung.size and is_sound(settled, hung)
+    invariant every j in 0..i { settled[j] is not none }
+
     if settled[i] is none { settled[i] = moved(marker, hung, settled, names) }
   }
 
-  settled.map(marker => marker else panic("each is settled"))
+  settled.map(marker => marker else never)
 }
 
 // Whether the frame hides no place, and no marker that's settled.
 fn is_free(frame: Frame, hung: [Marker], settled: [Marker?]) -> Bool {
+  claim result == (avoids(frame, settled) and hides_no_place(frame, hung))
+
   settled.all(entry => if entry is some(other) { are_apart(frame, other.frame) } else { true })
     and hung.all(other => are_apart(frame, around(other.place, 0)))
 }
@@ -73,6 +92,10 @@ fn span(a: Spot, b: Spot) -> Frame {
 
 // Searches outward from the marker's place for the free spot with the least clutter.
 fn moved(marker: Marker, hung: [Marker], settled: [Marker?], names: [Frame]) -> Marker {
+  claim is_intact(result, marker)
+    and avoids(result.frame, settled)
+    and hides_no_place(result.frame, hung)
+
   // In a crowd it starts further out, since a tight ring of markers would wall in the other lines.
   place = marker.place.in_pixels()
   crowd = hung.count(other => (other.place.in_pixels() - place).length() < 50)
@@ -80,6 +103,10 @@ fn moved(marker: Marker, hung: [Marker], settled: [Marker?], names: [Frame]) -> 
 
   var best = below_all(marker, hung, settled), least = Int.max_value()
   for step in 0..1000 {
+    invariant is_intact(best, marker)
+      and avoids(best.frame, settled)
+      and hides_no_place(best.frame, hung)
+
     // Turning by the golden angle spreads the tries evenly.
     tried = toward(marker, 0.381966 * tau * F64(step), nearest + 0.3 * F64(step))
     if tried.frame.top < pixel or not is_free(tried.frame, hung, settled) { continue }
@@ -95,9 +122,23 @@ fn moved(marker: Marker, hung: [Marker], settled: [Marker?], names: [Frame]) -> 
 
 // There's always room here, since the picture can grow downward.
 fn below_all(marker: Marker, hung: [Marker], settled: [Marker?]) -> Marker {
+  claim is_intact(result, marker)
+    and avoids(result.frame, settled)
+    and hides_no_place(result.frame, hung)
+
   var lowest = 0
-  for other in hung { lowest = max(lowest, other.place.y) }
-  for entry in settled {
+  for i, other in hung {
+    invariant lowest >= 0 and every j in 0..i { hung[j].place.y <= lowest }
+
+    lowest = max(lowest, other.place.y)
+  }
+
+  for i, entry in settled {
+    invariant lowest >= 0 and every other in hung { other.place.y <= lowest }
+    invariant every j in 0..i {
+      if settled[j] is some(other) { other.frame.top + other.frame.height <= lowest }
+    }
+
     if entry is some(other) { lowest = max(lowest, other.frame.bottom()) }
   }
 
