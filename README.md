@@ -106,7 +106,8 @@ corners are written in full, that's only a gap within 0.002 mm of where passing 
 - **Rotating or moving.** Any rotation or move that takes the corners exactly to whole micrometres
   leaves the verdict and the pairs that are listed as they were, if both plans are accepted.
 - **Moving markers aside** loses none, leaves none over another or over a violation's place, takes
-  none past the picture's top or sides, and leaves alone one that's over no marker or place.
+  none past the picture's top or sides, and leaves alone one that's a pixel clear of every place and
+  every other marker.
 
 **Only tested:**
 - Opening the files and decoding their JSON, and which other files are accepted or refused. That

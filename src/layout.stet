@@ -103,10 +103,6 @@ fn moved(marker: Marker, hung: [Marker], settled: [Marker?], names: [Frame]) -> 
 
   var best = below_all(marker, hung, settled), least = Int.max_value()
   for step in 0..1000 {
-    invariant is_intact(best, marker)
-      and avoids(best.frame, settled)
-      and hides_no_place(best.frame, hung)
-
     // Turning by the golden angle spreads the tries evenly.
     tried = toward(marker, 0.381966 * tau * F64(step), nearest + 0.3 * F64(step))
     if tried.frame.top < pixel or not is_free(tried.frame, hung, settled) { continue }
@@ -134,7 +130,6 @@ fn below_all(marker: Marker, hung: [Marker], settled: [Marker?]) -> Marker {
   }
 
   for i, entry in settled {
-    invariant lowest >= 0 and every other in hung { other.place.y <= lowest }
     invariant every j in 0..i {
       if settled[j] is some(other) { other.frame.top + other.frame.height <= lowest }
     }

@@ -68,6 +68,7 @@ proof fn keeps_apart(m: Motion, a: Outline, b: Outline, a2: Outline, b2: Outline
         == crosses(a2[i], edge_end(a2, i), b2[j], edge_end(b2, j))
     }
   } by {
+    // The start of the other edge stays on its side of this one.
     keeps_products(m, a[i], edge_end(a, i), b[j], a2[i], edge_end(a2, i), b2[j])
 
     // The same for the far end of the other edge.
