@@ -14,6 +14,8 @@ pub const tolerance = 1500
 
 pub data Piece { name: Text, kind: Kind, outline: Outline }
 
+pub data Plan { pieces: List<Piece> }
+
 // What can be wrong with a pair of pieces.
 pub type Breach =
   | contact         // The pieces themselves meet. This stands for both intrusions.
@@ -121,7 +123,9 @@ pub spec fn lists(conflicts: [Conflict], first: Int, second: Int) -> Bool {
   any conflict in conflicts { conflict.first == first and conflict.second == second }
 }
 
-pub fn audit(pieces: [Piece], book: Rulebook) -> Audit {
+pub fn audit(plan: Plan, book: Rulebook) -> Audit {
+  spec pieces = plan.pieces
+
   // Just the illegal pairs are listed.
   claim every j in 0..pieces.size {
     every i in 0..j {
@@ -155,7 +159,19 @@ pub fn audit(pieces: [Piece], book: Rulebook) -> Audit {
       every i in 0..j { get_along(book, pieces[i], pieces[j]) }
     })
 
-  sites = pieces.map(piece => survey(piece, book))
+  sites = plan.pieces.map(piece => survey(piece, book))
+  Audit { zones: sites.map(site => site.zone), conflicts: find_conflicts(plan.pieces, sites, book) }
+}
+
+fn find_conflicts(pieces: [Piece], sites: [Site], book: Rulebook) -> List<Conflict> {
+  proved require sites.size == pieces.size
+  proved require every i, piece in pieces { describes(sites[i], piece, book) }
+
+  claim is_in_order(result) and every conflict in result { is_sound(conflict, pieces, book) }
+  claim every j in 0..pieces.size {
+    every i in 0..j { get_along(book, pieces[i], pieces[j]) or lists(result, i, j) }
+  }
+
   var conflicts = List<Conflict>()
   for first, a in pieces {
     invariant every j in 0..pieces.size {
@@ -181,7 +197,7 @@ pub fn audit(pieces: [Piece], book: Rulebook) -> Audit {
     }
   }
 
-  Audit { zones: sites.map(site => site.zone), conflicts }
+  conflicts
 }
 
 // What's worked out once for each piece.

@@ -36,7 +36,8 @@ fn piece(motion: Str, height: F64, outline: Outline) -> Piece {
 }
 
 fn findings(pieces: [Piece]) -> List<(Int, Int, List<Breach>)> {
-  audit(pieces, sample_book()).conflicts.map(found => (found.first, found.second, found.breaches))
+  audit(Plan { pieces }, sample_book()).conflicts
+    .map(found => (found.first, found.second, found.breaches))
 }
 
 fn breaches_between(a: Piece, b: Piece) -> List<Breach> {
@@ -78,8 +79,8 @@ test "pieces with no zones are still found to meet, from every side" {
 }
 
 test "an empty plan passes, and a piece that the table doesn't cover fails" {
-  expect audit([], sample_book()).passes()
-  expect not audit([piece("slide", 1, horseshoe())], sample_book()).passes()
+  expect audit(Plan { pieces: [] }, sample_book()).passes()
+  expect not audit(Plan { pieces: [piece("slide", 1, horseshoe())] }, sample_book()).passes()
 }
 
 test "zones have round corners" {
@@ -101,7 +102,7 @@ test "a plan that's drawn right at a limit keeps its verdict at every angle" {
       piece("still", 1, turned(horseshoe(), angle, shift)),
       piece("spin", 1, turned(rectangle(x, 5, 1, 1), angle, shift)),
     ]
-    expect audit(pieces, sample_book()).passes() == is_legal
+    expect audit(Plan { pieces }, sample_book()).passes() == is_legal
   }
 }
 
@@ -112,7 +113,7 @@ test "zones that touch still pass when a rotated plan is rounded to the millimet
       piece("still", 1, in_millimetres(turned(horseshoe(), angle, (0.0004, 0.0007)))),
       piece("spin", 1, in_millimetres(turned(rectangle(4, 4, 2, 1), angle, (0.0004, 0.0007)))),
     ]
-    expect audit(pieces, sample_book()).passes()
+    expect audit(Plan { pieces }, sample_book()).passes()
   }
 }
 

@@ -2,7 +2,7 @@
 import markup
 import unicode
 import vectors { Vec2, vec2 }
-import ./audit { Audit, Conflict, Piece }
+import ./audit { Audit, Conflict, Piece, Plan }
 import ./bounds
 import ./layout { Frame, Marker, Spot, from_pixels, in_pixels }
 import ./outlines { Outline }
@@ -47,7 +47,8 @@ fn fit(pieces: [Piece], clearances: [Int]) -> View {
   View { left, top, scale, height: F64(top - bottom) * scale }
 }
 
-pub fn draw(pieces: [Piece], found: Audit, violations: [Violation]) -> Text {
+pub fn draw(plan: Plan, found: Audit, violations: [Violation]) -> Text {
+  pieces = plan.pieces
   clearances = found.zones.map(zone => zone?.clearance else 0)  // With no rule, no zone is drawn.
   view = fit(pieces, clearances)
   var shapes = List<Html>(), zones = List<Html>(), uses = List<Html>(), names = List<Html>()

@@ -6,8 +6,8 @@ import ./rulebook { Kind, Rulebook }
 import ./shapes { at, polygon, rectangle }
 
 fn drawn(pieces: [Piece]) -> Text {
-  found = audit.audit(pieces, Rulebook { clearances: [], sharing: [] })
-  draw(pieces, found, report.violations(pieces, found))
+  found = audit.audit(Plan { pieces }, Rulebook { clearances: [], sharing: [] })
+  draw(Plan { pieces }, found, report.violations(Plan { pieces }, found))
 }
 
 test "each edge grows by the clearance, with round ends" {
@@ -116,8 +116,8 @@ fn marked(pixels: [Vec2<F64>]) -> Text {
   depth = max((pixels.map(pixel => pixel.y).max() else 0) - 50, 1)
   kind = Kind { motion: "still", height: 0 }
   pieces = [Piece { name: "Park", kind, outline: rectangle(50, -50, 900, -depth) }]
-  found = audit.audit(pieces, Rulebook { clearances: [], sharing: [] })
-  draw(pieces, found, pixels.map(pixel => Violation {
+  found = audit.audit(Plan { pieces }, Rulebook { clearances: [], sharing: [] })
+  draw(Plan { pieces }, found, pixels.map(pixel => Violation {
     title: "",
     place: at(pixel.x, -pixel.y),
     detail: "",

@@ -3,7 +3,7 @@
 import json { Json }
 import scan
 import unicode
-import ./audit { Piece, tolerance }
+import ./audit { Piece, Plan, tolerance }
 import ./flaws
 import ./geometry
 import ./outlines { Outline }
@@ -39,24 +39,27 @@ spec fn is_outline(outline: Outline, corners: Corners) -> Bool {
     and every i, (x, y) in corners { measures(outline[i].x, x) and measures(outline[i].y, y) }
 }
 
-pub fn read_plan(source: [u8]) -> List<Piece> {
+pub fn read_plan(source: [u8]) -> Plan {
   // The pieces are the file's, with nothing dropped, added or changed.
   claim if succeeds { decode<PlanFile>(source) succeeds }
   claim if succeeds and decode<PlanFile>(source) returns file {
-    result.size == file.pieces.size and every i, entry in file.pieces { is_piece(result[i], entry) }
+    result.pieces.size == file.pieces.size
+      and every i, entry in file.pieces { is_piece(result.pieces[i], entry) }
   }
 
   claim if succeeds {
-    every piece in result { not geometry.only_retraces(piece.outline) }
+    every piece in result.pieces { not geometry.only_retraces(piece.outline) }
   }
 
   entries = decode<PlanFile>(source).pieces
   check_distinct(entries.map(entry => entry.name), "pieces")
-  entries.map(entry => Piece {
+  pieces = entries.map(entry => Piece {
     name: entry.name,
     kind: Kind { motion: entry.motion, height: micrometres(entry.height) },
     outline: read_outline(entry),
   })
+
+  Plan { pieces }
 }
 
 fn read_outline(entry: PieceEntry) -> Outline {

@@ -18,7 +18,7 @@ fn plan_problem(entries: Str) -> Text {
 
 test "a plan is read to the micrometre" {
   outline = "[[6.1e-17,0],[0.99999999997,0],[1,1.000001],[0,1.000001]]"
-  expect read_plan(plan_of(entry(height: "0.76", outline: outline))) == [
+  expect read_plan(plan_of(entry(height: "0.76", outline: outline))).pieces == [
     Piece {
       name: "Tower",
       kind: Kind { motion: "still", height: 760_000 },

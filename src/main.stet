@@ -50,38 +50,38 @@ fn print_report(text: Str) {
 // Returns whether the plan passes.
 fn run(options: Options) -> Bool {
   // What's audited is what was read.
-  claim before audit.audit(pieces, book) {
-    (any input.read_plan(_) returned plan { plan == pieces })
+  claim before audit.audit(plan, book) {
+    (any input.read_plan(_) returned site { site == plan })
       and any input.read_rules(_) returned table { table == book }
   }
 
   // An outline that only retraces itself has no inside, so a piece in its middle would pass.
-  claim before audit.audit(pieces, _) {
-    every piece in pieces { not geometry.only_retraces(piece.outline) }
+  claim before audit.audit(plan, _) {
+    every piece in plan.pieces { not geometry.only_retraces(piece.outline) }
   }
 
   // There's only a verdict once the whole report of that audit is printed.
   claim if succeeds {
-    any audit.audit(pieces, _) returned found {
+    any audit.audit(plan, _) returned found {
       result == found.passes() and any print_report(text) returned _ {
-        text == report.write(pieces, found, report.violations(pieces, found))
+        text == report.write(plan.pieces, found, report.violations(plan, found))
       }
     }
   }
 
-  pieces = load(options.plan, input.read_plan)
+  plan = load(options.plan, input.read_plan)
   book = load(options.rules, input.read_rules)
   if options.svg is some(file) { refuse_to_overwrite(file, options) }
-  found = audit.audit(pieces, book)
-  violations = report.violations(pieces, found)
+  found = audit.audit(plan, book)
+  violations = report.violations(plan, found)
   if options.svg is some(file) {
-    picture = drawing.draw(pieces, found, violations)
+    picture = drawing.draw(plan, found, violations)
     io.save_or_print(file.path(), add => add(picture)) catch e {
       fail Failure.write_failed(e.unquoted())
     }
   }
 
-  print_report(report.write(pieces, found, violations))
+  print_report(report.write(plan.pieces, found, violations))
   found.passes()
 }
 

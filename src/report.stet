@@ -1,6 +1,6 @@
 // Puts an audit into words.
 import json { quote }
-import ./audit { Audit, Breach, Conflict, Piece }
+import ./audit { Audit, Breach, Conflict, Piece, Plan }
 import ./outlines { Gap }
 import ./rulebook { ClearanceRule, Kind }
 import ./segments { Point }
@@ -56,7 +56,9 @@ pub spec fn tells_all(
 }
 
 // Lists the pieces that have no clearance, and then each breach, in the plan's order.
-pub fn violations(pieces: [Piece], found: Audit) -> List<Violation> {
+pub fn violations(plan: Plan, found: Audit) -> List<Violation> {
+  spec pieces = plan.pieces
+
   proved require found.zones.size == pieces.size
   proved require every conflict in found.conflicts {
     conflict.first < conflict.second < pieces.size
@@ -79,13 +81,13 @@ pub fn violations(pieces: [Piece], found: Audit) -> List<Violation> {
       + found.conflicts.sum(conflict => conflict.breaches.size)
 
   var list = List<Violation>()
-  for i, piece in pieces {
+  for i, piece in plan.pieces {
     if found.zones[i] is none { list.push(missing_clearance(piece)) }
   }
 
   for conflict in found.conflicts {
-    first = Party { piece: pieces[conflict.first], zone: found.zones[conflict.first] }
-    second = Party { piece: pieces[conflict.second], zone: found.zones[conflict.second] }
+    first = Party { piece: plan.pieces[conflict.first], zone: found.zones[conflict.first] }
+    second = Party { piece: plan.pieces[conflict.second], zone: found.zones[conflict.second] }
     for breach in conflict.breaches { list.push(describe(breach, conflict.gap, first, second)) }
   }
 

@@ -18,8 +18,8 @@ fn unit_square(name: Str, motion: Str, x: F64) -> Piece {
 }
 
 fn report_on(pieces: [Piece]) -> Text {
-  found = audit.audit(pieces, book())
-  write(pieces, found, violations(pieces, found))
+  found = audit.audit(Plan { pieces }, book())
+  write(pieces, found, violations(Plan { pieces }, found))
 }
 
 expect report_on([]) == "PASS: 0 violations among 0 pieces (tolerance 0.0015 m)\n"
@@ -61,7 +61,7 @@ test "a violation's place is in both zones, or on the intruder and in the zone" 
     swing = Piece { ..unit_square("A", "swing", 0), outline: random_outline(edit rng, 10) }
     still = Piece { ..unit_square("B", "still", 0), outline: random_outline(edit rng, 10) }
     pieces = if rng.chance(0.5) { [swing, still] } else { [still, swing] }
-    for violation in violations(pieces, audit.audit(pieces, book())) {
+    for violation in violations(Plan { pieces }, audit.audit(Plan { pieces }, book())) {
       from_swing = model_distance(violation.place, swing.outline)
       from_still = model_distance(violation.place, still.outline)
       expect from_swing < 3 and from_still < 1

@@ -22,22 +22,24 @@ pub spec fn moves_piece(m: Motion, from: Piece, to: Piece) -> Bool {
   from.kind == to.kind and moves_outline(m, from.outline, to.outline)
 }
 
-pub proof fn motion_keeps_verdict(m: Motion, plan: [Piece], moved: [Piece], book: Rulebook) {
-  require plan.size == moved.size, every i in 0..plan.size { moves_piece(m, plan[i], moved[i]) }
+pub proof fn motion_keeps_verdict(m: Motion, plan: Plan, moved: Plan, book: Rulebook) {
+  require plan.pieces.size == moved.pieces.size,
+    every i in 0..plan.pieces.size { moves_piece(m, plan.pieces[i], moved.pieces[i]) }
 
   claim audit(plan, book).passes() == audit(moved, book).passes()
-  claim every j in 0..plan.size {
+  claim every j in 0..plan.pieces.size {
     every i in 0..j {
       lists(audit(plan, book).conflicts, i, j) == lists(audit(moved, book).conflicts, i, j)
     }
   }
 
-  prove every j in 0..plan.size {
+  prove every j in 0..plan.pieces.size {
     every i in 0..j {
-      get_along(book, plan[i], plan[j]) == get_along(book, moved[i], moved[j])
+      get_along(book, plan.pieces[i], plan.pieces[j])
+        == get_along(book, moved.pieces[i], moved.pieces[j])
     }
   } by {
-    keeps_pair(m, book, plan[i], plan[j], moved[i], moved[j])
+    keeps_pair(m, book, plan.pieces[i], plan.pieces[j], moved.pieces[i], moved.pieces[j])
   }
 }
 

@@ -4,17 +4,17 @@ part of audit
 // In a plan that passes, no piece is more than 1.55 mm inside the ground that any row keeps clear
 // around another. That's the tolerance and the rounding of the gap. The sharing rows don't matter.
 pub proof fn pass_keeps_ground_clear(
-  plan: [Piece],
+  plan: Plan,
   book: Rulebook,
   owner: Size,
   other: Size,
   row: ClearanceRule,
 ) {
-  require owner < plan.size, other < plan.size, owner != other
-  require book.clearances.has(row), fits(plan[owner].kind, row.pieces)
+  require owner < plan.pieces.size, other < plan.pieces.size, owner != other
+  require book.clearances.has(row), fits(plan.pieces[owner].kind, row.pieces)
 
-  spec a = plan[min(owner, other)]
-  spec b = plan[max(owner, other)]
+  spec a = plan.pieces[min(owner, other)]
+  spec b = plan.pieces[max(owner, other)]
   claim if audit(plan, book).passes() {
     geometry.stay_apart(a.outline, b.outline, max(row.clearance - 1550, 1550))
   }
@@ -29,19 +29,19 @@ pub proof fn pass_keeps_ground_clear(
 // In a plan that passes, two pieces that the table doesn't let share ground are as far apart as any
 // two of their rows' clearances added up, less the same 1.55 mm.
 pub proof fn pass_keeps_zones_apart(
-  plan: [Piece],
+  plan: Plan,
   book: Rulebook,
   first: Size,
   second: Size,
   a_row: ClearanceRule,
   b_row: ClearanceRule,
 ) {
-  require first < second < plan.size
-  require book.clearances.has(a_row), fits(plan[first].kind, a_row.pieces)
-  require book.clearances.has(b_row), fits(plan[second].kind, b_row.pieces)
+  require first < second < plan.pieces.size
+  require book.clearances.has(a_row), fits(plan.pieces[first].kind, a_row.pieces)
+  require book.clearances.has(b_row), fits(plan.pieces[second].kind, b_row.pieces)
 
-  spec a = plan[first]
-  spec b = plan[second]
+  spec a = plan.pieces[first]
+  spec b = plan.pieces[second]
   spec may_share = says(book, true, a.kind, b.kind) and not says(book, false, a.kind, b.kind)
   spec promised = max(a_row.clearance + b_row.clearance - 1550, 1550)
   claim if audit(plan, book).passes() and not may_share {
