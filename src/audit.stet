@@ -5,7 +5,7 @@ import ./outlines { Gap, Outline, edge_end, is_distance, keep_gap }
 import ./rulebook { ClearanceRule, Kind, Rulebook, Sharing, fits, forbids, says }
 import ./segments { Point, cross, crosses, distance_formula, dot }
 
-part proofs/audit, proofs/motion, proofs/safety
+part obstacles, proofs/audit, proofs/motion, proofs/safety
 
 // How far a zone may be overlapped and still count as only touched: 1.5 mm. Rounding a rotated
 // plan's corners to the millimetre changes a gap by at most 1.42 mm, so zones that touched still
@@ -14,7 +14,7 @@ pub const tolerance = 1500
 
 pub data Piece { name: Text, kind: Kind, outline: Outline }
 
-pub data Plan { pieces: List<Piece> }
+pub data Plan { pieces: List<Piece>, obstacles: List<Obstacle> = [] }
 
 // What can be wrong with a pair of pieces.
 pub type Breach =
@@ -30,10 +30,11 @@ pub data Conflict { first: Size, second: Size, gap: Gap, breaches: List<Breach> 
 pub data Audit {
   zones: List<ClearanceRule?>,  // For each piece, the row that sets its zone, if there is one.
   conflicts: List<Conflict>,
+  obstructions: List<Obstruction>,
 }
 
 pub fn Audit.passes(self) -> Bool {
-  @zones.all(zone => zone is not none) and @conflicts.is_empty()
+  @zones.all(zone => zone is not none) and @conflicts.is_empty() and @obstructions.is_empty()
 }
 
 // The spec's rules for two pieces, each give or take 1.5 mm: they don't meet, neither is in the
@@ -160,7 +161,11 @@ pub fn audit(plan: Plan, book: Rulebook) -> Audit {
     })
 
   sites = plan.pieces.map(piece => survey(piece, book))
-  Audit { zones: sites.map(site => site.zone), conflicts: find_conflicts(plan.pieces, sites, book) }
+  Audit {
+    zones: sites.map(site => site.zone),
+    conflicts: find_conflicts(plan.pieces, sites, book),
+    obstructions: find_obstructions(plan, sites),
+  }
 }
 
 fn find_conflicts(pieces: [Piece], sites: [Site], book: Rulebook) -> List<Conflict> {
@@ -241,7 +246,7 @@ fn compare(a: Piece, a_site: Site, b: Piece, b_site: Site, book: Rulebook) -> (G
 // zone to judge, but it can still stand in the other's.
 fn judge(gap: Int, first: Int?, second: Int?, sharing: Sharing) -> List<Breach> {
   var breaches = List<Breach>()
-  if gap <= tolerance {
+  if is_touching(gap) {
     breaches.push(:contact)
   } else {
     if second is some(clearance) and falls_short(gap, clearance) { breaches.push(:first_intrudes) }
@@ -258,5 +263,7 @@ fn judge(gap: Int, first: Int?, second: Int?, sharing: Sharing) -> List<Breach> 
 
   breaches
 }
+
+pub fn is_touching(gap: Int) -> Bool { gap <= tolerance }
 
 fn falls_short(gap: Int, needed: Int) -> Bool { gap < needed - tolerance }

@@ -117,6 +117,28 @@ test "zones that touch still pass when a rotated plan is rounded to the millimet
   }
 }
 
+// The gap from an obstacle to a piece 1 m square at the origin, if the two are reported.
+fn obstruction_by(motion: Str, outline: Outline) -> Int? {
+  plan = Plan {
+    pieces: [piece(motion, 1, rectangle(0, 0, 1, 1))],
+    obstacles: [Obstacle { name: "Oak", outline }],
+  }
+
+  audit(plan, sample_book()).obstructions.first()?.gap.length
+}
+
+test obstruction_by {
+  "still", rectangle(1.9985, 0, 1, 1)       => none
+  "still", rectangle(1.9984, 0, 1, 1)       => 998_400
+  "still", rectangle(1.6, 1.8, 1, 1)        => none  // The zone's corner is round.
+  "still", rectangle(0.4, 0.4, 0.2, 0.2)    => 0     // under the piece
+  "still", rectangle(-9, -9, 20, 20)        => 0     // all around it
+  "still", turned(horseshoe(), 0, (-4, -4)) => none
+  "slide", rectangle(1.0016, 0, 1, 1)       => none
+  "slide", rectangle(1.0015, 0, 1, 1)       => 1500
+  "slide", rectangle(0, -1.0015, 1, 1)      => 1500
+}
+
 // The sample table again, written out by hand.
 fn model_breaches(a: Piece, b: Piece) -> List<Breach> {
   gap = (model_gap(a.outline, b.outline) * 1e4).round() / 1e4 + 1e-9

@@ -3,7 +3,7 @@
 import json { Json }
 import scan
 import unicode
-import ./audit { Piece, Plan, tolerance }
+import ./audit { Obstacle, Piece, Plan, tolerance }
 import ./flaws
 import ./geometry
 import ./outlines { Outline }
@@ -18,8 +18,9 @@ type Distance = F64 where 0 <= it <= 1e8, "must be from 0 to 100000000 metres"
 type Name = Text where is_name(it), "can't be blank or contain control characters"
 type Corners = List<(Position, Position)> where it.size >= 3, "needs at least 3 corners"
 
-data PlanFile is Json { pieces: List<PieceEntry> }
+data PlanFile is Json { pieces: List<PieceEntry>, obstacles: List<ObstacleEntry>? }
 data PieceEntry is Json { name: Name, motion: Name, height: Distance, outline: Corners }
+data ObstacleEntry is Json { name: Name, outline: Corners }
 
 // Whether a length is that many metres, to the nearest micrometre. The 0.05 is for the rounding of
 // floats, at 100,000 km.
@@ -51,23 +52,32 @@ pub fn read_plan(source: [u8]) -> Plan {
     every piece in result.pieces { not geometry.only_retraces(piece.outline) }
   }
 
-  entries = decode<PlanFile>(source).pieces
-  check_distinct(entries.map(entry => entry.name), "pieces")
-  pieces = entries.map(entry => Piece {
-    name: entry.name,
-    kind: Kind { motion: entry.motion, height: micrometres(entry.height) },
-    outline: read_outline(entry),
-  })
-
-  Plan { pieces }
+  file = decode<PlanFile>(source)
+  obstacles = file.obstacles else []
+  piece_names = file.pieces.map(entry => entry.name)
+  check_distinct(piece_names, "pieces")
+  check_distinct(piece_names + obstacles.map(entry => entry.name), "things in the plan")
+  Plan { pieces: file.pieces.map(read_piece), obstacles: obstacles.map(read_obstacle) }
 }
 
-fn read_outline(entry: PieceEntry) -> Outline {
-  claim if succeeds { is_outline(result, entry.outline) }
+fn read_piece(entry: PieceEntry) -> Piece {
+  Piece {
+    name: entry.name,
+    kind: Kind { motion: entry.motion, height: micrometres(entry.height) },
+    outline: read_outline(entry.name, entry.outline),
+  }
+}
+
+fn read_obstacle(entry: ObstacleEntry) -> Obstacle {
+  Obstacle { name: entry.name, outline: read_outline(entry.name, entry.outline) }
+}
+
+fn read_outline(name: Str, corners: Corners) -> Outline {
+  claim if succeeds { is_outline(result, corners) }
   claim if succeeds { not geometry.only_retraces(result) }
 
-  outline: Outline = entry.outline.map(((x, y)) => Point { x: micrometres(x), y: micrometres(y) })
-  subject = "the outline of {json.quote(entry.name)}"
+  outline: Outline = corners.map(((x, y)) => Point { x: micrometres(x), y: micrometres(y) })
+  subject = "the outline of {json.quote(name)}"
   if flaws.is_retraced(outline) or flaws.is_flat(outline, tolerance) {
     fail Invalid { message: "{subject} has no area" }
   }

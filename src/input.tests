@@ -50,6 +50,49 @@ test "a piece needs each of its fields, and a file needs each of its lists" {
   expect read_rules(`{"clearances":[]}`) fails Invalid { message: `line 1: "sharing": is needed` }
 }
 
+// What's wrong with a plan that has one piece, and these other fields.
+fn site_problem(fields: Str) -> Text {
+  _ = read_plan("\{\"pieces\":[{entry()}],{fields}}") catch e { return e.message }
+  "none"
+}
+
+test site_problem {
+  `"obstacles":null`                              => "none"
+  `"obstacle":[]`                                 => `line 1: obstacle isn't allowed here. Did you mean obstacles?`
+  `"obstacles":[{"name":"Oak"}]`                  => `line 1: "obstacles[0].outline": is needed`
+  `"obstacles":[{"outline":[[0,0],[1,0],[0,1]]}]` => `line 1: "obstacles[0].name": is needed`
+}
+
+// Each list of the site, and an entry for it.
+fn site_entry(name: Str, outline: Str) -> (Text, Text) {
+  ("obstacles", "\{\"name\":\"{name}\",\"outline\":{outline}}")
+}
+
+test "the site's names and outlines are refused as a piece's are" {
+  (name, outline) = each(
+    ("Oak", square),
+    (" ", square),
+    (`a\nPASS`, square),
+    ("Oak", "[[0,0],[1,1]]"),
+    ("Oak", "[[0,0],[1,1],[1e9,0]]"),
+    ("Oak", "[[0,0],[9,0],[4,0.0015]]"),
+    ("Oak", "[[0,0],[6,0],[6,4],[6,0]]"),
+    ("Oak", "[[0,0],[2,2],[2,0],[0,2]]"),
+    ("Oak", "[[0,0],[1,0],[0,1],[0,0],[1,0],[0,1]]"),
+  )
+
+  (list, item) = site_entry(name, outline)
+  expect site_problem("\"{list}\":[\n{item}]")
+    == plan_problem(entry(name, outline: outline)).replace("pieces", list)
+}
+
+test "nothing on the site can have the name of a piece, or of another in its list" {
+  name = each("Tower", "Oak")
+  (list, item) = site_entry("Oak", square)
+  expect site_problem("\"{list}\":[{item},{item.replace("Oak", name)}]")
+    == "two things in the plan are named \"{name}\""
+}
+
 fn outline_problem(outline: Str) -> Text { plan_problem(entry(outline: outline)) }
 
 test outline_problem {

@@ -1,6 +1,6 @@
 // Puts an audit into words.
 import json { quote }
-import ./audit { Audit, Breach, Conflict, Piece, Plan }
+import ./audit { Audit, Breach, Conflict, Obstacle, Piece, Plan }
 import ./outlines { Gap }
 import ./rulebook { ClearanceRule, Kind }
 import ./segments { Point }
@@ -55,7 +55,8 @@ pub spec fn tells_all(
   }
 }
 
-// Lists the pieces that have no clearance, and then each breach, in the plan's order.
+// Lists the pieces that have no clearance, then each breach and then each obstruction, in the
+// plan's order.
 pub fn violations(plan: Plan, found: Audit) -> List<Violation> {
   spec pieces = plan.pieces
 
@@ -89,6 +90,11 @@ pub fn violations(plan: Plan, found: Audit) -> List<Violation> {
     first = Party { piece: plan.pieces[conflict.first], zone: found.zones[conflict.first] }
     second = Party { piece: plan.pieces[conflict.second], zone: found.zones[conflict.second] }
     for breach in conflict.breaches { list.push(describe(breach, conflict.gap, first, second)) }
+  }
+
+  for obstruction in found.obstructions {
+    owner = Party { piece: plan.pieces[obstruction.piece], zone: found.zones[obstruction.piece] }
+    list.push(describe_obstacle(plan.obstacles[obstruction.obstacle], obstruction.gap, owner))
   }
 
   list
@@ -135,7 +141,7 @@ pub fn verdict(found: Audit, listed: [Violation]) -> Text {
   "{word}: {count} among {pieces} (tolerance {in_metres(audit.tolerance)} m)"
 }
 
-// One side of a conflict.
+// A piece that's in a violation.
 type Party { piece: read Piece, zone: ClearanceRule? }
 
 fn Party.name(self) -> Text { quote(@piece.name) }
@@ -159,8 +165,8 @@ fn describe(breach: Breach, gap: Gap, first: Party, second: Party) -> Violation 
       place: gap.start,
       detail: "Equipment may never stand in another piece's zone.",
     }
-    :first_intrudes => intrusion(gap, first, second)
-    :second_intrudes => intrusion(gap.reversed(), second, first)
+    :first_intrudes => intrusion("Intrusion", first.name(), gap, second)
+    :second_intrudes => intrusion("Intrusion", second.name(), gap.reversed(), first)
     :forbidden_overlap(rule) =>
       overlap("Forbidden", "Rule {quote(rule)} forbids it.", gap, first, second)
     :uncovered_overlap => {
@@ -170,11 +176,22 @@ fn describe(breach: Breach, gap: Gap, first: Party, second: Party) -> Violation 
   }
 }
 
+fn describe_obstacle(obstacle: Obstacle, gap: Gap, owner: Party) -> Violation {
+  name = quote(obstacle.name)
+  if not audit.is_touching(gap.length) { return intrusion("Obstacle", name, gap, owner) }
+
+  Violation {
+    title: "Obstacle: {name} and {owner.name()} touch or overlap",
+    place: gap.start,
+    detail: "Equipment may never touch an obstacle.",
+  }
+}
+
 // The place is the intruder's nearest point to the owner.
-fn intrusion(gap: Gap, intruder: Party, owner: Party) -> Violation {
+fn intrusion(label: Str, intruder: Str, gap: Gap, owner: Party) -> Violation {
   rule = owner.rule()
   Violation {
-    title: "Intrusion: {intruder.name()} stands in the zone of {owner.name()}",
+    title: "{label}: {intruder} stands in the zone of {owner.name()}",
     place: gap.start,
     detail: "Rule {quote(rule.name)} keeps that ground clear. {shortfall(gap, rule.clearance)}",
   }
