@@ -85,7 +85,22 @@ pub fn gap(first: Outline, second: Outline) -> Gap {
     return Gap { length: 0, start: point, end: point }
   }
 
-  // Between outlines that are apart, a shortest line always ends at a corner of one of them.
+  gap_between_edges(first, second)
+}
+
+// The shortest line from the edge of `inner` to the edge of `outer`, or none if it isn't wholly
+// inside. If their edges only touch, the answer may be none or a length of 0.
+pub fn room(inner: Outline, outer: Outline) -> Gap? {
+  if turns_around(outer, inner[0]) == 0 or turns_around(inner, outer[0]) != 0 { return none }
+
+  // Every corner can be inside while an edge passes over a bay.
+  if first_crossing(inner, outer) is not none { return none }
+
+  gap_between_edges(inner, outer)
+}
+
+fn gap_between_edges(first: Outline, second: Outline) -> Gap {
+  // Between edges that don't cross, a shortest line always ends at a corner of one of them.
   forward = nearest_corner(first, second)
   backward = nearest_corner(second, first)
   if forward.squared_distance <= backward.squared_distance {
@@ -108,7 +123,10 @@ fn shared_point(first: Outline, second: Outline) -> Point? {
 
   if turns_around(second, first[0]) != 0 { return first[0] }
   if turns_around(first, second[0]) != 0 { return second[0] }
+  first_crossing(first, second)
+}
 
+fn first_crossing(first: Outline, second: Outline) -> Point? {
   for i, a in first {
     b = edge_end(first, i)
     for j, c in second {

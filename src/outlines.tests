@@ -1,7 +1,8 @@
 import random
 import ./mazes { comb, cut_ring, listings, random_maze, spiral, traced }
 import ./shapes {
-  at, horseshoe, model_distance, model_gap, polygon, random_outline, rectangle, turned,
+  at, horseshoe, model_distance, model_edge_distance, model_gap, model_room, polygon,
+  random_outline, rectangle, turned,
 }
 
 test rounded_root {
@@ -107,5 +108,48 @@ test "a gap matches the model's, for a piece anywhere in a maze" (seed: Int) {
     piece = random_outline(edit rng, 56)
     expect_model_gap(maze, piece, edit rng)
     expect_model_gap(piece, maze, edit rng)
+  }
+}
+
+test "a room runs from the inner outline to the outer one's nearest edge or corner" {
+  ell = polygon([(0, 0), (20, 0), (20, 10), (10, 10), (10, 20), (0, 20)])
+  expect room(polygon([(16, 1), (17, 3), (15, 3)]), ell)
+    == Gap { length: 1_000_000, start: at(16, 1), end: at(16, 0) }
+  expect room(polygon([(8, 8), (10, 8), (8, 10)]), ell)
+    == Gap { length: 1_414_200, start: at(9, 9), end: at(10, 10) }
+}
+
+test "an outline that isn't wholly inside has no room" {
+  inner = each(
+    rectangle(4, 5, 2, 2),      // in the bay
+    rectangle(0.5, 5, 9, 1),    // across the bay, with every corner inside
+    rectangle(4, 0.5, 1, 1),    // half in
+    rectangle(-5, -5, 20, 20),  // around it
+  )
+  for outer in listings(horseshoe()) { expect room(inner, outer) is none }
+}
+
+test "a slit is an edge" {
+  ring = cut_ring(0.0)
+  for outer in listings(ring) {
+    expect room(rectangle(4.3, -0.1, 0.2, 0.2), outer) is none
+    expect room(rectangle(4.3, 0.01, 0.2, 0.2), outer)?.length == 10_000
+  }
+}
+
+test "a room matches the model's, for a piece anywhere in a maze, at any angle" (seed: Int) {
+  var rng = random.new(seed)
+  ways = listings(traced(random_maze(edit rng), 8))
+  for _ in 0..10 {
+    angle = if rng.chance(0.5) { 0.0 } else { rng.float() * 7 }
+    maze = turned(ways[rng.below(ways.size)], angle, (0, 0))
+    piece = turned(random_outline(edit rng, 56), angle, (0, 0))
+    found = room(piece, maze)
+    metres = F64(found?.length else 0) / 1e6
+    expect (metres - model_room(piece, maze)).abs() <= 0.000_051
+    if found is some(line) {
+      expect model_edge_distance(line.end, maze) < 0.000_002
+      expect (model_edge_distance(line.end, piece) - metres).abs() <= 0.000_053
+    }
   }
 }

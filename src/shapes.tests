@@ -89,6 +89,10 @@ pub fn model_turns(point: Point, outline: Outline) -> F64 {
 
 // In metres, and 0 for a point inside.
 pub fn model_distance(point: Point, outline: Outline) -> F64 {
+  if model_turns(point, outline) != 0 { 0 } else { model_edge_distance(point, outline) }
+}
+
+pub fn model_edge_distance(point: Point, outline: Outline) -> F64 {
   p = as_vector(point)
   var nearest = F64.infinity()
   for (a, b) in sides(outline) {
@@ -96,22 +100,38 @@ pub fn model_distance(point: Point, outline: Outline) -> F64 {
     nearest = min(nearest, (a + (b - a) * t - p).length())
   }
 
-  if model_turns(point, outline) != 0 { 0 } else { nearest }
+  nearest
 }
 
-pub fn model_gap(first: Outline, second: Outline) -> F64 {
+fn sides_meet(first: Outline, second: Outline) -> Bool {
   for (a, b) in sides(first) {
     for (c, d) in sides(second) {
       determinant = (b - a).cross(d - c)
       if determinant == 0 { continue }
       t = (c - a).cross(d - c) / determinant
       u = (c - a).cross(b - a) / determinant
-      if 0 <= t <= 1 and 0 <= u <= 1 { return 0 }
+      if 0 <= t <= 1 and 0 <= u <= 1 { return true }
     }
   }
+
+  false
+}
+
+pub fn model_gap(first: Outline, second: Outline) -> F64 {
+  if sides_meet(first, second) { return 0 }
 
   var nearest = F64.infinity()
   for corner in first { nearest = min(nearest, model_distance(corner, second)) }
   for corner in second { nearest = min(nearest, model_distance(corner, first)) }
+  nearest
+}
+
+// In metres, and 0 unless `inner` is wholly inside `outer`.
+pub fn model_room(inner: Outline, outer: Outline) -> F64 {
+  if sides_meet(inner, outer) or inner.any(corner => model_turns(corner, outer) == 0) { return 0 }
+
+  var nearest = F64.infinity()
+  for corner in inner { nearest = min(nearest, model_edge_distance(corner, outer)) }
+  for corner in outer { nearest = min(nearest, model_edge_distance(corner, inner)) }
   nearest
 }
