@@ -4,8 +4,9 @@ import ./geometry
 import ./outlines { Gap, Outline, edge_end, is_distance, keep_gap }
 import ./rulebook { ClearanceRule, Kind, Rulebook, Sharing, fits, forbids, says }
 import ./segments { Point, cross, crosses, distance_formula, dot }
+import ./units { Length }
 
-part obstacles, proofs/audit, proofs/motion, proofs/safety
+part obstacles, surfacing, proofs/audit, proofs/motion, proofs/safety
 
 // How far a zone may be overlapped and still count as only touched: 1.5 mm. Rounding a rotated
 // plan's corners to the millimetre changes a gap by at most 1.42 mm, so zones that touched still
@@ -14,7 +15,15 @@ pub const tolerance = 1500
 
 pub data Piece { name: Text, kind: Kind, outline: Outline }
 
-pub data Plan { pieces: List<Piece>, obstacles: List<Obstacle> = [] }
+pub data Plan {
+  pieces: List<Piece>,
+  surfacing: List<Area>? = none,  // If this is none, surfacing isn't checked.
+  obstacles: List<Obstacle> = [],
+}
+
+pub fn Plan.areas(self) -> [Area] {
+  if @surfacing is some(areas) { areas } else { [] }
+}
 
 // What can be wrong with a pair of pieces.
 pub type Breach =
@@ -31,10 +40,14 @@ pub data Audit {
   zones: List<ClearanceRule?>,  // For each piece, the row that sets its zone, if there is one.
   conflicts: List<Conflict>,
   obstructions: List<Obstruction>,
+  lapses: List<Lapse?>,  // For each piece, what's wrong with its surfacing, if anything is.
 }
 
 pub fn Audit.passes(self) -> Bool {
-  @zones.all(zone => zone is not none) and @conflicts.is_empty() and @obstructions.is_empty()
+  @zones.all(zone => zone is not none)
+    and @conflicts.is_empty()
+    and @obstructions.is_empty()
+    and @lapses.all(lapse => lapse is none)
 }
 
 // The spec's rules for two pieces, each give or take 1.5 mm: they don't meet, neither is in the
@@ -165,6 +178,7 @@ pub fn audit(plan: Plan, book: Rulebook) -> Audit {
     zones: sites.map(site => site.zone),
     conflicts: find_conflicts(plan.pieces, sites, book),
     obstructions: find_obstructions(plan, sites),
+    lapses: find_lapses(plan, sites),
   }
 }
 

@@ -1,7 +1,7 @@
 import random
 import ./rulebook { Selector, SharingRule }
 import ./shapes {
-  horseshoe, in_millimetres, micrometres, model_gap, random_outline, rectangle, turned,
+  horseshoe, in_millimetres, micrometres, model_gap, polygon, random_outline, rectangle, turned,
 }
 
 // "still" pieces may share ground, "swing" pieces never do, the table is silent on "spin" pieces'
@@ -137,6 +137,58 @@ test obstruction_by {
   "slide", rectangle(1.0016, 0, 1, 1)       => none
   "slide", rectangle(1.0015, 0, 1, 1)       => 1500
   "slide", rectangle(0, -1.0015, 1, 1)      => 1500
+}
+
+// Each area has a rating, and reaches that many metres past a piece that's 1 m high and square.
+fn lapse_on(motion: Str, pads: [(F64, F64)]) -> Text {
+  areas = pads.map(((rating, room)) => Area {
+    name: "Pad",
+    rating: micrometres(rating),
+    outline: rectangle(-room, -room, 1 + 2 * room, 1 + 2 * room),
+  })
+
+  plan = Plan { pieces: [piece(motion, 1, rectangle(0, 0, 1, 1))], surfacing: areas }
+  match audit(plan, sample_book()).lapses[0] {
+    none => "none"
+    some(:off) => "off"
+    some(:thin(area)) => "thin {area}"
+    some(:short(area, room)) => "short {area} {room.length}"
+  }
+}
+
+test lapse_on {
+  "still", [(1, 0.9985)]                    => "none"
+  "still", [(1, 0.9984)]                    => "short 0 998400"
+  "still", [(1, 0.0016)]                    => "short 0 1600"
+  "still", [(1, 0.0015)]                    => "off"
+  "still", [(0.999999, 5)]                  => "thin 0"
+  "still", [(0.5, 5), (0.8, 0.1), (0.8, 5)] => "thin 1"
+  "still", [(0.5, 5), (3, 0.0015)]          => "thin 0"
+  "still", [(0.5, 5), (3, 0.5)]             => "short 1 500000"  // A thin area doesn't extend a thick one.
+  "still", [(3, 0.5), (1, 5)]               => "none"
+  "still", [(1, 0.5), (3, 0.50004)]         => "short 0 500000"  // Their rooms round to the same.
+  "slide", [(1, 0.0016)]                    => "none"
+  "slide", [(0.5, 5)]                       => "thin 0"
+  "slide", []                               => "off"
+}
+
+test "a site that's drawn right at a limit keeps its verdict at every angle" {
+  // The piece is `room` from the inner corner of an L, and `gap` from one arm of a hedge.
+  (room, gap, is_legal) = each((1.9985, 1.9985, true), (1.9984, 2.0, false), (2.0, 1.9984, false))
+  ell = polygon([(-5, -5), (20, -5), (20, 10), (10, 10), (10, 20), (-5, 20)])
+  (x, y) = (9 - 0.6 * room, 9 - 0.8 * room)
+  for degrees in 0..360 {
+    angle = F64(degrees).to_radians()
+    shift = (512_345.678, -4_987_654.321)
+    hedge = turned(horseshoe(), 0, (x - 1 - gap, y - 5))
+    plan = Plan {
+      pieces: [piece("spin", 1, turned(rectangle(x, y, 1, 1), angle, shift))],
+      surfacing: [Area { name: "Bark", rating: 1_000_000, outline: turned(ell, angle, shift) }],
+      obstacles: [Obstacle { name: "Hedge", outline: turned(hedge, angle, shift) }],
+    }
+
+    expect audit(plan, sample_book()).passes() == is_legal
+  }
 }
 
 // The sample table again, written out by hand.

@@ -3,7 +3,7 @@
 import json { Json }
 import scan
 import unicode
-import ./audit { Obstacle, Piece, Plan, tolerance }
+import ./audit { Area, Obstacle, Piece, Plan, tolerance }
 import ./flaws
 import ./geometry
 import ./outlines { Outline }
@@ -18,8 +18,14 @@ type Distance = F64 where 0 <= it <= 1e8, "must be from 0 to 100000000 metres"
 type Name = Text where is_name(it), "can't be blank or contain control characters"
 type Corners = List<(Position, Position)> where it.size >= 3, "needs at least 3 corners"
 
-data PlanFile is Json { pieces: List<PieceEntry>, obstacles: List<ObstacleEntry>? }
+data PlanFile is Json {
+  pieces: List<PieceEntry>,
+  surfacing: List<AreaEntry>?,
+  obstacles: List<ObstacleEntry>?,
+}
+
 data PieceEntry is Json { name: Name, motion: Name, height: Distance, outline: Corners }
+data AreaEntry is Json { name: Name, rating: Distance, outline: Corners }
 data ObstacleEntry is Json { name: Name, outline: Corners }
 
 // Whether a length is that many metres, to the nearest micrometre. The 0.05 is for the rounding of
@@ -53,17 +59,31 @@ pub fn read_plan(source: [u8]) -> Plan {
   }
 
   file = decode<PlanFile>(source)
+  areas = file.surfacing else []
   obstacles = file.obstacles else []
   piece_names = file.pieces.map(entry => entry.name)
+  other_names = areas.map(entry => entry.name) + obstacles.map(entry => entry.name)
   check_distinct(piece_names, "pieces")
-  check_distinct(piece_names + obstacles.map(entry => entry.name), "things in the plan")
-  Plan { pieces: file.pieces.map(read_piece), obstacles: obstacles.map(read_obstacle) }
+  check_distinct(piece_names + other_names, "things in the plan")
+  Plan {
+    pieces: file.pieces.map(read_piece),
+    surfacing: if file.surfacing is none { none } else { areas.map(read_area) },
+    obstacles: obstacles.map(read_obstacle),
+  }
 }
 
 fn read_piece(entry: PieceEntry) -> Piece {
   Piece {
     name: entry.name,
     kind: Kind { motion: entry.motion, height: micrometres(entry.height) },
+    outline: read_outline(entry.name, entry.outline),
+  }
+}
+
+fn read_area(entry: AreaEntry) -> Area {
+  Area {
+    name: entry.name,
+    rating: micrometres(entry.rating),
     outline: read_outline(entry.name, entry.outline),
   }
 }

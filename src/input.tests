@@ -63,9 +63,27 @@ test site_problem {
   `"obstacles":[{"outline":[[0,0],[1,0],[0,1]]}]` => `line 1: "obstacles[0].name": is needed`
 }
 
+test "an area needs a rating, which has a height's limits" {
+  (rating, problem) = each(
+    ("", "is needed"),
+    (`"rating":-1,`, "must be from 0 to 100000000 metres"),
+    (`"rating":100000001,`, "must be from 0 to 100000000 metres"),
+  )
+
+  expect site_problem("\"surfacing\":[\{\"name\":\"Bark\",{rating}\"outline\":{square}}]")
+    == "line 1: \"surfacing[0].rating\": {problem}"
+}
+
+test "only a list of surfacing, even an empty one, has it checked" {
+  expect read_plan(`{"pieces":[]}`).surfacing is none
+  expect read_plan(`{"pieces":[],"surfacing":null}`).surfacing is none
+  expect read_plan(`{"pieces":[],"surfacing":[]}`).surfacing is some([])
+}
+
 // Each list of the site, and an entry for it.
 fn site_entry(name: Str, outline: Str) -> (Text, Text) {
-  ("obstacles", "\{\"name\":\"{name}\",\"outline\":{outline}}")
+  (list, rating) = each(("obstacles", ""), ("surfacing", `"rating":1,`))
+  (list, "\{\"name\":\"{name}\",{rating}\"outline\":{outline}}")
 }
 
 test "the site's names and outlines are refused as a piece's are" {

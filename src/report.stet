@@ -1,6 +1,6 @@
 // Puts an audit into words.
 import json { quote }
-import ./audit { Audit, Breach, Conflict, Obstacle, Piece, Plan }
+import ./audit { Area, Audit, Breach, Conflict, Lapse, Obstacle, Piece, Plan }
 import ./outlines { Gap }
 import ./rulebook { ClearanceRule, Kind }
 import ./segments { Point }
@@ -55,8 +55,8 @@ pub spec fn tells_all(
   }
 }
 
-// Lists the pieces that have no clearance, then each breach and then each obstruction, in the
-// plan's order.
+// Lists the pieces that have no clearance, and then the breaches, the obstructions and the lapses
+// in surfacing, each in the plan's order.
 pub fn violations(plan: Plan, found: Audit) -> List<Violation> {
   spec pieces = plan.pieces
 
@@ -95,6 +95,12 @@ pub fn violations(plan: Plan, found: Audit) -> List<Violation> {
   for obstruction in found.obstructions {
     owner = Party { piece: plan.pieces[obstruction.piece], zone: found.zones[obstruction.piece] }
     list.push(describe_obstacle(plan.obstacles[obstruction.obstacle], obstruction.gap, owner))
+  }
+
+  for i, piece in plan.pieces {
+    if found.lapses[i] is some(lapse) {
+      list.push(describe_lapse(lapse, Party { piece, zone: found.zones[i] }, plan.areas()))
+    }
   }
 
   list
@@ -184,6 +190,33 @@ fn describe_obstacle(obstacle: Obstacle, gap: Gap, owner: Party) -> Violation {
     title: "Obstacle: {name} and {owner.name()} touch or overlap",
     place: gap.start,
     detail: "Equipment may never touch an obstacle.",
+  }
+}
+
+fn describe_lapse(lapse: Lapse, party: Party, areas: [Area]) -> Violation {
+  match lapse {
+    :off => Violation {
+      title: "Off surfacing: {party.name()} isn't wholly on one area",
+      place: party.piece.outline[0],
+      detail: "Equipment must stand on safety surfacing.",
+    }
+    :thin(area) => {
+      (height, rating) = (in_metres(party.piece.kind.height), in_metres(areas[area].rating))
+      Violation {
+        title: "Thin surfacing: {party.name()} is too high for {quote(areas[area].name)}",
+        place: party.piece.outline[0],
+        detail: "It is {height} m high, and that area is rated for {rating} m.",
+      }
+    }
+    :short(area, room) => {
+      rule = party.rule()
+      (needed, there) = (in_metres(rule.clearance), in_metres(room.length))
+      Violation {
+        title: "Short surfacing: the zone of {party.name()} runs off {quote(areas[area].name)}",
+        place: room.end,
+        detail: "Rule {quote(rule.name)} needs {needed} m of surfacing, and there is {there} m.",
+      }
+    }
   }
 }
 
