@@ -40,17 +40,20 @@ test "the report on any plan and table is the model's, however the plan is turne
   var rng = random.new(seed)
   table = model.random_table(edit rng)
   plan = model.random_plan(edit rng)
+  site = model.random_grounds(plan, edit rng)
 
   // An angle of a 3-4-5 triangle takes the half-metre grid to whole micrometres, with no rounding.
   angle = F64(4).atan2(3) * F64(rng.between(-5, 5))
   with_tool(() => {
     write_file("table", table.file())
-    for (radians, shift) in [(0.0, (0.0, 0.0)), (angle, (512_345.678, -4_987_654.321))] {
-      write_file("plan", model.plan_file(plan, radians, shift))
-      ran = run_command("plan table")
-      expect ran.stderr == ""
-      expect (Int(ran.exit_code), model.without_places(ran.stdout))
-        == model.expected_run(plan, table)
+    for grounds in [model.Grounds {}, site] {
+      expected = model.expected_run(plan, grounds, table)
+      for (radians, shift) in [(0.0, (0.0, 0.0)), (angle, (512_345.678, -4_987_654.321))] {
+        write_file("plan", model.plan_file(plan, grounds, radians, shift))
+        ran = run_command("plan table")
+        expect ran.stderr == ""
+        expect (Int(ran.exit_code), model.without_places(ran.stdout)) == expected
+      }
     }
   })
 }

@@ -3,7 +3,8 @@
 import random
 import ./mazes { random_maze, traced }
 import ./outlines { Outline }
-import ./shapes { model_gap, proper_outline, turned }
+import ./shapes { model_gap, model_room, proper_outline, rectangle, turned }
+import ./segments { Point }
 
 // With few motions and heights, rows often overlap, and pieces are often right at a row's limit.
 const motions: List<Text> = ["still", "swing", "spin"]
@@ -13,6 +14,9 @@ data ClearanceRow { name: Text, band: Band, clearance: F64 }
 data SharingRow { name: Text, first: Band, second: Band, allow: Bool }
 pub data Table { clearances: List<ClearanceRow>, sharing: List<SharingRow> }
 pub data Equipment { name: Text, motion: Text, height: F64, outline: Outline }
+pub data Patch { name: Text, rating: F64, outline: Outline }
+pub data Fixture { name: Text, outline: Outline }
+pub data Grounds { surfacing: List<Patch>? = none, obstacles: List<Fixture> = [] }
 
 fn random_band(edit rng: random.Rng, motion: Text?) -> Band {
   low = rng.below(3)
@@ -62,6 +66,35 @@ pub fn random_plan(edit rng: random.Rng) -> List<Equipment> {
   plan
 }
 
+// Areas are often a box around a piece, so that they overlap and tie, and are right at a limit.
+pub fn random_grounds(plan: [Equipment], edit rng: random.Rng) -> Grounds {
+  patches = List.filled_by(rng.below(9), i => {
+    outline = match rng.below(5) {
+      0 => turned(traced(random_maze(edit rng), 12), 0, (F64(-rng.below(60)), F64(-rng.below(60))))
+      1 => proper_outline(edit rng, 4).map(p => Point { x: 5 * p.x, y: 5 * p.y })
+      2 => rectangle(-9, -9, 36, 36)
+      else => box_around(plan[rng.below(2)].outline, F64(rng.below(7)) / 2)
+    }
+
+    Patch { name: "A{i}", rating: F64(rng.below(4)), outline }
+  })
+
+  Grounds {
+    surfacing: if rng.chance(0.9) { patches } else { none },
+    obstacles: List.filled_by(rng.below(4), i => Fixture {
+      name: "O{i}",
+      outline: proper_outline(edit rng, 24),
+    }),
+  }
+}
+
+fn box_around(outline: Outline, room: F64) -> Outline {
+  xs = outline.map(p => F64(p.x) / 1e6).sorted_by(x => x)
+  ys = outline.map(p => F64(p.y) / 1e6).sorted_by(y => y)
+  last = outline.size - 1
+  rectangle(xs[0] - room, ys[0] - room, xs[last] - xs[0] + 2 * room, ys[last] - ys[0] + 2 * room)
+}
+
 fn Band.fields(self) -> List<Text> {
   var fields = List<Text>()
   if @motion is some(motion) { fields.push("\"motion\":\"{motion}\"") }
@@ -82,16 +115,28 @@ pub fn Table.file(self) -> Text {
 }
 
 // The plan's file, after it's rotated about the origin and then moved.
-pub fn plan_file(plan: [Equipment], radians: F64, shift: (F64, F64)) -> Text {
-  entries = plan.map(piece => {
-    corners = turned(piece.outline, radians, shift).map(p => "[{F64(p.x) / 1e6},{F64(p.y) / 1e6}]")
-    """
-      \{"name":"{piece.name}","motion":"{piece.motion}","height":{piece.height},
-      "outline":[{corners.join(",")}]}
-      """
-  })
+pub fn plan_file(plan: [Equipment], grounds: Grounds, radians: F64, shift: (F64, F64)) -> Text {
+  pieces = plan.map(piece => """
+    \{"name":"{piece.name}","motion":"{piece.motion}","height":{piece.height},
+    "outline":{corners(piece.outline, radians, shift)}}
+    """)
+  var lists: List<Text> = ["\"pieces\":[{pieces.join(",")}]"]
+  if grounds.surfacing is some(patches) {
+    areas = patches.map(patch => """
+      \{"name":"{patch.name}","rating":{patch.rating},"outline":{corners(patch.outline, radians, shift)}}
+      """)
+    lists.push("\"surfacing\":[{areas.join(",")}]")
+  }
 
-  "\{\"pieces\":[{entries.join(",")}]}"
+  obstacles = grounds.obstacles.map(fixture => """
+    \{"name":"{fixture.name}","outline":{corners(fixture.outline, radians, shift)}}
+    """)
+  if not obstacles.is_empty() { lists.push("\"obstacles\":[{obstacles.join(",")}]") }
+  "\{{lists.join(",")}}"
+}
+
+fn corners(outline: Outline, radians: F64, shift: (F64, F64)) -> Text {
+  "[{turned(outline, radians, shift).map(p => "[{F64(p.x) / 1e6},{F64(p.y) / 1e6}]").join(",")}]"
 }
 
 fn Band.has(self, piece: Equipment) -> Bool {
@@ -154,8 +199,60 @@ fn pair_violations(a: Equipment, b: Equipment, table: Table) -> List<(Text, Text
   found
 }
 
+fn obstacle_violation(fixture: Fixture, piece: Equipment, table: Table) -> (Text, Text)? {
+  gap = (model_gap(fixture.outline, piece.outline) * 1e4).round() / 1e4
+  if gap < 0.00155 {
+    return (
+      "Obstacle: \"{fixture.name}\" and \"{piece.name}\" touch or overlap",
+      "Equipment may never touch an obstacle.",
+    )
+  }
+
+  zone = try table.zone(piece)
+  if gap > zone.clearance - 0.00155 { return none }
+
+  apart = "They are {metres(gap)} apart and need {metres(zone.clearance)}."
+  (
+    "Obstacle: \"{fixture.name}\" stands in the zone of \"{piece.name}\"",
+    "Rule \"{zone.name}\" keeps that ground clear. {apart}",
+  )
+}
+
+fn Patch.room(self, piece: Equipment) -> F64 {
+  (model_room(piece.outline, @outline) * 1e4).round() / 1e4
+}
+
+fn surfacing_violation(piece: Equipment, patches: [Patch], table: Table) -> (Text, Text)? {
+  under = patches.filter(patch => patch.room(piece) > 0.00155)
+  if under.is_empty() {
+    return (
+      "Off surfacing: \"{piece.name}\" isn't wholly on one area",
+      "Equipment must stand on safety surfacing.",
+    )
+  }
+
+  if under.all(patch => piece.height > patch.rating) {
+    best = under.sorted_by(patch => -patch.rating)[0]
+    return (
+      "Thin surfacing: \"{piece.name}\" is too high for \"{best.name}\"",
+      "It is {metres(piece.height)} high, and that area is rated for {metres(best.rating)}.",
+    )
+  }
+
+  zone = try table.zone(piece)
+  widest =
+    under.filter(patch => patch.rating >= piece.height).sorted_by(patch => -patch.room(piece))[0]
+  room = widest.room(piece)
+  if room > zone.clearance - 0.00155 { return none }
+
+  (
+    "Short surfacing: the zone of \"{piece.name}\" runs off \"{widest.name}\"",
+    "Rule \"{zone.name}\" needs {metres(zone.clearance)} of surfacing, and there is {metres(room)}.",
+  )
+}
+
 // The exit code, and the report without its places.
-pub fn expected_run(plan: [Equipment], table: Table) -> (Int, Text) {
+pub fn expected_run(plan: [Equipment], grounds: Grounds, table: Table) -> (Int, Text) {
   var lines: List<Text> = ["Clearances"], found = List<(Text, Text)>()
   for piece in plan {
     if table.zone(piece) is some(zone) {
@@ -172,6 +269,14 @@ pub fn expected_run(plan: [Equipment], table: Table) -> (Int, Text) {
 
   for i, a in plan {
     for b in plan[i + 1..] { found.append(pair_violations(a, b, table)) }
+  }
+
+  for piece in plan {
+    found.append(grounds.obstacles.filter_map(fixture => obstacle_violation(fixture, piece, table)))
+  }
+
+  if grounds.surfacing is some(patches) {
+    found.append(plan.filter_map(piece => surfacing_violation(piece, patches, table)))
   }
 
   if not found.is_empty() { lines.push("\nViolations") }

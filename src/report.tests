@@ -1,6 +1,6 @@
 import random
 import ./rulebook { Rulebook, Selector, SharingRule }
-import ./shapes { model_distance, random_outline, rectangle }
+import ./shapes { horseshoe, model_distance, model_edge_distance, random_outline, rectangle }
 
 fn book() -> Rulebook {
   swing = Selector { motion: "swing" }
@@ -68,6 +68,35 @@ test "a violation's place is in both zones, or on the intruder and in the zone" 
       if violation.title.contains(`"A" stands`) { expect from_swing < 0.000_002 }
       if violation.title.contains(`"B" stands`) { expect from_still < 0.000_002 }
       if violation.title.contains("touch") { expect max(from_swing, from_still) < 0.0016 }
+    }
+  }
+}
+
+test "a place is on the obstacle or the area's edge, as near to the piece as that gets" (
+  seed: Int,
+) {
+  var rng = random.new(seed)
+  bark = horseshoe().map(p => Point { x: 8 * p.x, y: 8 * p.y })
+  for _ in 0..20 {
+    swing = Piece { ..unit_square("A", "swing", 0), outline: random_outline(edit rng, 12) }
+    oak = random_outline(edit rng, 12)
+    plan = Plan {
+      pieces: [swing],
+      surfacing: [Area { name: "Bark", rating: 500_000, outline: bark }],
+      obstacles: [Obstacle { name: "Oak", outline: oak }],
+    }
+
+    for violation in violations(plan, audit.audit(plan, book())) {
+      from_swing = model_distance(violation.place, swing.outline)
+      if violation.title.starts_with("Obstacle") {
+        expect model_distance(violation.place, oak) < 0.000_002
+        expect (from_swing - shapes.model_gap(oak, swing.outline)).abs() < 0.000_002
+      } else if violation.title.starts_with("Short") {
+        expect model_edge_distance(violation.place, bark) < 0.000_002
+        expect (from_swing - shapes.model_room(swing.outline, bark)).abs() < 0.000_002
+      } else {
+        expect violation.place == swing.outline[0]
+      }
     }
   }
 }
