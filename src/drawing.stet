@@ -2,7 +2,7 @@
 import markup
 import unicode
 import vectors { Vec2, vec2 }
-import ./audit { Audit, Conflict, Piece, Plan }
+import ./audit { Audit, Conflict, Lapse, Obstruction, Plan }
 import ./bounds
 import ./layout { Frame, Marker, Spot, from_pixels, in_pixels }
 import ./outlines { Outline }
@@ -15,6 +15,7 @@ const picture_width = in_pixels(layout.picture_width)
 const margin = 50.0
 const plan_size = picture_width - 2 * margin
 const caption_height = 70.0
+const key_row_height = 26.0
 const letter_width = 11.0  // This is a generous guess, since the viewer picks the font.
 
 // Any more markers than this are left where they hang, since arranging them takes quadratic time.
@@ -27,20 +28,25 @@ fn View.pixel(self, point: Point) -> Vec2<F64> {
   vec2(F64(point.x - @left), F64(@top - point.y)) * @scale + margin
 }
 
-// Fits every zone into the picture.
-fn fit(pieces: [Piece], clearances: [Int]) -> View {
-  if pieces.is_empty() {
+// Fits every zone, area and obstacle into the picture.
+fn fit(plan: Plan, clearances: [Int]) -> View {
+  boxes = List.filled_by(
+    plan.pieces.size,
+    i => (bounds.around(plan.pieces[i].outline), clearances[i]),
+  )
+    + plan.areas().map(area => (bounds.around(area.outline), 0))
+    + plan.obstacles.map(obstacle => (bounds.around(obstacle.outline), 0))
+  if boxes.is_empty() {
     return View { left: 0, top: 0, scale: 100 / F64(metre), height: 0 }
   }
 
   var left = Int.max_value(), right = Int.min_value()
   var bottom = Int.max_value(), top = Int.min_value()
-  for i, piece in pieces {
-    box = bounds.around(piece.outline)
-    left = min(left, box.left - clearances[i])
-    right = max(right, box.right + clearances[i])
-    bottom = min(bottom, box.bottom - clearances[i])
-    top = max(top, box.top + clearances[i])
+  for (box, clearance) in boxes {
+    left = min(left, box.left - clearance)
+    right = max(right, box.right + clearance)
+    bottom = min(bottom, box.bottom - clearance)
+    top = max(top, box.top + clearance)
   }
 
   scale = plan_size / F64(max(right - left, top - bottom))
@@ -48,11 +54,10 @@ fn fit(pieces: [Piece], clearances: [Int]) -> View {
 }
 
 pub fn draw(plan: Plan, found: Audit, violations: [Violation]) -> Text {
-  pieces = plan.pieces
   clearances = found.zones.map(zone => zone?.clearance else 0)  // With no rule, no zone is drawn.
-  view = fit(pieces, clearances)
-  var shapes = List<Html>(), zones = List<Html>(), uses = List<Html>(), names = List<Html>()
-  for i, piece in pieces {
+  view = fit(plan, clearances)
+  var shapes = List<Html>(), zones = List<Html>(), uses = List<Html>()
+  for i, piece in plan.pieces {
     shapes.push("""
       <path id="piece{i}" d="{outline_path(piece.outline, view)}"/>
       <path id="zone{i}" d="{zone_path(piece.outline, clearances[i], view)}"/>
@@ -66,10 +71,28 @@ pub fn draw(plan: Plan, found: Audit, violations: [Violation]) -> Text {
 
       """)
     uses.push("<use href='#piece{i}'/>")
-    names.push(name_label(piece, view))
   }
 
-  marks = markers(violations, pieces.map(piece => name_frame(piece, view)), view)
+  var areas = List<Html>(), obstacles = List<Html>()
+  for i, area in plan.areas() {
+    path = outline_path(area.outline, view)
+    shapes.push("""
+      <path id="area{i}" d="{path}"/>
+      <clipPath id="off{i}"><path d="{border_path(view)}{path}" clip-rule="evenodd"/></clipPath>
+
+      """)
+    areas.push("<use href='#area{i}'/>")
+  }
+
+  for i, obstacle in plan.obstacles {
+    shapes.push("<path id='obstacle{i}' d='{outline_path(obstacle.outline, view)}'/>\n")
+    obstacles.push("<use href='#obstacle{i}'/>")
+  }
+
+  names = plan.pieces.map(piece => name_over(piece.name, piece.outline, view))
+    + plan.areas().map(area => name_over(area.name, area.outline, view))
+    + plan.obstacles.map(obstacle => name_over(obstacle.name, obstacle.outline, view))
+  marks = markers(violations, names.map(name => name.frame()), view)
   var caption_y = view.height + 2 * margin
   for (marker, _) in marks {
     caption_y = max(caption_y, in_pixels(marker.frame.bottom()) + 20)
@@ -78,22 +101,23 @@ pub fn draw(plan: Plan, found: Audit, violations: [Violation]) -> Text {
   // The markers' lines come before all of the text, so that none is painted over a number.
   lines = marks.map(((marker, _)) => marker_line(marker))
   labels = marks.map(((marker, text)) => marker_label(marker.frame, text))
+  has_site = plan.surfacing is not none or not plan.obstacles.is_empty()
   width = number(picture_width)
-  height = number(caption_y + caption_height)
+  height = number(caption_y + caption_height + if has_site { key_row_height } else { 0 })
   picture: Html = """
     <svg xmlns="http://www.w3.org/2000/svg" viewBox="0 0 {width} {height}" font-family="sans-serif" font-size="15">
     <rect width="100%" height="100%" fill="#ffffff"/>
     <defs>
     {shapes}</defs>
-    <g fill="#86d19c">
+    {area_layers(areas)}<g fill="#86d19c">
     {zones}</g>
     <g fill="#ef4444" opacity="0.6">{found.conflicts.flat_map(illegal_overlap)}</g>
     <g fill="#cbd5e1">{uses}</g>
-    <g fill="#991b1b">{found.conflicts.flat_map(intrusions)}</g>
-    <g fill="none" stroke="#1e293b" stroke-width="1.5">{uses}</g>
+    {site_layers(found.lapses, obstacles)}<g fill="#991b1b">{found.conflicts.flat_map(intrusions)}{found.obstructions.map(obstructing_part)}</g>
+    <g fill="none" stroke="#1e293b" stroke-width="1.5">{uses}{obstacles}</g>
     <g text-anchor="middle">
-    {lines}{names}{labels}</g>
-    {caption(report.verdict(found, violations), view, caption_y)}
+    {lines}{names.map(name => name.label())}{labels}</g>
+    {caption(report.verdict(found, violations), view, caption_y, has_site)}
     </svg>
 
     """
@@ -102,6 +126,12 @@ pub fn draw(plan: Plan, found: Audit, violations: [Violation]) -> Text {
 
 fn outline_path(outline: Outline, view: View) -> Text {
   "M" + outline.map(corner => pair(view.pixel(corner))).join("L") + "Z"
+}
+
+// Around all of the plan. With an area's path inside it, this encloses what's off that area.
+fn border_path(view: View) -> Text {
+  (right, bottom) = (number(picture_width), number(view.height + 2 * margin))
+  "M0 0L{right} 0L{right} {bottom}L0 {bottom}Z"
 }
 
 // A round-ended strip along each edge. They all wind the same way, so they fill as their union,
@@ -148,30 +178,69 @@ fn intrusions(conflict: Conflict) -> List<Html> {
   parts
 }
 
-// The name goes over the highest corner, since the middle of a concave piece may be outside it.
-// Returns the middle of its baseline.
-fn name_anchor(piece: Piece, view: View) -> Vec2<F64> {
-  top = bounds.around(piece.outline).top
-  highest = piece.outline.filter(corner => corner.y == top).map(corner => view.pixel(corner))
-  at = (highest[0] + highest[highest.size - 1]) / 2
-  vec2(label_middle(at.x, name_width(piece)), at.y - 14)
+// The edges are painted after all of the fills, so that no area hides another.
+fn area_layers(areas: [Html]) -> Html {
+  if areas.is_empty() { return "" }
+
+  """
+    <g fill="#fdf0cf">{areas}</g>
+    <g fill="none" stroke="#b7862b" stroke-width="1.5">{areas}</g>
+
+    """
 }
 
-fn name_width(piece: Piece) -> F64 { letter_width * F64(unicode.display_width(piece.name)) }
+// These go over the pieces, so that one with no zone is shaded too.
+fn site_layers(lapses: [Lapse?], obstacles: [Html]) -> Html {
+  var shaded = List<Html>()
+  for piece, entry in lapses {
+    if entry is some(lapse) { shaded.push(unprotected_ground(piece, lapse)) }
+  }
 
-fn name_frame(piece: Piece, view: View) -> Frame {
-  (at, width) = (name_anchor(piece, view), from_pixels(name_width(piece)))
+  if shaded.is_empty() and obstacles.is_empty() { return "" }
+
+  """
+    <g fill="#9333ea" opacity="0.4">{shaded}</g>
+    <g fill="#3b82f6">{obstacles}</g>
+
+    """
+}
+
+fn unprotected_ground(piece: Int, lapse: Lapse) -> Html {
+  match lapse {
+    :off | :thin(_) => "<use href='#zone{piece}'/><use href='#piece{piece}'/>"
+    :short(area, _) => "<use href='#zone{piece}' clip-path='url(#off{area})'/>"
+  }
+}
+
+fn obstructing_part(found: Obstruction) -> Html {
+  "<use href='#obstacle{found.obstacle}' clip-path='url(#within{found.piece})'/>"
+}
+
+// A name, and the middle of its baseline.
+type Name { text: Text, at: Vec2<F64> }
+
+// The name goes over the highest corner, since the middle of a concave piece may be outside it.
+fn name_over(text: Str, outline: Outline, view: View) -> Name {
+  top = bounds.around(outline).top
+  highest = outline.filter(corner => corner.y == top).map(corner => view.pixel(corner))
+  at = (highest[0] + highest[highest.size - 1]) / 2
+  Name { text, at: vec2(label_middle(at.x, name_width(text)), at.y - 14) }
+}
+
+fn name_width(text: Str) -> F64 { letter_width * F64(unicode.display_width(text)) }
+
+fn Name.frame(self) -> Frame {
+  width = from_pixels(name_width(@text))
   Frame {
-    left: from_pixels(at.x) - width / 2,
-    top: from_pixels(at.y - 14),
+    left: from_pixels(@at.x) - width / 2,
+    top: from_pixels(@at.y - 14),
     width,
     height: 18 * layout.pixel,
   }
 }
 
-fn name_label(piece: Piece, view: View) -> Html {
-  at = name_anchor(piece, view)
-  "<text x='{number(at.x)}' y='{number(at.y)}'>{piece.name}</text>\n"
+fn Name.label(self) -> Html {
+  "<text x='{number(@at.x)}' y='{number(@at.y)}'>{@text}</text>\n"
 }
 
 // Returns each marker, with the report's numbers that it holds.
@@ -236,9 +305,10 @@ fn label_middle(x: F64, width: F64) -> F64 {
 }
 
 // The verdict, a key to the colours, and a scale bar whose length is a power of ten.
-fn caption(verdict: Str, view: View, y: F64) -> Html {
+fn caption(verdict: Str, view: View, y: F64, has_site: Bool) -> Html {
   var bar = 1
   while F64(bar * 10) * view.scale <= 300 { bar *= 10 }
+  second_row: Html = if has_site { site_key() } else { "" }
   """
     <g transform="translate({number(margin)} {number(y)})">
     <text font-weight="bold">{verdict}</text>
@@ -247,7 +317,16 @@ fn caption(verdict: Str, view: View, y: F64) -> Html {
     <rect x="245" y="20" width="16" height="16" fill="#991b1b"/><text x="267" y="33">intrusion</text>
     <path d="M400 23v10h{number(F64(bar) * view.scale)}v-10" fill="none" stroke="#1e293b"/>
     <text x="{number(408 + F64(bar) * view.scale)}" y="33">{units.in_metres(bar).without_trailing_zeros()} m</text>
-    </g>
+    {second_row}</g>
+    """
+}
+
+fn site_key() -> Html {
+  """
+    <rect y="46" width="16" height="16" fill="#fdf0cf" stroke="#b7862b"/><text x="22" y="59">surfacing</text>
+    <rect x="120" y="46" width="16" height="16" fill="#3b82f6" stroke="#1e293b"/><text x="142" y="59">obstacle</text>
+    <rect x="245" y="46" width="16" height="16" fill="#b7a3df"/><text x="267" y="59">off, thin or short surfacing</text>
+
     """
 }
 

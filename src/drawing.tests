@@ -1,13 +1,15 @@
 import random
-import ./audit { Breach }
+import ./audit { Area, Breach, Obstacle, Piece }
 import ./outlines { Gap }
 import ./pictures { expect_readable, lines_in, markers_in }
 import ./rulebook { Kind, Rulebook }
 import ./shapes { at, polygon, rectangle }
 
-fn drawn(pieces: [Piece]) -> Text {
-  found = audit.audit(Plan { pieces }, Rulebook { clearances: [], sharing: [] })
-  draw(Plan { pieces }, found, report.violations(Plan { pieces }, found))
+fn drawn(pieces: [Piece]) -> Text { drawn_site(Plan { pieces }) }
+
+fn drawn_site(plan: Plan) -> Text {
+  found = audit.audit(plan, Rulebook { clearances: [], sharing: [] })
+  draw(plan, found, report.violations(plan, found))
 }
 
 test "each edge grows by the clearance, with round ends" {
@@ -58,7 +60,8 @@ test "a name can't add markup" {
 
 test "violations at one place share a marker" {
   here = Violation { title: "", place: at(0, 0), detail: "" }
-  marks = markers([here, Violation { ..here, place: at(1, 0) }, here], [], fit([], []))
+  marks =
+    markers([here, Violation { ..here, place: at(1, 0) }, here], [], fit(Plan { pieces: [] }, []))
   expect marks.map(((_, text)) => text) == ["1,3", "2"]
 }
 
@@ -96,7 +99,7 @@ test "each name and marker is in the picture, wherever its place is" (seed: Int)
   (letter, pixels) = each(("n", 8.5), ("N", 10.8), ("滑", 15.0))
   name = letter.repeat(rng.between(1, 40))
   outline = polygon([(x - 1, 0), (x + 1, 0), (x, 1)])
-  label = name_label(Piece { name, kind: Kind { motion: "still", height: 0 }, outline }, view)
+  label = name_over(name, outline, view).label()
   expect_placed(middle_of(name, label.text()), pixels * F64(name.char_count()), x + 50)
 
   count = rng.between(1, 20)
@@ -198,3 +201,27 @@ test "with more than 100 violations, every number is still in the picture" (seed
 }
 
 expect drawn([]).contains("PASS: 0 violations")
+
+test "areas and obstacles are fitted in and named, even with no pieces" {
+  picture = drawn_site(Plan {
+    pieces: [],
+    surfacing: [Area { name: "<Bark>", rating: 0, outline: rectangle(0, 0, 4, 4) }],
+    obstacles: [Obstacle { name: "Oak & ash", outline: rectangle(8, -5, 1, 1) }],
+  })
+
+  expect picture.contains("M50.00 450.00L450.00 450.00L450.00 50.00L50.00 50.00Z")
+  expect picture.contains("M850.00 950.00L950.00 950.00L950.00 850.00L850.00 850.00Z")
+  expect middle_of("&lt;Bark&gt;", picture) == 250 and middle_of("Oak &amp; ash", picture) == 900
+}
+
+test "the key has the site's colours only if the plan has surfacing or an obstacle" {
+  oak = Obstacle { name: "Oak", outline: rectangle(0, 0, 1, 1) }
+  (plan, has_site) = each(
+    (Plan { pieces: [] }, false),
+    (Plan { pieces: [], surfacing: [] }, true),
+    (Plan { pieces: [], obstacles: [oak] }, true),
+  )
+
+  expect drawn_site(plan).contains(">surfacing</text>") == has_site
+  expect drawn_site(plan).contains(">obstacle</text>") == has_site
+}

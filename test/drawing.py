@@ -15,6 +15,7 @@ import subprocess
 import xml.etree.ElementTree
 
 GROUND, ZONE, OVERLAP, PIECE, INTRUSION = "#ffffff", "#86d19c", "#ef4444", "#cbd5e1", "#991b1b"
+AREA, OBSTACLE, UNPROTECTED = "#fdf0cf", "#3b82f6", "#9333ea"
 CLEARANCES = {"still": 1, "swing": 3, "spin": 2}  # The table doesn't know slides.
 RULES = {
     "clearances": [{"name": m, "motion": m, "clearance": c} for m, c in CLEARANCES.items()],
@@ -48,6 +49,26 @@ PLAN = [
     ("still", box(17.3 + 12j, 2, 2)),  # a legal overlap
 ]
 
+# Every piece is 1 m high. The last item is the area that its zone has to stay on, if there is one.
+SITE_PIECES = [
+    ("spin", box(7.5 + 7.5j, 2, 2), "Rubber"),  # runs off at the inner corner, onto the bark
+    ("spin", box(1 + 1j, 2, 2), "Rubber"),  # runs off two edges, and has less room on the mat
+    ("still", box(15 + 4j, 2, 2), "Rubber"),  # passes
+    ("still", box(14 + 14j, 2, 2), None),  # only on the bark, which is too thin
+    ("still", box(19 + 1j, 3, 2), None),  # over the edge
+    ("slide", box(23 + 8j, 2, 2), None),  # has no zone, and is on nothing
+]
+AREAS = [
+    ("Mat", 2, box(0.5 + 0.5j, 4, 4)),
+    ("Rubber", 1, [0, 20, 20 + 10j, 10 + 10j, 10 + 20j, 20j]),
+    ("Bark", 0.5, box(6 + 6j, 13, 13)),
+]
+OBSTACLES = [
+    ("Wall", box(3.5 + 6.5j, 3.5, 6)),  # partly in a zone
+    ("Rock", box(23.5 + 9j, 4, 3)),  # partly on top of a piece
+    ("Oak", box(-6 + 22j, 2, 2)),  # far from all else
+]
+
 
 def sides(corners):
     return zip(corners, corners[1:] + corners[:1])
@@ -77,6 +98,25 @@ def right_colour(plan, p):
     if not all(may_share(a, b) for a, b in itertools.combinations(within, 2)):
         return OVERLAP
     return ZONE if within else GROUND
+
+
+def right_site_colour(pieces, areas, obstacles, p):
+    """The same for a site, whose pieces keep out of each other's way."""
+    spots = [(distance(outline, p), CLEARANCES.get(motion, 0), on) for motion, outline, on in pieces]
+    to_area = {name: distance(outline, p) for name, _, outline in areas}
+    to_obstacle = min(distance(outline, p) for _, outline in obstacles)
+    edges = [to_obstacle, *to_area.values(), *(d - c for d, reach, _ in spots for c in (0, reach))]
+    if any(abs(d) < 0.02 for d in edges):
+        return None
+
+    needed = [on for d, clearance, on in spots if d < clearance]
+    if to_obstacle < 0:
+        return INTRUSION if needed else OBSTACLE
+    if any(on is None or to_area[on] > 0 for on in needed):
+        return UNPROTECTED
+    if needed:
+        return PIECE if any(d < 0 for d, _, _ in spots) else ZONE
+    return AREA if min(to_area.values()) < 0 else GROUND
 
 
 def loops(path):
@@ -114,8 +154,7 @@ class Picture:
         shapes = self.root.iterfind("{*}defs/{*}path")
         self.paths = {shape.get("id"): loops(shape.get("d")) for shape in shapes}
         self.clips = {
-            f"url(#{clip.get('id')})": [use.get("href")[1:] for use in clip]
-            for clip in self.root.iterfind(".//{*}clipPath")
+            f"url(#{clip.get('id')})": clip for clip in self.root.iterfind(".//{*}clipPath")
         }
 
     def colour(self, pixel):
@@ -125,7 +164,7 @@ class Picture:
         for layer in self.root.iterfind("{*}g"):
             for use in layer.iterfind(".//{*}use"):
                 clip = use.get("clip-path")
-                is_clipped = clip and inside.isdisjoint(self.clips[clip])
+                is_clipped = clip and not any(covers(c, inside, pixel) for c in self.clips[clip])
                 if use.get("href")[1:] in inside and not is_clipped and layer.get("fill") != "none":
                     top = layer.get("fill")
         return top
@@ -144,12 +183,25 @@ def is_filled(path, pixel):
     return sum(turns(loop, pixel) for loop in path) != 0
 
 
-def check(plan):
+def covers(part, inside, pixel):
+    """Whether a part of a clip covers the pixel, which is in the shapes that `inside` names."""
+    if part.get("href"):
+        return part.get("href")[1:] in inside
+
+    assert part.get("clip-rule") == "evenodd"
+    return sum(turns(loop, pixel) for loop in loops(part.get("d"))) % 2 == 1
+
+
+def corners(outline):
+    return [[p.real, p.imag] for p in outline]
+
+
+def check(plan, right_colour_at, least_spots, **site):
     pieces = [
-        dict(name=f"P{i}", motion=motion, height=1, outline=[[p.real, p.imag] for p in outline])
-        for i, (motion, outline) in enumerate(plan)
+        dict(name=f"P{i}", motion=motion, height=1, outline=corners(outline))
+        for i, (motion, outline, *_) in enumerate(plan)
     ]
-    for name, contents in ("plan.json", {"pieces": pieces}), ("rules.json", RULES):
+    for name, contents in ("plan.json", {"pieces": pieces, **site}), ("rules.json", RULES):
         with open(name, "w") as file:
             json.dump(contents, file)
 
@@ -172,10 +224,10 @@ def check(plan):
     seen = collections.Counter()
     for x, y in itertools.product(range(0, int(width), 18), range(0, int(height), 18)):
         pixel = complex(x + 0.123, y + 0.456)
-        if expected := right_colour(plan, on_plan(pixel)):
+        if expected := right_colour_at(on_plan(pixel)):
             assert picture.colour(pixel) == expected, (on_plan(pixel), expected)
             seen[expected] += 1
-    assert len(seen) == 5 and min(seen.values()) > 30, seen
+    assert seen.keys() == least_spots.keys() and all(seen[c] > least_spots[c] for c in seen), seen
 
     places = re.findall(r"^  (\d+)\. .* at \((.*), (.*)\)$", run.stdout, re.MULTILINE)
     markers = dict(picture.markers())
@@ -184,7 +236,28 @@ def check(plan):
         assert abs(on_plan(markers[number]) - complex(float(x), float(y))) < 0.005, number
 
 
+def check_pieces(plan):
+    least_spots = dict.fromkeys([GROUND, ZONE, OVERLAP, PIECE, INTRUSION], 30)
+    check(plan, lambda p: right_colour(plan, p), least_spots)
+
+
+def check_site(placed):
+    """`placed` puts an outline on the map."""
+    pieces = [(motion, placed(outline), on) for motion, outline, on in SITE_PIECES]
+    areas = [(name, rating, placed(outline)) for name, rating, outline in AREAS]
+    obstacles = [(name, placed(outline)) for name, outline in OBSTACLES]
+    check(
+        pieces,
+        lambda p: right_site_colour(pieces, areas, obstacles, p),
+        dict.fromkeys([GROUND, ZONE, PIECE, INTRUSION, AREA, OBSTACLE, UNPROTECTED], 10),
+        surfacing=[dict(name=n, rating=r, outline=corners(o)) for n, r, o in areas],
+        obstacles=[dict(name=n, outline=corners(o)) for n, o in obstacles],
+    )
+
+
 # Reversing the plan swaps the first and second piece of each pair, and each outline's direction.
-check(PLAN)
+check_pieces(PLAN)
 turn, shift = cmath.rect(1, math.radians(37.3)), 5e5 - 4e6j
-check([(motion, [p * turn + shift for p in outline[::-1]]) for motion, outline in PLAN[::-1]])
+check_pieces([(motion, [p * turn + shift for p in outline[::-1]]) for motion, outline in PLAN[::-1]])
+check_site(lambda outline: outline)
+check_site(lambda outline: [p * turn + shift for p in outline[::-1]])
