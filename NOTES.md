@@ -53,6 +53,8 @@ None.
   leaves an earlier drawing as it was. If the drawing can't be written, no report is printed.
 - The key only has the site's colours if the plan has a `surfacing` list or an obstacle.
 - A zone that's shaded whole includes the ground under its piece, so a piece with no zone shows too.
+- An obstacle's or an area's name goes over its top, like a piece's. If another name is there, it
+  moves to a free spot at one of its corners, provided there are at most 100 obstacles and areas.
 - A label that would run over the side of the drawing is moved in.
 - A marker hangs right under its place, unless it would hide a violation's place, or come within a
   pixel of a marker with a lower number that stays. One that moves keeps off names, lines and other

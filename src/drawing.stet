@@ -18,7 +18,8 @@ const caption_height = 70.0
 const key_row_height = 26.0
 const letter_width = 11.0  // This is a generous guess, since the viewer picks the font.
 
-// Any more markers than this are left where they hang, since arranging them takes quadratic time.
+// With more markers than this, or more areas and obstacles, their labels are left where they start,
+// since arranging them takes quadratic time.
 const max_arranged = 100
 
 // Maps micrometres to pixels. Viewers have too few digits to be given a map grid's coordinates.
@@ -89,9 +90,7 @@ pub fn draw(plan: Plan, found: Audit, violations: [Violation]) -> Text {
     obstacles.push("<use href='#obstacle{i}'/>")
   }
 
-  names = plan.pieces.map(piece => name_over(piece.name, piece.outline, view))
-    + plan.areas().map(area => name_over(area.name, area.outline, view))
-    + plan.obstacles.map(obstacle => name_over(obstacle.name, obstacle.outline, view))
+  names = place_names(plan, view)
   marks = markers(violations, names.map(name => name.frame()), view)
   var caption_y = view.height + 2 * margin
   for (marker, _) in marks {
@@ -218,6 +217,46 @@ fn obstructing_part(found: Obstruction) -> Html {
 
 // A name, and the middle of its baseline.
 type Name { text: Text, at: Vec2<F64> }
+
+// Areas and obstacles often share an edge with each other, so their names make way for earlier
+// ones.
+fn place_names(plan: Plan, view: View) -> List<Name> {
+  var names = plan.pieces.map(piece => name_over(piece.name, piece.outline, view))
+  var taken = names.map(name => name.frame())
+  others = plan.obstacles.map(obstacle => (obstacle.name, obstacle.outline))
+    + plan.areas().map(area => (area.name, area.outline))
+  for (text, outline) in others {
+    name = if others.size <= max_arranged {
+      name_clear_of(taken, text, outline, view)
+    } else {
+      name_over(text, outline, view)
+    }
+
+    taken.push(name.frame())
+    names.push(name)
+  }
+
+  names
+}
+
+// If the usual spot is taken, this tries just under and over each corner.
+fn name_clear_of(taken: [Frame], text: Str, outline: Outline, view: View) -> Name {
+  usual = name_over(text, outline, view)
+  beside_corners = outline
+    .map(corner => view.pixel(corner))
+    .flat_map(at => [20.0, -8.0].map(down => Name {
+      text,
+      at: vec2(label_middle(at.x, name_width(text)), at.y + down),
+    }))
+
+  tries = [usual] + beside_corners
+  tries.first_where(name => name.is_clear_of(taken)) else usual
+}
+
+fn Name.is_clear_of(self, taken: [Frame]) -> Bool {
+  frame = @frame()
+  taken.all(other => layout.are_apart(frame, other))
+}
 
 // The name goes over the highest corner, since the middle of a concave piece may be outside it.
 fn name_over(text: Str, outline: Outline, view: View) -> Name {

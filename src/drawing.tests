@@ -225,3 +225,22 @@ test "the key has the site's colours only if the plan has surfacing or an obstac
   expect drawn_site(plan).contains(">surfacing</text>") == has_site
   expect drawn_site(plan).contains(">obstacle</text>") == has_site
 }
+
+test "areas and obstacles that share their edges have their names apart, and in the picture" {
+  outline = rectangle(0, 0, 9, each(9.0, 0.5))
+  picture = drawn_site(Plan {
+    pieces: [Piece { name: "Deck", kind: Kind { motion: "still", height: 0 }, outline }],
+    surfacing: ["Bark", "Sand", "Turf"].map(name => Area { name, rating: 0, outline }),
+    obstacles: ["Wall", "Kerb"].map(name => Obstacle { name, outline }),
+  })
+
+  // Each name is about 40 pixels wide and 15 high.
+  spots =
+    ["Deck", "Bark", "Sand", "Turf", "Wall", "Kerb"].map(name => pictures.name_in(picture, name))
+  for i, spot in spots {
+    expect 20 <= spot.x <= 980 and 15 <= spot.y <= pictures.caption_top(picture)
+    expect spots[..i].all(other => (other - spot).x.abs() > 40 or (other - spot).y.abs() > 15)
+  }
+
+  expect spots[0] == vec2(500.0, 36.0)  // A piece's name never moves.
+}

@@ -70,7 +70,7 @@ fn is_free(frame: Frame, hung: [Marker], settled: [Marker?]) -> Bool {
 }
 
 // The pixel between them is for their rims.
-fn are_apart(a: Frame, b: Frame) -> Bool {
+pub fn are_apart(a: Frame, b: Frame) -> Bool {
   b.left - a.right() >= pixel
     or a.left - b.right() >= pixel
     or b.top - a.bottom() >= pixel

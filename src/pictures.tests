@@ -45,11 +45,11 @@ pub fn expect_readable(picture: Str, places: [Vec2<F64>]) {
   expect lines.size == markers.size
 
   size = point(between(picture, "viewBox=\"0 0 ", "\""))
-  caption_top = point(between(picture, "translate(", ")")).y - 15
-  expect caption_top + 60 <= size.y
+  bottom = caption_top(picture)
+  expect bottom + 60 <= size.y
   for i, marker in markers {
     expect 0 <= marker.left and marker.right <= size.x
-    expect 0 <= marker.top and marker.bottom <= caption_top
+    expect 0 <= marker.top and marker.bottom <= bottom
     expect not markers[..i].any(other => marker.overlaps(other))
 
     // Its text is inside it, in a wide font.
@@ -68,6 +68,16 @@ pub fn expect_readable(picture: Str, places: [Vec2<F64>]) {
   if not markers.is_empty() {
     expect not between(picture, " rx=", "translate(").contains("<path")
   }
+}
+
+pub fn caption_top(picture: Str) -> F64 { point(between(picture, "translate(", ")")).y - 15 }
+
+// The middle of the name's baseline.
+pub fn name_in(picture: Str, name: Str) -> Vec2<F64> {
+  label = picture.lines().first_where(element => element.ends_with(">{name}</text>"))
+    else panic("it isn't drawn")
+  quoted = label.replace("'", "\"")
+  vec2(length(quoted, "x"), length(quoted, "y"))
 }
 
 // Where each marker's line starts and ends.
