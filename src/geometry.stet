@@ -69,6 +69,18 @@ pub spec fn stay_apart(a: [Point], b: [Point], distance: Int) -> Bool {
     }
 }
 
+// Whether one shape is inside another, with at least `distance` to spare: their edges are that far
+// apart everywhere, all of its corners are inside the other, and none of the other's is inside it.
+pub spec fn stays_within(inner: [Point], outer: [Point], distance: Int) -> Bool {
+  (every corner in inner { not is_outside(corner, outer) })
+    and (every corner in outer { is_outside(corner, inner) })
+    and every i in 0..inner.size {
+      every j in 0..outer.size {
+        edges_keep(inner[i], after(inner, i), outer[j], after(outer, j), distance * distance)
+      }
+    }
+}
+
 // Whether the outline steps from any corner to another as often as it steps back.
 pub spec fn only_retraces(outline: [Point]) -> Bool {
   every from: Point {

@@ -23,7 +23,11 @@ pub fn Gap.reversed(self) -> Gap { Gap { length: @length, start: @end, end: @sta
 
 // Whether the outlines' edges cross, or one is inside the other.
 pub spec fn meet(a: Outline, b: Outline) -> Bool {
-  winding(b, a[0]) != 0 or winding(a, b[0]) != 0 or any i in 0..a.size {
+  winding(b, a[0]) != 0 or winding(a, b[0]) != 0 or edges_cross(a, b)
+}
+
+pub spec fn edges_cross(a: Outline, b: Outline) -> Bool {
+  any i in 0..a.size {
     any j in 0..b.size { crosses(a[i], edge_end(a, i), b[j], edge_end(b, j)) }
   }
 }
@@ -67,6 +71,28 @@ pub spec fn is_distance(length: Int, a: Outline, b: Outline) -> Bool {
     and not are_apart(a, b, length + 50)
 }
 
+// Like `are_apart`, for `a` inside `b`. `within_matches_geometry` proves that this is right.
+pub spec fn is_within(a: Outline, b: Outline, distance: Int) -> Bool {
+  winding(b, a[0]) != 0
+    and winding(a, b[0]) == 0
+    and not edges_cross(a, b)
+    and corners_keep(a, b, distance * distance)
+    and corners_keep(b, a, distance * distance)
+}
+
+// Whether `a` is inside `b`, and its room, to the nearest 0.1 mm, is at least `least` and isn't 0.
+pub spec fn keeps_room(a: Outline, b: Outline, least: Int) -> Bool {
+  is_within(a, b, (max(least, 1) + 99) / 100 * 100 - 50)
+}
+
+// Whether `length` is the room that `a` has in `b`, to the nearest 0.1 mm, or 0 if it isn't inside.
+pub spec fn is_room(length: Int, a: Outline, b: Outline) -> Bool {
+  length >= 0
+    and length % 100 == 0
+    and (length == 0 or is_within(a, b, length - 50))
+    and not is_within(a, b, length + 50)
+}
+
 pub fn gap(first: Outline, second: Outline) -> Gap {
   claim never panics
   claim terminates
@@ -91,6 +117,20 @@ pub fn gap(first: Outline, second: Outline) -> Gap {
 // The shortest line from the edge of `inner` to the edge of `outer`, or none if it isn't wholly
 // inside. If their edges only touch, the answer may be none or a length of 0.
 pub fn room(inner: Outline, outer: Outline) -> Gap? {
+  spec length = result?.length else 0
+  claim never panics
+  claim terminates
+  claim is_room(length, inner, outer)
+
+  // There's never less room than that, or more, by more than the rounding.
+  claim if length > 0 { geometry.stays_within(inner, outer, length - 50) } by {
+    within_matches_geometry(inner, outer, length - 50)
+  }
+
+  claim not geometry.stays_within(inner, outer, length + 50) by {
+    within_matches_geometry(inner, outer, length + 50)
+  }
+
   if turns_around(outer, inner[0]) == 0 or turns_around(inner, outer[0]) != 0 { return none }
 
   // Every corner can be inside while an edge passes over a bay.
@@ -127,6 +167,8 @@ fn shared_point(first: Outline, second: Outline) -> Point? {
 }
 
 fn first_crossing(first: Outline, second: Outline) -> Point? {
+  claim (result is not none) == edges_cross(first, second)
+
   for i, a in first {
     b = edge_end(first, i)
     for j, c in second {

@@ -17,6 +17,21 @@ pub proof fn matches_geometry(a: Outline, b: Outline, distance: Int) {
   }
 }
 
+// So do its tests for one outline inside another.
+pub proof fn within_matches_geometry(a: Outline, b: Outline, distance: Int) {
+  require distance > 0
+
+  claim is_within(a, b, distance) == geometry.stays_within(a, b, distance)
+
+  spec square = distance * distance
+  edges_decide(a, b, square)
+  if all_edges_keep(a, b, square) {
+    swap_outlines(a, b, square)
+    first_corner_decides(a, b, square)
+    first_corner_decides(b, a, square)
+  }
+}
+
 spec fn all_edges_keep(a: Outline, b: Outline, square: Int) -> Bool {
   every i in 0..a.size { keeps_off(a[i], after(a, i), b, square) }
 }
@@ -30,12 +45,8 @@ spec fn keeps_off(start: Point, end: Point, outline: Outline, square: Int) -> Bo
 proof fn edges_decide(a: Outline, b: Outline, square: Int) {
   require square > 0
 
-  spec some_cross = any i in 0..a.size {
-    any j in 0..b.size { crosses(a[i], edge_end(a, i), b[j], edge_end(b, j)) }
-  }
-
   claim all_edges_keep(a, b, square)
-    == (not some_cross and corners_keep(a, b, square) and corners_keep(b, a, square))
+    == (not edges_cross(a, b) and corners_keep(a, b, square) and corners_keep(b, a, square))
 
   prove every i in 0..a.size {
     every j in 0..b.size {
@@ -65,6 +76,7 @@ proof fn first_corner_decides(a: Outline, b: Outline, square: Int) {
   require square > 0, all_edges_keep(a, b, square)
 
   claim (winding(b, a[0]) == 0) == every corner in a { geometry.is_outside(corner, b) }
+  claim (winding(b, a[0]) != 0) == every corner in a { not geometry.is_outside(corner, b) }
 
   stays_off(a[0], after(a, 0), b, square)
   winding_is_counted(b, a[0], b.size)
