@@ -1,7 +1,7 @@
 // Judges a plan against the table.
 import ./bounds { Bounds }
 import ./geometry
-import ./outlines { Gap, Outline, edge_end, is_distance, keep_gap }
+import ./outlines { Gap, Outline, edge_end, is_distance, is_room, keep_gap, keeps_room }
 import ./rulebook { ClearanceRule, Kind, Rulebook, Sharing, fits, forbids, says }
 import ./segments { Point, cross, crosses, distance_formula, dot }
 import ./units { Length }
@@ -167,24 +167,30 @@ pub fn audit(plan: Plan, book: Rulebook) -> Audit {
   claim result.zones.size == pieces.size
     and every i, piece in pieces { is_zone(result.zones[i], book, piece.kind) }
 
-  // A plan passes just when the table covers every piece and every pair is legal.
+  claim are_obstructions(result.obstructions, plan, book)
+  claim are_lapses(result.lapses, plan, book)
+
+  // A plan passes just when the table covers every piece, every pair is legal, no obstacle is in a
+  // piece's way, and any surfacing protects every piece.
   claim result.passes()
-    == ((every piece in pieces { is_covered(book, piece.kind) }) and every j in 0..pieces.size {
-      every i in 0..j { get_along(book, pieces[i], pieces[j]) }
-    })
+    == ((every piece in pieces { is_covered(book, piece.kind) })
+      and (every j in 0..pieces.size {
+        every i in 0..j { get_along(book, pieces[i], pieces[j]) }
+      })
+      and is_unobstructed(plan, book)
+      and is_surfaced(plan, book))
 
   sites = plan.pieces.map(piece => survey(piece, book))
   Audit {
     zones: sites.map(site => site.zone),
     conflicts: find_conflicts(plan.pieces, sites, book),
-    obstructions: find_obstructions(plan, sites),
-    lapses: find_lapses(plan, sites),
+    obstructions: find_obstructions(plan, sites, proof_only(book)),
+    lapses: find_lapses(plan, sites, proof_only(book)),
   }
 }
 
 fn find_conflicts(pieces: [Piece], sites: [Site], book: Rulebook) -> List<Conflict> {
-  proved require sites.size == pieces.size
-  proved require every i, piece in pieces { describes(sites[i], piece, book) }
+  proved require describe_all(sites, pieces, book)
 
   claim is_in_order(result) and every conflict in result { is_sound(conflict, pieces, book) }
   claim every j in 0..pieces.size {

@@ -7,12 +7,80 @@ pub data Obstacle { name: Text, outline: Outline }
 // runs from the obstacle to the piece.
 pub data Obstruction { piece: Size, obstacle: Size, gap: Gap }
 
-fn find_obstructions(plan: Plan, sites: [Site]) -> List<Obstruction> {
+// The rule for an obstacle, give or take 1.5 mm: it doesn't meet the piece, and isn't in its zone.
+pub spec fn keeps_clear(book: Rulebook, obstacle: Obstacle, piece: Piece) -> Bool {
+  opaque
+  keep_gap(obstacle.outline, piece.outline, 1501) and every row in book.clearances {
+    if fits(piece.kind, row.pieces) {
+      keep_gap(obstacle.outline, piece.outline, row.clearance - 1500)
+    }
+  }
+}
+
+pub spec fn is_unobstructed(plan: Plan, book: Rulebook) -> Bool {
+  every i in 0..plan.pieces.size {
+    every j in 0..plan.obstacles.size { keeps_clear(book, plan.obstacles[j], plan.pieces[i]) }
+  }
+}
+
+// Whether the list has just the pairs that break that rule, once each and in order, with their
+// gaps.
+pub spec fn are_obstructions(list: [Obstruction], plan: Plan, book: Rulebook) -> Bool {
+  (every found in list { is_obstruction(found, plan, book) })
+    and are_in_order(list)
+    and every i in 0..plan.pieces.size {
+      every j in 0..plan.obstacles.size {
+        keeps_clear(book, plan.obstacles[j], plan.pieces[i]) or lists_obstacle(list, i, j)
+      }
+    }
+}
+
+pub spec fn is_obstruction(found: Obstruction, plan: Plan, book: Rulebook) -> Bool {
+  plan.pieces.get(found.piece) is some(piece)
+    and plan.obstacles.get(found.obstacle) is some(obstacle)
+    and not keeps_clear(book, obstacle, piece)
+    and is_distance(found.gap.length, obstacle.outline, piece.outline)
+}
+
+pub spec fn are_in_order(list: [Obstruction]) -> Bool {
+  every j in 0..list.size {
+    every i in 0..j { precedes(list[i], list[j].piece, list[j].obstacle) }
+  }
+}
+
+pub spec fn precedes(found: Obstruction, piece: Int, obstacle: Int) -> Bool {
+  found.piece < piece or (found.piece == piece and found.obstacle < obstacle)
+}
+
+pub spec fn lists_obstacle(list: [Obstruction], piece: Int, obstacle: Int) -> Bool {
+  any found in list { found.piece == piece and found.obstacle == obstacle }
+}
+
+fn find_obstructions(plan: Plan, sites: [Site], book: ProofOnly<Rulebook>) -> List<Obstruction> {
+  proved require describe_all(sites, plan.pieces, book)
+
+  claim are_obstructions(result, plan, book)
+  claim result.is_empty() == is_unobstructed(plan, book)
+
   boxes = plan.obstacles.map(obstacle => bounds.around(obstacle.outline))
   var found = List<Obstruction>()
   for piece, site in sites {
+    invariant every i in 0..piece {
+      every j in 0..plan.obstacles.size {
+        keeps_clear(book, plan.obstacles[j], plan.pieces[i]) or lists_obstacle(found, i, j)
+      }
+    }
+
     for obstacle, box in boxes {
-      if obstructs(plan.obstacles[obstacle], box, plan.pieces[piece], site) is some(gap) {
+      invariant are_in_order(found) and every earlier in found {
+        precedes(earlier, piece, obstacle) and is_obstruction(earlier, plan, book)
+      }
+
+      invariant every j in 0..obstacle {
+        keeps_clear(book, plan.obstacles[j], plan.pieces[piece]) or lists_obstacle(found, piece, j)
+      }
+
+      if obstructs(plan.obstacles[obstacle], box, plan.pieces[piece], site, book) is some(gap) {
         found.push(Obstruction { piece, obstacle, gap })
       }
     }
@@ -22,11 +90,26 @@ fn find_obstructions(plan: Plan, sites: [Site]) -> List<Obstruction> {
 }
 
 // Returns the gap from the obstacle to the piece, if that's too small.
-fn obstructs(obstacle: Obstacle, box: Bounds, piece: Piece, site: Site) -> Gap? {
+fn obstructs(
+  obstacle: Obstacle,
+  box: Bounds,
+  piece: Piece,
+  site: Site,
+  book: ProofOnly<Rulebook>,
+) -> Gap? {
+  proved require bounds.holds(box, obstacle.outline), describes(site, piece, book)
+
+  claim (result is none) == keeps_clear(book, obstacle, piece)
+  claim if result is some(gap) { is_distance(gap.length, obstacle.outline, piece.outline) }
+
   clearance = site.zone?.clearance else 0  // A piece with no zone can still be touched.
   reach = clearance + 2 * tolerance
-  if box.is_apart(site.box, reach) { return none }
+  if box.is_apart(site.box, reach) {
+    proof bounds.boxes_keep_apart(obstacle.outline, piece.outline, box, site.box, reach)
+    return none
+  }
 
   gap = outlines.gap(obstacle.outline, piece.outline)
+  proof length_decides(obstacle.outline, piece.outline, gap.length)
   if is_touching(gap.length) or falls_short(gap.length, clearance) { gap } else { none }
 }

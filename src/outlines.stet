@@ -82,11 +82,13 @@ pub spec fn is_within(a: Outline, b: Outline, distance: Int) -> Bool {
 
 // Whether `a` is inside `b`, and its room, to the nearest 0.1 mm, is at least `least` and isn't 0.
 pub spec fn keeps_room(a: Outline, b: Outline, least: Int) -> Bool {
+  opaque
   is_within(a, b, (max(least, 1) + 99) / 100 * 100 - 50)
 }
 
 // Whether `length` is the room that `a` has in `b`, to the nearest 0.1 mm, or 0 if it isn't inside.
 pub spec fn is_room(length: Int, a: Outline, b: Outline) -> Bool {
+  opaque
   length >= 0
     and length % 100 == 0
     and (length == 0 or is_within(a, b, length - 50))

@@ -10,21 +10,123 @@ pub type Lapse =
   | thin(area: Size)              // It's too high even for this one, the best rated under it.
   | short(area: Size, room: Gap)  // Its zone runs off this one, the roomiest that's rated for it.
 
+pub spec fn stands_on(piece: Piece, area: Area) -> Bool {
+  opaque
+  keeps_room(piece.outline, area.outline, 1501)
+}
+
+pub spec fn supports(area: Area, piece: Piece) -> Bool {
+  stands_on(piece, area) and piece.kind.height <= area.rating
+}
+
+// The rule for surfacing: the piece stands on the area, isn't too high for it, and has the room
+// that every row asks for, give or take 1.5 mm.
+pub spec fn protects(book: Rulebook, area: Area, piece: Piece) -> Bool {
+  opaque
+  supports(area, piece) and every row in book.clearances {
+    if fits(piece.kind, row.pieces) {
+      keeps_room(piece.outline, area.outline, row.clearance - 1500)
+    }
+  }
+}
+
+pub spec fn is_protected(book: Rulebook, piece: Piece, areas: [Area]) -> Bool {
+  any area in areas { protects(book, area, piece) }
+}
+
+pub spec fn is_surfaced(plan: Plan, book: Rulebook) -> Bool {
+  if plan.surfacing is some(areas) {
+    every piece in plan.pieces { is_protected(book, piece, areas) }
+  }
+}
+
+// Whether just the pieces that no area protects have a lapse, and it's the right one.
+pub spec fn are_lapses(list: [Lapse?], plan: Plan, book: Rulebook) -> Bool {
+  list.size == plan.pieces.size and every i, piece in plan.pieces {
+    if plan.surfacing is some(areas) {
+      (list[i] is none) == is_protected(book, piece, areas)
+        and if list[i] is some(lapse) { is_lapse(lapse, piece, areas) }
+    } else {
+      list[i] is none
+    }
+  }
+}
+
+// The area that's named has to beat those before it, and at least equal those after it.
+pub spec fn is_lapse(lapse: Lapse, piece: Piece, areas: [Area]) -> Bool {
+  opaque
+  match lapse {
+    :off => every area in areas { not stands_on(piece, area) }
+    :thin(named) => named < areas.size
+      and stands_on(piece, areas[named])
+      and areas[named].rating < piece.kind.height
+      and every i, area in areas {
+        if stands_on(piece, area) { area.rating < areas[named].rating + once_if(i >= named) }
+      }
+    :short(named, room) => named < areas.size
+      and supports(areas[named], piece)
+      and is_room(room.length, piece.outline, areas[named].outline)
+      and every i, area in areas {
+        if supports(area, piece) {
+          not keeps_room(piece.outline, area.outline, room.length + once_if(i >= named))
+        }
+      }
+  }
+}
+
 // An area that a piece stands on, and the shortest line from the piece to that area's edge.
 type Footing { area: Size, room: Gap }
 
-fn find_lapses(plan: Plan, sites: [Site]) -> List<Lapse?> {
+fn find_lapses(plan: Plan, sites: [Site], book: ProofOnly<Rulebook>) -> List<Lapse?> {
+  proved require describe_all(sites, plan.pieces, book)
+
+  claim are_lapses(result, plan, book)
+  claim result.all(lapse => lapse is none) == is_surfaced(plan, book)
+
   areas = plan.surfacing else return List.filled(sites.size, none)
   boxes = areas.map(area => bounds.around(area.outline))
-  List.filled_by(sites.size, i => find_lapse(plan.pieces[i], sites[i], areas, boxes))
+  List.filled_by(sites.size, i => find_lapse(plan.pieces[i], sites[i], areas, boxes, book))
 }
 
-fn find_lapse(piece: Piece, site: Site, areas: [Area], boxes: [Bounds]) -> Lapse? {
-  // Among equals, `max_by` takes the first.
+fn find_lapse(
+  piece: Piece,
+  site: Site,
+  areas: [Area],
+  boxes: [Bounds],
+  book: ProofOnly<Rulebook>,
+) -> Lapse? {
+  proved require describes(site, piece, book), box_all(boxes, areas)
+
+  claim (result is none) == is_protected(book, piece, areas)
+  claim if result is some(lapse) { is_lapse(lapse, piece, areas) }
+
   footings = find_footings(piece, site.box, areas, boxes)
+  prove every area in areas {
+    if protects(book, area, piece) { stands_on(piece, area) }
+  }
+
+  prove every footing in footings {
+    protects(book, areas[footing.area], piece)
+      == (piece.kind.height <= areas[footing.area].rating
+        and footing.room.length >= (site.zone?.clearance else 0) - 1500)
+  } by {
+    footing_decides(book, piece, site.zone, areas[footing.area], footing.room.length)
+  }
+
+  // Among equals, `max_by` takes the first.
   best_rated = footings.max_by(footing => areas[footing.area].rating) else return :off
   rated = footings.filter(footing => piece.kind.height <= areas[footing.area].rating)
   roomiest = rated.max_by(footing => footing.room.length) else return :thin(best_rated.area)
+  prove every footing in footings {
+    if piece.kind.height <= areas[footing.area].rating {
+      footing.room.length < roomiest.room.length + once_if(footing.area >= roomiest.area)
+    }
+  }
+
+  prove is_lapse(:short(roomiest.area, roomiest.room), piece, areas) by {
+    roomiest_is_named(piece, areas, footings, roomiest)
+  }
+
   clearance = try site.zone?.clearance
   if falls_short(roomiest.room.length, clearance) {
     :short(roomiest.area, roomiest.room)
@@ -34,8 +136,14 @@ fn find_lapse(piece: Piece, site: Site, areas: [Area], boxes: [Bounds]) -> Lapse
 }
 
 fn find_footings(piece: Piece, box: Bounds, areas: [Area], boxes: [Bounds]) -> List<Footing> {
+  proved require bounds.holds(box, piece.outline), box_all(boxes, areas)
+
+  claim are_footings(result, piece, areas, areas.size)
+
   var footings = List<Footing>()
   for i, area in areas {
+    invariant are_footings(footings, piece, areas, i)
+
     if room_on(piece, box, area, boxes[i]) is some(room) {
       footings.push(Footing { area: i, room })
     }
@@ -46,8 +154,17 @@ fn find_footings(piece: Piece, box: Bounds, areas: [Area], boxes: [Bounds]) -> L
 
 // Returns the piece's room in the area, if it stands on it.
 fn room_on(piece: Piece, piece_box: Bounds, area: Area, area_box: Bounds) -> Gap? {
-  if piece_box.is_apart(area_box, 1) { return none }
+  proved require bounds.holds(piece_box, piece.outline), bounds.holds(area_box, area.outline)
+
+  claim (result is not none) == stands_on(piece, area)
+  claim if result is some(room) { is_room(room.length, piece.outline, area.outline) }
+
+  if piece_box.is_apart(area_box, 1) {
+    proof bounds.boxes_keep_apart(piece.outline, area.outline, piece_box, area_box, 1)
+    return none
+  }
 
   room = try outlines.room(piece.outline, area.outline)
+  proof room_decides(piece.outline, area.outline, room.length)
   if is_touching(room.length) { none } else { room }
 }

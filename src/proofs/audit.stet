@@ -5,6 +5,14 @@ spec fn describes(site: Site, piece: Piece, book: Rulebook) -> Bool {
   bounds.holds(site.box, piece.outline) and is_zone(site.zone, book, piece.kind)
 }
 
+spec fn describe_all(sites: [Site], pieces: [Piece], book: Rulebook) -> Bool {
+  sites.size == pieces.size and every i, piece in pieces { describes(sites[i], piece, book) }
+}
+
+spec fn box_all(boxes: [Bounds], areas: [Area]) -> Bool {
+  boxes.size == areas.size and every i, area in areas { bounds.holds(boxes[i], area.outline) }
+}
+
 spec fn is_in_order(conflicts: [Conflict]) -> Bool {
   every j in 0..conflicts.size {
     every i in 0..j { comes_before(conflicts[i], conflicts[j]) }
@@ -30,6 +38,13 @@ proof fn length_decides(a: Outline, b: Outline, length: Int) {
   claim every least: Int { keep_gap(a, b, least) == (least <= length) }
 }
 
+// And comparing one with the measured room answers `keeps_room`.
+proof fn room_decides(a: Outline, b: Outline, length: Int) {
+  require is_room(length, a, b)
+
+  claim every least: Int { keeps_room(a, b, least) == (max(least, 1) <= length) }
+}
+
 // Of all the rows that fit a piece, only the one that sets its zone matters.
 proof fn zones_decide(
   book: Rulebook,
@@ -52,4 +67,63 @@ proof fn zones_decide(
 
   length_decides(a.outline, b.outline, length)
   length_decides(b.outline, a.outline, length)
+}
+
+// Whether the list has just those of the first `count` areas that the piece stands on, in order.
+spec fn are_footings(list: [Footing], piece: Piece, areas: [Area], count: Int) -> Bool {
+  count <= areas.size
+    and (every footing in list {
+      footing.area < count
+        and stands_on(piece, areas[footing.area])
+        and is_room(footing.room.length, piece.outline, areas[footing.area].outline)
+    })
+    and (every j in 0..list.size {
+      every i in 0..j { list[i].area < list[j].area }
+    })
+    and every i in 0..count {
+      if stands_on(piece, areas[i]) {
+        any footing in list { footing.area == i }
+      }
+    }
+}
+
+// On an area that a piece stands on, only the rating, the measured room and the zone's row matter.
+proof fn footing_decides(
+  book: Rulebook,
+  piece: Piece,
+  zone: ClearanceRule?,
+  area: Area,
+  room: Int,
+) {
+  require is_zone(zone, book, piece.kind), stands_on(piece, area)
+  require is_room(room, piece.outline, area.outline)
+
+  claim protects(book, area, piece)
+    == (piece.kind.height <= area.rating and room >= (zone?.clearance else 0) - 1500)
+
+  room_decides(piece.outline, area.outline, room)
+}
+
+proof fn roomiest_is_named(piece: Piece, areas: [Area], footings: [Footing], best: Footing) {
+  require are_footings(footings, piece, areas, areas.size), footings.has(best)
+  require piece.kind.height <= areas[best.area].rating
+  require every footing in footings {
+    if piece.kind.height <= areas[footing.area].rating {
+      footing.room.length < best.room.length + once_if(footing.area >= best.area)
+    }
+  }
+
+  claim is_lapse(:short(best.area, best.room), piece, areas)
+
+  prove every footing in footings {
+    if piece.kind.height <= areas[footing.area].rating {
+      not keeps_room(
+        piece.outline,
+        areas[footing.area].outline,
+        best.room.length + once_if(footing.area >= best.area),
+      )
+    }
+  } by {
+    room_decides(piece.outline, areas[footing.area].outline, footing.room.length)
+  }
 }
