@@ -22,9 +22,28 @@ pub spec fn moves_piece(m: Motion, from: Piece, to: Piece) -> Bool {
   from.kind == to.kind and moves_outline(m, from.outline, to.outline)
 }
 
+pub spec fn moves_areas(m: Motion, from: [Area], to: [Area]) -> Bool {
+  from.size == to.size and every i in 0..from.size {
+    from[i].rating == to[i].rating and moves_outline(m, from[i].outline, to[i].outline)
+  }
+}
+
+pub spec fn moves_plan(m: Motion, from: Plan, to: Plan) -> Bool {
+  from.pieces.size == to.pieces.size
+    and (every i in 0..from.pieces.size { moves_piece(m, from.pieces[i], to.pieces[i]) })
+    and from.obstacles.size == to.obstacles.size
+    and (every i in 0..from.obstacles.size {
+      moves_outline(m, from.obstacles[i].outline, to.obstacles[i].outline)
+    })
+    and match (from.surfacing, to.surfacing) {
+      (none, none) => true
+      (some(before), some(after)) => moves_areas(m, before, after)
+      else => false
+    }
+}
+
 pub proof fn motion_keeps_verdict(m: Motion, plan: Plan, moved: Plan, book: Rulebook) {
-  require plan.pieces.size == moved.pieces.size,
-    every i in 0..plan.pieces.size { moves_piece(m, plan.pieces[i], moved.pieces[i]) }
+  require moves_plan(m, plan, moved)
 
   claim audit(plan, book).passes() == audit(moved, book).passes()
   claim every j in 0..plan.pieces.size {
@@ -41,6 +60,9 @@ pub proof fn motion_keeps_verdict(m: Motion, plan: Plan, moved: Plan, book: Rule
   } by {
     keeps_pair(m, book, plan.pieces[i], plan.pieces[j], moved.pieces[i], moved.pieces[j])
   }
+
+  keeps_obstructions(m, book, plan, moved)
+  keeps_surfacing(m, book, plan, moved)
 }
 
 // From here on, a name that ends in 2 is the moved copy.
@@ -48,10 +70,71 @@ proof fn keeps_pair(m: Motion, book: Rulebook, a: Piece, b: Piece, a2: Piece, b2
   require moves_piece(m, a, a2), moves_piece(m, b, b2)
 
   claim get_along(book, a, b) == get_along(book, a2, b2)
-  prove every least: Int {
-    keep_gap(a.outline, b.outline, least) == keep_gap(a2.outline, b2.outline, least)
+
+  keeps_gaps(m, a.outline, b.outline, a2.outline, b2.outline)
+}
+
+proof fn keeps_obstructions(m: Motion, book: Rulebook, plan: Plan, plan2: Plan) {
+  require moves_plan(m, plan, plan2)
+
+  claim is_unobstructed(plan, book) == is_unobstructed(plan2, book)
+  prove every i in 0..plan.pieces.size {
+    every j in 0..plan.obstacles.size {
+      keeps_clear(book, plan.obstacles[j], plan.pieces[i])
+        == keeps_clear(book, plan2.obstacles[j], plan2.pieces[i])
+    }
   } by {
-    keeps_apart(m, a.outline, b.outline, a2.outline, b2.outline, (least + 99) / 100 * 100 - 50)
+    keeps_gaps(
+      m,
+      plan.obstacles[j].outline,
+      plan.pieces[i].outline,
+      plan2.obstacles[j].outline,
+      plan2.pieces[i].outline,
+    )
+  }
+}
+
+proof fn keeps_surfacing(m: Motion, book: Rulebook, plan: Plan, plan2: Plan) {
+  require moves_plan(m, plan, plan2)
+
+  claim is_surfaced(plan, book) == is_surfaced(plan2, book)
+
+  if plan.surfacing is some(areas) and plan2.surfacing is some(areas2) {
+    prove every i in 0..plan.pieces.size {
+      is_protected(book, plan.pieces[i], areas) == is_protected(book, plan2.pieces[i], areas2)
+    } by {
+      keeps_protection(m, book, plan.pieces[i], areas, plan2.pieces[i], areas2)
+    }
+  }
+}
+
+proof fn keeps_protection(
+  m: Motion,
+  book: Rulebook,
+  piece: Piece,
+  areas: [Area],
+  piece2: Piece,
+  areas2: [Area],
+) {
+  require moves_piece(m, piece, piece2), moves_areas(m, areas, areas2)
+
+  claim is_protected(book, piece, areas) == is_protected(book, piece2, areas2)
+  prove every i in 0..areas.size {
+    protects(book, areas[i], piece) == protects(book, areas2[i], piece2)
+  } by {
+    keeps_gaps(m, piece.outline, areas[i].outline, piece2.outline, areas2[i].outline)
+  }
+}
+
+proof fn keeps_gaps(m: Motion, a: Outline, b: Outline, a2: Outline, b2: Outline) {
+  require moves_outline(m, a, a2), moves_outline(m, b, b2)
+
+  claim every least: Int { keep_gap(a, b, least) == keep_gap(a2, b2, least) } by {
+    keeps_apart(m, a, b, a2, b2, (least + 99) / 100 * 100 - 50)
+  }
+
+  claim every least: Int { keeps_room(a, b, least) == keeps_room(a2, b2, least) } by {
+    keeps_apart(m, a, b, a2, b2, (max(least, 1) + 99) / 100 * 100 - 50)
   }
 }
 
@@ -59,11 +142,19 @@ proof fn keeps_apart(m: Motion, a: Outline, b: Outline, a2: Outline, b2: Outline
   require moves_outline(m, a, a2), moves_outline(m, b, b2)
 
   claim outlines.are_apart(a, b, distance) == outlines.are_apart(a2, b2, distance)
+  claim outlines.is_within(a, b, distance) == outlines.is_within(a2, b2, distance)
 
   keeps_corners(m, a, b, a2, b2, distance * distance)
   keeps_corners(m, b, a, b2, a2, distance * distance)
   keeps_winding(m, b, a[0], b2, a2[0], b.size)
   keeps_winding(m, a, b[0], a2, b2[0], a.size)
+  keeps_crossings(m, a, b, a2, b2)
+}
+
+proof fn keeps_crossings(m: Motion, a: Outline, b: Outline, a2: Outline, b2: Outline) {
+  require moves_outline(m, a, a2), moves_outline(m, b, b2)
+
+  claim outlines.edges_cross(a, b) == outlines.edges_cross(a2, b2)
   prove every i in 0..a.size {
     every j in 0..b.size {
       crosses(a[i], edge_end(a, i), b[j], edge_end(b, j))
