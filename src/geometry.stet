@@ -81,6 +81,23 @@ pub spec fn stays_within(inner: [Point], outer: [Point], distance: Int) -> Bool 
     }
 }
 
+// Whether the point is less than `reach` from some spot on the outline's edge.
+pub spec fn is_near_edge(point: Point, outline: [Point], reach: Int) -> Bool {
+  any i in 0..outline.size {
+    not edges_keep(outline[i], after(outline, i), point, point, reach * reach)
+  }
+}
+
+// Whether every point that's inside `inner`, or less than `reach` from it, is inside `outer`.
+pub spec fn holds_zone(outer: [Point], inner: [Point], reach: Int) -> Bool {
+  opaque
+  every point: Point {
+    if not is_outside(point, inner) or is_near_edge(point, inner, reach) {
+      not is_outside(point, outer)
+    }
+  }
+}
+
 // Whether the outline steps from any corner to another as often as it steps back.
 pub spec fn only_retraces(outline: [Point]) -> Bool {
   every from: Point {

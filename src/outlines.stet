@@ -1,13 +1,15 @@
 // The gap between two pieces. A zone is all the ground within a clearance of its outline, so two
 // zones overlap just when this gap is less than their clearances added up. No zone has to be built
 // as a shape, and concave outlines and round corners need no special care.
-import ./geometry { Spots, after, edges_keep, is_on_both, offset, passes_before, squared_span }
+import ./geometry {
+  Spots, after, edges_keep, is_near_edge, is_on_both, offset, passes_before, squared_span,
+}
 import ./segments {
   Point, cross, crosses, distance_formula, dot, scaled_distance, squared_distance,
 }
 import ./units { max_length }
 
-part proofs/edges, proofs/nesting
+part proofs/cover, proofs/edges, proofs/nesting
 
 // A polygon's corners, in order around it in either direction.
 pub type Outline = List<Point> where it.size >= 3

@@ -53,3 +53,57 @@ pub proof fn pass_keeps_zones_apart(
     outlines.matches_geometry(a.outline, b.outline, promised)
   }
 }
+
+// In a plan that passes, no obstacle touches a piece, or is more than 1.55 mm inside the ground
+// that any row keeps clear around it.
+pub proof fn pass_keeps_obstacles_out(
+  plan: Plan,
+  book: Rulebook,
+  piece: Piece,
+  obstacle: Obstacle,
+  row: ClearanceRule,
+) {
+  require plan.pieces.has(piece), plan.obstacles.has(obstacle)
+  require book.clearances.has(row), fits(piece.kind, row.pieces)
+
+  spec promised = max(row.clearance - 1550, 1550)
+  claim if audit(plan, book).passes() {
+    geometry.stay_apart(obstacle.outline, piece.outline, promised)
+  }
+
+  if keeps_clear(book, obstacle, piece) {
+    prove keep_gap(obstacle.outline, piece.outline, max(row.clearance - 1500, 1501))
+    outlines.matches_geometry(obstacle.outline, piece.outline, promised)
+  }
+}
+
+// In a plan with surfacing that passes, all of the ground under a piece, and within any row's
+// clearance of it, is on one area that's rated for its height. That's less the same 1.55 mm, and a
+// micrometre to keep off the area's very edge.
+pub proof fn pass_keeps_zone_on_surfacing(
+  plan: Plan,
+  book: Rulebook,
+  piece: Piece,
+  row: ClearanceRule,
+) {
+  require plan.pieces.has(piece), book.clearances.has(row), fits(piece.kind, row.pieces)
+
+  spec reach = max(row.clearance - 1551, 1549)
+  claim if audit(plan, book).passes() and plan.surfacing is some(areas) {
+    any area in areas {
+      piece.kind.height <= area.rating and geometry.holds_zone(area.outline, piece.outline, reach)
+    }
+  }
+
+  if plan.surfacing is some(areas) {
+    prove every area in areas {
+      if protects(book, area, piece) {
+        piece.kind.height <= area.rating and geometry.holds_zone(area.outline, piece.outline, reach)
+      }
+    } by {
+      prove keeps_room(piece.outline, area.outline, max(row.clearance - 1500, 1501))
+      outlines.room_is_kept(piece.outline, area.outline, max(row.clearance - 1500, 1501))
+      outlines.room_holds_zone(piece.outline, area.outline, reach)
+    }
+  }
+}
