@@ -41,22 +41,57 @@ spec fn is_piece(piece: Piece, entry: PieceEntry) -> Bool {
     and is_outline(piece.outline, entry.outline)
 }
 
+spec fn is_area(area: Area, entry: AreaEntry) -> Bool {
+  area.name == entry.name
+    and measures(area.rating, entry.rating)
+    and is_outline(area.outline, entry.outline)
+}
+
+spec fn is_obstacle(obstacle: Obstacle, entry: ObstacleEntry) -> Bool {
+  obstacle.name == entry.name and is_outline(obstacle.outline, entry.outline)
+}
+
 spec fn is_outline(outline: Outline, corners: Corners) -> Bool {
   outline.size == corners.size
     and every i, (x, y) in corners { measures(outline[i].x, x) and measures(outline[i].y, y) }
 }
 
+pub spec fn retraces_nothing(plan: Plan) -> Bool {
+  (every piece in plan.pieces { not geometry.only_retraces(piece.outline) })
+    and (every obstacle in plan.obstacles { not geometry.only_retraces(obstacle.outline) })
+    and if plan.surfacing is some(areas) {
+      every area in areas { not geometry.only_retraces(area.outline) }
+    }
+}
+
 pub fn read_plan(source: [u8]) -> Plan {
-  // The pieces are the file's, with nothing dropped, added or changed.
+  // The pieces, areas and obstacles are the file's, with nothing dropped, added or changed.
   claim if succeeds { decode<PlanFile>(source) succeeds }
   claim if succeeds and decode<PlanFile>(source) returns file {
     result.pieces.size == file.pieces.size
       and every i, entry in file.pieces { is_piece(result.pieces[i], entry) }
   }
 
-  claim if succeeds {
-    every piece in result.pieces { not geometry.only_retraces(piece.outline) }
+  claim if succeeds and decode<PlanFile>(source) returns file {
+    if file.surfacing is some(entries) {
+      result.surfacing is some(areas)
+        and areas.size == entries.size
+        and every i, entry in entries { is_area(areas[i], entry) }
+    } else {
+      result.surfacing is none
+    }
   }
+
+  claim if succeeds and decode<PlanFile>(source) returns file {
+    if file.obstacles is some(entries) {
+      result.obstacles.size == entries.size
+        and every i, entry in entries { is_obstacle(result.obstacles[i], entry) }
+    } else {
+      result.obstacles.is_empty()
+    }
+  }
+
+  claim if succeeds { retraces_nothing(result) }
 
   file = decode<PlanFile>(source)
   areas = file.surfacing else []
@@ -65,14 +100,20 @@ pub fn read_plan(source: [u8]) -> Plan {
   other_names = areas.map(entry => entry.name) + obstacles.map(entry => entry.name)
   check_distinct(piece_names, "pieces")
   check_distinct(piece_names + other_names, "things in the plan")
+  pieces = file.pieces.map(read_piece)
+  surfacing = areas.map(read_area)
   Plan {
-    pieces: file.pieces.map(read_piece),
-    surfacing: if file.surfacing is none { none } else { areas.map(read_area) },
+    pieces,
+    surfacing: if file.surfacing is none { none } else { surfacing },
     obstacles: obstacles.map(read_obstacle),
   }
 }
 
 fn read_piece(entry: PieceEntry) -> Piece {
+  claim if succeeds {
+    is_piece(result, entry) and not geometry.only_retraces(result.outline)
+  }
+
   Piece {
     name: entry.name,
     kind: Kind { motion: entry.motion, height: micrometres(entry.height) },
@@ -81,6 +122,10 @@ fn read_piece(entry: PieceEntry) -> Piece {
 }
 
 fn read_area(entry: AreaEntry) -> Area {
+  claim if succeeds {
+    is_area(result, entry) and not geometry.only_retraces(result.outline)
+  }
+
   Area {
     name: entry.name,
     rating: micrometres(entry.rating),
@@ -89,6 +134,10 @@ fn read_area(entry: AreaEntry) -> Area {
 }
 
 fn read_obstacle(entry: ObstacleEntry) -> Obstacle {
+  claim if succeeds {
+    is_obstacle(result, entry) and not geometry.only_retraces(result.outline)
+  }
+
   Obstacle { name: entry.name, outline: read_outline(entry.name, entry.outline) }
 }
 

@@ -6,7 +6,6 @@ import io
 import system
 import ./audit
 import ./drawing
-import ./geometry
 import ./input
 import ./report
 
@@ -56,9 +55,7 @@ fn run(options: Options) -> Bool {
   }
 
   // An outline that only retraces itself has no inside, so a piece in its middle would pass.
-  claim before audit.audit(plan, _) {
-    every piece in plan.pieces { not geometry.only_retraces(piece.outline) }
-  }
+  claim before audit.audit(plan, _) { input.retraces_nothing(plan) }
 
   // There's only a verdict once the whole report of that audit is printed.
   claim if succeeds {

@@ -1,6 +1,6 @@
 // Puts an audit into words.
 import json { quote }
-import ./audit { Area, Audit, Breach, Conflict, Lapse, Obstacle, Piece, Plan }
+import ./audit { Area, Audit, Breach, Conflict, Lapse, Obstacle, Obstruction, Piece, Plan }
 import ./outlines { Gap }
 import ./rulebook { ClearanceRule, Kind }
 import ./segments { Point }
@@ -55,12 +55,64 @@ pub spec fn tells_all(
   }
 }
 
+// Whether the violation names the obstacle, the piece, and the rule unless the two touch.
+pub spec fn tells_obstacle(
+  violation: Violation,
+  obstacle: Obstacle,
+  gap: Gap,
+  piece: Piece,
+  zone: ClearanceRule?,
+) -> Bool {
+  opaque
+  (intruder, owner) = (quote(obstacle.name), quote(piece.name))
+  if gap.length <= 1500 {
+    violation.title == "Obstacle: {intruder} and {owner} touch or overlap"
+  } else {
+    violation.title == "Obstacle: {intruder} stands in the zone of {owner}"
+      and zone is some(rule)
+      and violation.detail.starts_with("Rule {quote(rule.name)} ")
+  }
+}
+
+pub spec fn tells_obstruction(
+  list: [Violation],
+  found: Obstruction,
+  plan: Plan,
+  zones: [ClearanceRule?],
+) -> Bool {
+  (i, j) = (found.piece, found.obstacle)
+  i < plan.pieces.size and i < zones.size and j < plan.obstacles.size and any violation in list {
+    tells_obstacle(violation, plan.obstacles[j], found.gap, plan.pieces[i], zones[i])
+  }
+}
+
+// Whether the violation names the lapse's kind, its piece, and any area and rule that it's about.
+pub spec fn tells_lapse(
+  violation: Violation,
+  lapse: Lapse,
+  piece: Piece,
+  zone: ClearanceRule?,
+  areas: [Area],
+) -> Bool {
+  opaque
+  name = quote(piece.name)
+  match lapse {
+    :off => violation.title == "Off surfacing: {name} isn't wholly on one area"
+    :thin(i) => i < areas.size
+      and violation.title == "Thin surfacing: {name} is too high for {quote(areas[i].name)}"
+    :short(i, _) => i < areas.size
+      and violation.title == "Short surfacing: the zone of {name} runs off {quote(areas[i].name)}"
+      and zone is some(rule)
+      and violation.detail.starts_with("Rule {quote(rule.name)} ")
+  }
+}
+
 // Lists the pieces that have no clearance, and then the breaches, the obstructions and the lapses
 // in surfacing, each in the plan's order.
 pub fn violations(plan: Plan, found: Audit) -> List<Violation> {
   spec pieces = plan.pieces
 
-  proved require found.zones.size == pieces.size
+  proved require found.zones.size == pieces.size, found.lapses.size == pieces.size
   proved require every conflict in found.conflicts {
     conflict.first < conflict.second < pieces.size
   }
@@ -75,11 +127,24 @@ pub fn violations(plan: Plan, found: Audit) -> List<Violation> {
   }
 
   claim every conflict in found.conflicts { tells_all(result, conflict, pieces, found.zones) }
+  claim every obstruction in found.obstructions {
+    tells_obstruction(result, obstruction, plan, found.zones)
+  }
+
+  claim every i, piece in pieces {
+    if found.lapses[i] is some(lapse) {
+      any violation in result {
+        tells_lapse(violation, lapse, piece, found.zones[i], plan.areas())
+      }
+    }
+  }
 
   // And nothing else is.
   claim result.size
     == found.zones.count(zone => zone is none)
       + found.conflicts.sum(conflict => conflict.breaches.size)
+      + found.obstructions.size
+      + found.lapses.count(lapse => lapse is not none)
 
   var list = List<Violation>()
   for i, piece in plan.pieces {
@@ -183,6 +248,8 @@ fn describe(breach: Breach, gap: Gap, first: Party, second: Party) -> Violation 
 }
 
 fn describe_obstacle(obstacle: Obstacle, gap: Gap, owner: Party) -> Violation {
+  claim tells_obstacle(result, obstacle, gap, owner.piece, owner.zone)
+
   name = quote(obstacle.name)
   if not audit.is_touching(gap.length) { return intrusion("Obstacle", name, gap, owner) }
 
@@ -194,6 +261,8 @@ fn describe_obstacle(obstacle: Obstacle, gap: Gap, owner: Party) -> Violation {
 }
 
 fn describe_lapse(lapse: Lapse, party: Party, areas: [Area]) -> Violation {
+  claim tells_lapse(result, lapse, party.piece, party.zone, areas)
+
   match lapse {
     :off => Violation {
       title: "Off surfacing: {party.name()} isn't wholly on one area",
