@@ -19,18 +19,23 @@ def star(x, y, corners):
         yield x + radius * math.cos(angle), y + radius * math.sin(angle)
 
 
-def count_violations(outlines, degrees):
+def count_violations(outlines, degrees, areas=None, obstacles=()):
     cos, sin = math.cos(math.radians(degrees)), math.sin(math.radians(degrees))
-    pieces = [
-        {
-            "name": f"P{i}",
-            "motion": "spinning",
-            "height": 1,
-            "outline": [[x * cos - y * sin + 5e5, x * sin + y * cos + 4e6] for x, y in outline],
-        }
-        for i, outline in enumerate(outlines)
-    ]
-    for name, contents in ("plan.json", {"pieces": pieces}), ("rules.json", RULES):
+
+    def entries(letter, shapes, **fields):
+        return [
+            {
+                "name": f"{letter}{i}",
+                "outline": [[x * cos - y * sin + 5e5, x * sin + y * cos + 4e6] for x, y in outline],
+                **fields,
+            }
+            for i, outline in enumerate(shapes)
+        ]
+
+    plan = {"pieces": entries("P", outlines, motion="spinning", height=1)}
+    if areas:
+        plan |= {"surfacing": entries("A", areas, rating=1), "obstacles": entries("O", obstacles)}
+    for name, contents in ("plan.json", plan), ("rules.json", RULES):
         with open(name, "w") as file:
             json.dump(contents, file)
 
@@ -47,3 +52,16 @@ for side, corners in (50, 8), (4, 360), (2, 1000):
     for degrees in 0, 37.3:
         found = count_violations(grid, degrees)
         assert found == side * (side - 1), (side, corners, degrees, found)
+
+# Each piece is on its own pad, which is 10 mm short in every other row. In every other column, a
+# tree is 10 mm inside the zone. A lawn with many corners lies under the lower half of the rows.
+side = 40
+spots = [(i, j) for i in range(side) for j in range(side)]
+grid = [list(star(9 * i, 9 * j, 8)) for i, j in spots]
+trees = [list(star(9 * i + 4 - 0.01 * (i % 2), 9 * j, 8)) for i, j in spots]
+square = (-1, -1), (1, -1), (1, 1), (-1, 1)
+pads = [[(9 * i + x * (3 - 0.01 * (j % 2)), 9 * j + y * 3) for x, y in square] for i, j in spots]
+lawn = [(k - 10, -10 - k % 2) for k in range(400)] + [(390, 4.5 * side - 4), (-10, 4.5 * side - 4)]
+for degrees in 0, 37.3:
+    found = count_violations(grid, degrees, pads + [lawn], trees)
+    assert found == side * side // 2 + side * side // 4, (degrees, found)
