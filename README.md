@@ -1,7 +1,8 @@
 # Playground fall zone auditor
 
 Grows each piece of playground equipment outward by the clearance that your rules table gives it,
-and reports every illegal overlap with its pieces, place and rule. It can draw the zones too.
+and reports every illegal overlap with its pieces, place and rule. If the plan has safety surfacing
+or fixed obstacles, it checks the zones against those. It can draw the zones too.
 
     stet build -o tmp/fallzone
     tmp/fallzone examples/park.json examples/rules.json --svg tmp/park.svg
@@ -33,6 +34,23 @@ closing step counts, and corners are compared to the micrometre. An outline that
 of its way, like a deck with a rail sticking out, is audited. **A way back that uses other corners
 isn't recognized.** Such an outline is audited as a fence, so a piece in its middle can pass.
 
+**The site** is two more lists that the plan may have, beside `pieces`.
+
+```json
+"surfacing": [{ "name": "Rubber", "rating": 2.5, "outline": [[-4, -4], [8, -4], [8, 6], [-4, 6]] }],
+"obstacles": [{ "name": "Oak", "outline": [[9, 0], [10, 0], [10, 1], [9, 1]] }]
+```
+
+- Every field is required. Outlines and names are read and refused as a piece's are, and names must
+  be distinct across all three lists.
+- An area's `rating` is the greatest height of piece that it protects. Without `surfacing`, or with
+  `null`, surfacing isn't checked. With an empty list, every piece is off it.
+- Areas may be concave, and may overlap, like a thick pad within a thin one. **Each is judged alone:
+  areas that meet aren't joined, and a slit counts as an edge.** So a zone that spans two areas
+  fails, even if both are rated for it. Draw the ground that they cover together as one more area.
+- An obstacle has no zone, and is only judged against pieces. It's solid, so draw a fence around the
+  site as a thin ring or as separate sides.
+
 **The rules table** gives the clearances, and says which zones may overlap.
 
 ```json
@@ -60,11 +78,25 @@ isn't recognized.** Such an outline is audited as a fence, so a piece in its mid
 | Forbidden overlap | Two zones overlap, and a sharing row forbids it. |
 | Uncovered overlap | Two zones overlap, and no sharing row covers the pairing. |
 | No clearance | No clearance row covers a piece. |
+| Obstacle | An obstacle touches a piece, or else stands in its zone. No row can allow it. |
+| Off surfacing | A piece stands on no area. |
+| Thin surfacing | A piece is higher than the rating of every area that it stands on. |
+| Short surfacing | On every area that it stands on and that's rated for it, a piece has less room than its clearance. |
 
 A pair has one violation of each kind, at its closest place, even if it overlaps in several. Each
 piece's intrusion counts separately. The drawing shades all of the shared ground.
 
+A piece's *room* in an area is the least distance between their edges. It *stands on* the area if
+it's wholly inside, with more than 1.5 mm of room. A piece gets only the first surfacing violation
+that applies. A thin one names the best rated area, and a short one the roomiest that's rated for
+it, or the first listed among equals. The report lists the pieces' own violations, then obstacles,
+then surfacing.
+
 ## The drawing
+Areas are drawn beneath the zones. An obstacle is shaded as an intrusion where it's in a zone. A
+short zone is shaded where it's off the named area, and the whole zone is shaded for a piece that's
+off the surfacing or too high for it.
+
 Each violation's number is in one marker, and a line joins that to its place. Violations at one place
 may share a marker. With up to 100 violations, markers move aside so that none overlaps another or
 the caption, and the picture grows downward if they need the room. In a dense crowd a line may pass
@@ -75,6 +107,8 @@ is still drawn, but markers may overlap.**
 A zone is all the ground within the clearance of its outline, so its corners are round. Two zones
 overlap when the gap between the outlines is less than the two clearances added up. Lengths are read
 to the micrometre, and each gap is found with exact integers and then rounded to the nearest 0.1 mm.
+A zone is on an area when the piece's room is at least its clearance. A room is rounded as a gap is,
+and has the same tolerance.
 
 **The tolerance is 1.5 mm.** A gap that falls short by no more than that passes, and pieces within
 1.5 mm of each other count as touching. So zones that are drawn just touching still pass after you
@@ -84,27 +118,38 @@ corners are written in full, that's only a gap within 0.002 mm of where passing 
 
 ## How sure it is
 **Proved,** for every plan and table, in any run that doesn't crash or run out of memory:
-- **Reading.** If a file is accepted, its pieces or rows are the ones that the JSON decoder found in
-  it, with every field kept and every length rounded to the micrometre.
+- **Reading.** If a file is accepted, its pieces, areas, obstacles or rows are the ones that the JSON
+  decoder found in it, with every field kept and every length rounded to the micrometre.
 - **Retracing.** No plan is audited if one of its outlines, as read, only retraces itself. The check
   for that picks out no other outline.
 - **The gap** is the distance between the two shapes, to the nearest 0.1 mm. It's the least distance
   between any spots on their edges, or 0 if a corner of one is inside the other. That holds for any
   outline, however concave, by [definitions](src/geometry.stet) that share no code with the program.
+- **The room** is the least distance between the edges in the same way, if every corner of the piece
+  is inside the area and none of the area's is inside the piece. Otherwise there's none.
 - **The verdict.** A plan passes just when the table gives every piece a clearance, no pieces touch,
-  none stands in another's zone, and zones overlap only where a row allows it and none forbids it.
-  So in a plan that passes, no piece is more than 1.55 mm inside the clearance that any row gives
-  another, and zones that mayn't share ground overlap by no more than that.
+  none stands in another's zone, zones overlap only where a row allows it and none forbids it, no
+  obstacle touches a piece or stands in a zone, and, if there's surfacing, each piece has room on an
+  area that's rated for it. So in a plan that passes, no piece or obstacle is more than 1.55 mm
+  inside the clearance that any row gives a piece, and zones that mayn't share ground overlap by no
+  more than that.
+- **The ground under a zone.** If a plan with surfacing passes, each piece has one area, rated for
+  its height, that holds every point under the piece, and every point that's nearer to it than its
+  clearance less 1.551 mm. That's for points at whole micrometres, however concave the shapes are.
 - **The findings.** The audit finds each breach of those rules once, and nothing else. Each has the
   right pair, kind, intruder and gap. A forbidden overlap names a row that forbids it, and a zone
-  comes from the row with the largest clearance for its piece.
-- **The report** has an entry for each breach, with its kind, its pieces and any row that it breaks,
-  and one for each piece that has no clearance. It ends with the verdict, which counts just those.
+  comes from the row with the largest clearance for its piece. Obstacles are found in order, by
+  piece and then by obstacle. A piece's surfacing violation is the first that applies, with the
+  right area and room.
+- **The report** has an entry for each breach, with its kind, its pieces, any obstacle or area, and
+  any row that it breaks, and one for each piece that has no clearance. It ends with the verdict,
+  which counts just those.
 - **The exit code.** Once the command line is accepted, the code is 0 for a pass or 1 for a fail
   only after that audit's whole report is printed. Otherwise it's 2 or 3, unless a closed pipe or a
   signal stops the run.
-- **Rotating or moving.** Any rotation or move that takes the corners exactly to whole micrometres
-  leaves the verdict and the pairs that are listed as they were, if both plans are accepted.
+- **Rotating or moving.** Any rotation or move that takes all of the site's corners exactly to whole
+  micrometres leaves the verdict and the pairs of pieces that are listed as they were, if both plans
+  are accepted.
 - **Moving markers aside** loses none, leaves none over another or over a violation's place, takes
   none past the picture's top or sides, and leaves alone one that's a pixel clear of every place and
   every other marker.
@@ -114,14 +159,15 @@ corners are written in full, that's only a gap within 0.002 mm of where passing 
   includes the messages, finding flat and self-crossing outlines, and that rotating a plan or
   starting an outline at another corner doesn't change whether it's refused.
 - Rotations that need rounding, at every whole degree and right at the tolerance.
-- Each violation's place, the lengths that it prints, the layout of its entry, the report's list of
-  clearances, and that the report has nothing else in it. Whole runs on random plans and tables are
-  compared with a separate model, apart from their places.
+- Each violation's place, the lengths that it prints, the layout and order of the entries, the
+  report's list of clearances, and that the report has nothing else in it. Whole runs on random
+  plans, sites and tables are compared with a separate model, apart from their places.
 - The drawing. A script paints it, and checks each spot's colour and each marker's place. Random
   crowds of up to 100 violations are read back from the SVG, to check that each number is in one
   marker, that the markers are drawn apart, inside the picture and above the caption, and that their
   lines join them to their places and cover no number. Labels are checked against typical letter
   widths, and not in a real viewer.
 - That the drawing never replaces an input, and whether an error exits with 2 or with 3.
-- That the program doesn't crash. Measuring a gap is proved not to. Elsewhere, any overflow or bad
-  index that the compiler can't rule out is checked at run time, and ends the run with 101.
+- That the program doesn't crash. Measuring a gap or a room is proved not to. Elsewhere, any
+  overflow or bad index that the compiler can't rule out is checked at run time, and ends the run
+  with 101.
