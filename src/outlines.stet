@@ -128,7 +128,7 @@ pub fn room(inner: Outline, outer: Outline) -> Gap? {
 
   // There's never less room than that, or more, by more than the rounding.
   claim if length > 0 { geometry.stays_within(inner, outer, length - 50) } by {
-    within_matches_geometry(inner, outer, length - 50)
+    within_matches_geometry(inner, outer, length - 50)  // This gets there from `is_room`.
   }
 
   claim not geometry.stays_within(inner, outer, length + 50) by {

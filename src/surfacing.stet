@@ -101,9 +101,6 @@ fn find_lapse(
   claim if result is some(lapse) { is_lapse(lapse, piece, areas) }
 
   footings = find_footings(piece, site.box, areas, boxes)
-  prove every area in areas {
-    if protects(book, area, piece) { stands_on(piece, area) }
-  }
 
   prove every footing in footings {
     protects(book, areas[footing.area], piece)
@@ -117,11 +114,6 @@ fn find_lapse(
   best_rated = footings.max_by(footing => areas[footing.area].rating) else return :off
   rated = footings.filter(footing => piece.kind.height <= areas[footing.area].rating)
   roomiest = rated.max_by(footing => footing.room.length) else return :thin(best_rated.area)
-  prove every footing in footings {
-    if piece.kind.height <= areas[footing.area].rating {
-      footing.room.length < roomiest.room.length + once_if(footing.area >= roomiest.area)
-    }
-  }
 
   prove is_lapse(:short(roomiest.area, roomiest.room), piece, areas) by {
     roomiest_is_named(piece, areas, footings, roomiest)
@@ -142,6 +134,7 @@ fn find_footings(piece: Piece, box: Bounds, areas: [Area], boxes: [Bounds]) -> L
 
   var footings = List<Footing>()
   for i, area in areas {
+    // The areas that have been tried so far.
     invariant are_footings(footings, piece, areas, i)
 
     if room_on(piece, box, area, boxes[i]) is some(room) {

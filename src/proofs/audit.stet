@@ -124,6 +124,6 @@ proof fn roomiest_is_named(piece: Piece, areas: [Area], footings: [Footing], bes
       )
     }
   } by {
-    room_decides(piece.outline, areas[footing.area].outline, footing.room.length)
+    room_decides(piece.outline, areas[footing.area].outline, footing.room.length)  // It's measured.
   }
 }

@@ -16,8 +16,6 @@ proof fn less_room_is_kept(inner: Outline, outer: Outline, less: Int, more: Int)
   require 0 <= less <= more, is_within(inner, outer, more)
 
   claim is_within(inner, outer, less)
-
-  product_grows(less, less, more, more)
 }
 
 pub proof fn room_holds_zone(inner: Outline, outer: Outline, reach: Int) {
@@ -46,7 +44,6 @@ proof fn inner_point_is_inside(point: Point, inner: Outline, outer: Outline, rea
 
   claim not geometry.is_outside(point, outer)
 
-  swap_outlines(inner, outer, (reach + 1) * (reach + 1))
   if is_near_edge(point, inner, reach) {
     near_point_agrees(point, inner, outer, reach)
   } else if is_near_edge(point, outer, reach) {
@@ -66,16 +63,7 @@ proof fn nothing_is_east(point: Point, outline: Outline, edge: Int) {
 
   claim passes_before(point, outline, edge) == 0
 
-  if edge > 0 {
-    nothing_is_east(point, outline, edge - 1)
-    edge_is_west(point, outline[edge - 1], after(outline, edge - 1))
-  }
-}
-
-proof fn edge_is_west(point: Point, start: Point, end: Point) {
-  require start.x <= point.x, end.x <= point.x
-
-  claim geometry.passes_east(point, start, end) == 0
+  if edge > 0 { nothing_is_east(point, outline, edge - 1) }
 }
 
 // A step of one micrometre, from a point that's near no edge, stays on its side of the outline.
@@ -183,8 +171,6 @@ proof fn spot_misses(
   spec beside = Spots { first: at.first * near.first, second: at.second * near.whole, whole }
   spec from_edge = span(a, b, c, d, beside)
   spec aside = scaled(span(a, b, point, point, near), -at.first)
-  prove near.whole > 0
-  product_grows(at.first, near.first, at.whole, near.whole)
   spots_keep(a, b, c, d, (reach + 1) * (reach + 1), beside)
   shorter_when_scaled(span(a, b, point, point, near), reach * near.whole, at.first, at.whole)
   detour(from_edge, aside, whole, reach * whole)
@@ -207,17 +193,12 @@ proof fn shorter_when_scaled(u: Arrow, length: Int, part: Int, whole: Int) {
   require squared(u) <= length * length, 0 <= part <= whole
 
   claim squared(scaled(u, -part)) <= (length * whole) * (length * whole)
-
-  product_grows(part, part, whole, whole)
-  product_grows(part * part, squared(u), whole * whole, length * length)
 }
 
 proof fn longer_unscaled(u: Arrow, length: Int, factor: Int) {
   require factor > 0, (length * factor) * (length * factor) <= squared(scaled(u, factor))
 
   claim length * length <= squared(u)
-
-  cancel_square(squared(u), length * length, factor)
 }
 
 // The triangle inequality: an arrow of at most `lost` takes no more than that off another.
@@ -235,7 +216,7 @@ proof fn detour(u: Arrow, v: Arrow, left: Int, lost: Int) {
     prove along * along + wedge(w, v) * wedge(w, v) == squared(w) * squared(v)
     product_grows(squared(w), squared(v), left * left, lost * lost)
     root_is_within(along, left * lost)
-    prove squared(u) == squared(w) - 2 * along + squared(v)
+    prove squared(u) == squared(w) - 2 * along + squared(v)  // So `u` would be too short.
   }
 }
 

@@ -26,7 +26,7 @@ pub proof fn within_matches_geometry(a: Outline, b: Outline, distance: Int) {
   spec square = distance * distance
   edges_decide(a, b, square)
   if all_edges_keep(a, b, square) {
-    swap_outlines(a, b, square)
+    swap_outlines(a, b, square)  // The edges keep apart from either side.
     first_corner_decides(a, b, square)
     first_corner_decides(b, a, square)
   }

@@ -101,7 +101,6 @@ pub proof fn pass_keeps_zone_on_surfacing(
         piece.kind.height <= area.rating and geometry.holds_zone(area.outline, piece.outline, reach)
       }
     } by {
-      prove keeps_room(piece.outline, area.outline, max(row.clearance - 1500, 1501))
       outlines.room_is_kept(piece.outline, area.outline, max(row.clearance - 1500, 1501))
       outlines.room_holds_zone(piece.outline, area.outline, reach)
     }
