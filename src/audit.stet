@@ -225,13 +225,14 @@ fn find_conflicts(pieces: [Piece], sites: [Site], book: Rulebook) -> List<Confli
   conflicts
 }
 
-// What's worked out once for each piece.
-type Site { zone: ClearanceRule?, box: Bounds }
+// What's worked out once for each piece. Its reach is its clearance, or 0 if it has no zone.
+type Site { zone: ClearanceRule?, reach: Length, box: Bounds }
 
 fn survey(piece: Piece, book: Rulebook) -> Site {
   claim describes(result, piece, book)
 
-  Site { zone: book.clearance_rule(piece.kind), box: bounds.around(piece.outline) }
+  zone = book.clearance_rule(piece.kind)
+  Site { zone, reach: zone?.clearance else 0, box: bounds.around(piece.outline) }
 }
 
 // Returns the gap between two pieces and what's wrong with it, or none if nothing is.
@@ -245,11 +246,8 @@ fn compare(a: Piece, a_site: Site, b: Piece, b_site: Site, book: Rulebook) -> (G
       and are_breaches(breaches, book, a, b)
   }
 
-  a_clearance = a_site.zone?.clearance
-  b_clearance = b_site.zone?.clearance
-
   // Most pairs are too far apart to breach anything, and their boxes show that cheaply.
-  reach = (a_clearance else 0) + (b_clearance else 0) + 2 * tolerance
+  reach = a_site.reach + b_site.reach + 2 * tolerance
   if a_site.box.is_apart(b_site.box, reach) {
     proof bounds.boxes_keep_apart(a.outline, b.outline, a_site.box, b_site.box, reach)
     return none
@@ -258,6 +256,7 @@ fn compare(a: Piece, a_site: Site, b: Piece, b_site: Site, book: Rulebook) -> (G
   gap = outlines.gap(a.outline, b.outline)
   proof length_decides(a.outline, b.outline, gap.length)
   proof zones_decide(book, a, b, a_site.zone, b_site.zone, gap.length)
+  (a_clearance, b_clearance) = (a_site.zone?.clearance, b_site.zone?.clearance)
   breaches = judge(gap.length, a_clearance, b_clearance, book.sharing_for(a.kind, b.kind))
   if breaches.is_empty() { none } else { (gap, breaches) }
 }

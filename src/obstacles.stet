@@ -102,8 +102,7 @@ fn obstructs(
   claim (result is none) == keeps_clear(book, obstacle, piece)
   claim if result is some(gap) { is_distance(gap.length, obstacle.outline, piece.outline) }
 
-  clearance = site.zone?.clearance else 0  // A piece with no zone can still be touched.
-  reach = clearance + 2 * tolerance
+  reach = site.reach + 2 * tolerance  // A piece with no zone can still be touched.
   if box.is_apart(site.box, reach) {
     proof bounds.boxes_keep_apart(obstacle.outline, piece.outline, box, site.box, reach)
     return none
@@ -111,5 +110,5 @@ fn obstructs(
 
   gap = outlines.gap(obstacle.outline, piece.outline)
   proof length_decides(obstacle.outline, piece.outline, gap.length)
-  if is_touching(gap.length) or falls_short(gap.length, clearance) { gap } else { none }
+  if is_touching(gap.length) or falls_short(gap.length, site.reach) { gap } else { none }
 }

@@ -2,7 +2,9 @@
 part of audit
 
 spec fn describes(site: Site, piece: Piece, book: Rulebook) -> Bool {
-  bounds.holds(site.box, piece.outline) and is_zone(site.zone, book, piece.kind)
+  bounds.holds(site.box, piece.outline)
+    and is_zone(site.zone, book, piece.kind)
+    and site.reach == (site.zone?.clearance else 0)
 }
 
 spec fn describe_all(sites: [Site], pieces: [Piece], book: Rulebook) -> Bool {
