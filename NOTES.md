@@ -10,9 +10,9 @@ None.
    pairing that the table doesn't cover never passes.
 3. Equipment in another piece's zone always fails, whatever the table allows.
 4. Every illegal overlap is reported, with its pieces, place and rule, and nothing legal is.
-5. Rotating or moving the whole site doesn't change the verdict, with one exception. Corners are read
-   to the micrometre, so a rotation can tip a gap or a room that's within 0.002 mm of where passing
-   ends. The limits on outlines have such an edge too.
+5. Rotating or moving the whole site doesn't change the verdict, with one exception. Corners are
+   read to the micrometre, so a rotation can tip a gap or a room that's within 0.002 mm of where
+   passing ends. The limits on outlines have such an edge too.
 6. Zones that barely touch, within the stated tolerance, pass.
 7. An outline that only retraces itself never gets a verdict, wherever its list starts and however
    the plan is turned or moved.

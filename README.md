@@ -47,7 +47,8 @@ isn't recognized.** Such an outline is audited as a fence, so a piece in its mid
   `null`, surfacing isn't checked. With an empty list, every piece is off it.
 - Areas may be concave, and may overlap, like a thick pad within a thin one. **Each is judged alone:
   areas that meet aren't joined, and a slit counts as an edge.** So a zone that spans two areas
-  fails, even if both are rated for it. Draw the ground that they cover together as one more area.
+  fails, even if both are rated for it. Draw the ground that they cover together as one more area,
+  with the lower of their ratings.
 - An obstacle has no zone, and is only judged against pieces. It's solid, so draw a fence around the
   site as a thin ring or as separate sides.
 
@@ -118,8 +119,8 @@ corners are written in full, that's only a gap within 0.002 mm of where passing 
 
 ## How sure it is
 **Proved,** for every plan and table, in any run that doesn't crash or run out of memory:
-- **Reading.** If a file is accepted, its pieces, areas, obstacles or rows are the ones that the JSON
-  decoder found in it, with every field kept and every length rounded to the micrometre.
+- **Reading.** If a file is accepted, its pieces, areas, obstacles or rows are the ones that the
+  JSON decoder found in it, with every field kept and every length rounded to the micrometre.
 - **Retracing.** No plan is audited if one of its outlines, as read, only retraces itself. The check
   for that picks out no other outline.
 - **The gap** is the distance between the two shapes, to the nearest 0.1 mm. It's the least distance
@@ -129,10 +130,10 @@ corners are written in full, that's only a gap within 0.002 mm of where passing 
   is inside the area and none of the area's is inside the piece. Otherwise there's none.
 - **The verdict.** A plan passes just when the table gives every piece a clearance, no pieces touch,
   none stands in another's zone, zones overlap only where a row allows it and none forbids it, no
-  obstacle touches a piece or stands in a zone, and, if there's surfacing, each piece has room on an
-  area that's rated for it. So in a plan that passes, no piece or obstacle is more than 1.55 mm
-  inside the clearance that any row gives a piece, and zones that mayn't share ground overlap by no
-  more than that.
+  obstacle touches a piece or stands in a zone, and, if there's surfacing, each piece has room for
+  its zone on an area that's rated for it. So in a plan that passes, no piece or obstacle is more
+  than 1.55 mm inside the clearance that any row gives a piece, and zones that mayn't share ground
+  overlap by no more than that.
 - **The ground under a zone.** If a plan with surfacing passes, each piece has one area, rated for
   its height, that holds every point under the piece, and every point that's nearer to it than its
   clearance less 1.551 mm. That's for points at whole micrometres, however concave the shapes are.
