@@ -1,14 +1,17 @@
 # Notes
 
 ## Open questions about the spec
-None.
+- Should an exception excuse an intrusion? The ticket for exceptions says that a covered pair "moves
+  out of the violations", but SPEC.md says that an intrusion always fails (rule 3). The rule is kept.
+  If covered pieces touch, or one stands in the other's zone, that's still a violation and the plan
+  fails. Only the overlap of their zones moves to "Exceptions", so the pair can be in both sections.
 
 ## Rules that must always hold
 1. A zone is all the ground within its clearance of the outline, however concave that is, and so
    its corners are round.
-2. Two zones overlap only if the table allows it for both pieces' heights and motions. A piece or a
-   pairing that the table doesn't cover never passes.
-3. Equipment in another piece's zone always fails, whatever the table allows.
+2. Two zones overlap only if the table allows it for both pieces' heights and motions, by its
+   sharing rows or an exception. A piece or a pairing that the table doesn't cover never passes.
+3. Equipment in another piece's zone always fails, whatever the table allows, even by an exception.
 4. Every illegal overlap is reported, with its pieces, place and rule, and nothing legal is.
 5. Rotating or moving the whole site doesn't change the verdict, with one exception. Corners are
    read to the micrometre, so a rotation can tip a gap or a room that's within 0.002 mm of where
@@ -20,11 +23,14 @@ None.
 9. If a plan with surfacing passes, each piece's whole zone lies, within the tolerance, on one area
    that's rated for its height, however concave either is.
 10. An obstacle in a zone always fails, whatever the table allows.
+11. A pair that passes only by an exception is always shown in the report.
+12. An exception changes nothing for a pair that it doesn't cover.
 
 ## Other rules that a user would notice
 - A pair has one violation of each kind, at its closest place, even if it overlaps in several. Each
   piece's intrusion counts separately, but pieces that touch get one intrusion, not two.
-- The safer row wins, so a narrow row can't make an exception to a broad ban.
+- The safer sharing row wins, however narrow the other is. Only an exception can lift a ban.
+- An exception gives no piece a clearance, so a piece that has none still fails.
 - Pieces that touch fail, even if their clearances are 0. Draw a composite structure as one outline.
 - The tolerance applies to intrusions too.
 - A piece's clearance is the same all around. Draw the ground that a swing sweeps as its outline.
@@ -46,8 +52,8 @@ None.
 - An outline that's flat or only retraces itself is said to have no area, even if it crosses itself.
 - No two pieces, areas or obstacles can have the same name, and nor can two rules. Names and motions
   are compared exactly, and can't be blank or contain control characters.
-- An unknown field is refused. So is a row whose heights cover nothing, and a sharing row that names
-  a motion with no clearance row. A `null` is the same as leaving the field out.
+- An unknown field is refused. So is a row whose heights cover nothing, and a sharing row or an
+  exception that names a motion with no clearance row. A `null` is the same as leaving the field out.
 - Coordinates, heights and clearances can be at most 100,000 km from 0, to keep the arithmetic exact.
 - The drawing is written whether the plan passes or fails, and never over an input file. Bad input
   leaves an earlier drawing as it was. If the drawing can't be written, no report is printed.
