@@ -36,9 +36,13 @@ pub type Breach =
 // Two pieces, by their positions in the plan, and all that's wrong between them.
 pub data Conflict { first: Size, second: Size, gap: Gap, breaches: List<Breach> }
 
+// Two pieces whose zones overlap, and may do so only by the exception with this name.
+pub data Waiver { first: Size, second: Size, gap: Gap, exception: Text }
+
 pub data Audit {
   zones: List<ClearanceRule?>,  // For each piece, the row that sets its zone, if there is one.
   conflicts: List<Conflict>,
+  waivers: List<Waiver>,
   obstructions: List<Obstruction>,
   lapses: List<Lapse?>,  // For each piece, what's wrong with its surfacing, if anything is.
 }
@@ -181,23 +185,27 @@ pub fn audit(plan: Plan, book: Rulebook) -> Audit {
       and is_surfaced(plan, book))
 
   sites = plan.pieces.map(piece => survey(piece, book))
+  (conflicts, waivers) = compare_all(plan.pieces, sites, book)
   Audit {
     zones: sites.map(site => site.zone),
-    conflicts: find_conflicts(plan.pieces, sites, book),
+    conflicts,
+    waivers,
     obstructions: find_obstructions(plan, sites, proof_only(book)),
     lapses: find_lapses(plan, sites, proof_only(book)),
   }
 }
 
-fn find_conflicts(pieces: [Piece], sites: [Site], book: Rulebook) -> List<Conflict> {
+fn compare_all(pieces: [Piece], sites: [Site], book: Rulebook) -> (List<Conflict>, List<Waiver>) {
   proved require describe_all(sites, pieces, book)
 
-  claim is_in_order(result) and every conflict in result { is_sound(conflict, pieces, book) }
+  claim is_in_order(result.0) and every conflict in result.0 { is_sound(conflict, pieces, book) }
   claim every j in 0..pieces.size {
-    every i in 0..j { get_along(book, pieces[i], pieces[j]) or lists(result, i, j) }
+    every i in 0..j {
+      get_along(book, pieces[i], pieces[j]) or lists(result.0, i, j)
+    }
   }
 
-  var conflicts = List<Conflict>()
+  var conflicts = List<Conflict>(), waivers = List<Waiver>()
   for first, a in pieces {
     invariant every j in 0..pieces.size {
       every i in 0..min(j, first) {
@@ -216,13 +224,15 @@ fn find_conflicts(pieces: [Piece], sites: [Site], book: Rulebook) -> List<Confli
         get_along(book, a, pieces[j]) or lists(conflicts, first, j)
       }
 
-      if compare(a, sites[first], pieces[second], sites[second], book) is some((gap, breaches)) {
-        conflicts.push(Conflict { first, second, gap, breaches })
+      if compare(a, sites[first], pieces[second], sites[second], book) is some(found) {
+        Comparison { gap, breaches, waived_by } = found
+        if not breaches.is_empty() { conflicts.push(Conflict { first, second, gap, breaches }) }
+        if waived_by is some(exception) { waivers.push(Waiver { first, second, gap, exception }) }
       }
     }
   }
 
-  conflicts
+  (conflicts, waivers)
 }
 
 // What's worked out once for each piece. Its reach is its clearance, or 0 if it has no zone.
@@ -235,15 +245,16 @@ fn survey(piece: Piece, book: Rulebook) -> Site {
   Site { zone, reach: zone?.clearance else 0, box: bounds.around(piece.outline) }
 }
 
-// Returns the gap between two pieces and what's wrong with it, or none if nothing is.
-fn compare(a: Piece, a_site: Site, b: Piece, b_site: Site, book: Rulebook) -> (Gap, List<Breach>)? {
+// The gap between two pieces, what's wrong with it, and any exception that their overlap leans on.
+type Comparison { gap: Gap, breaches: List<Breach>, waived_by: Text? }
+
+// Returns none if the pieces are too far apart to need measuring.
+fn compare(a: Piece, a_site: Site, b: Piece, b_site: Site, book: Rulebook) -> Comparison? {
   proved require describes(a_site, a, book), describes(b_site, b, book)
 
-  claim (result is none) == get_along(book, a, b)
-  claim if result is some((gap, breaches)) {
-    is_distance(gap.length, a.outline, b.outline)
-      and breaches.size > 0
-      and are_breaches(breaches, book, a, b)
+  claim (result is some(found) and found.breaches.size > 0) == not get_along(book, a, b)
+  claim if result is some(found) {
+    is_distance(found.gap.length, a.outline, b.outline) and are_breaches(found.breaches, book, a, b)
   }
 
   // Most pairs are too far apart to breach anything, and their boxes show that cheaply.
@@ -257,14 +268,16 @@ fn compare(a: Piece, a_site: Site, b: Piece, b_site: Site, book: Rulebook) -> (G
   proof length_decides(a.outline, b.outline, gap.length)
   proof zones_decide(book, a, b, a_site.zone, b_site.zone, gap.length)
   (a_clearance, b_clearance) = (a_site.zone?.clearance, b_site.zone?.clearance)
-  breaches = judge(gap.length, a_clearance, b_clearance, book.sharing_for(a.kind, b.kind))
-  if breaches.is_empty() { none } else { (gap, breaches) }
+  sharing = book.sharing_for(a.kind, b.kind)
+  (breaches, waived_by) = judge(gap.length, a_clearance, b_clearance, sharing)
+  Comparison { gap, breaches, waived_by }
 }
 
 // Judges two pieces that are `gap` apart, given their clearances. A piece with no clearance has no
-// zone to judge, but it can still stand in the other's.
-fn judge(gap: Int, first: Int?, second: Int?, sharing: Sharing) -> List<Breach> {
-  var breaches = List<Breach>()
+// zone to judge, but it can still stand in the other's. Returns their breaches, and the name of any
+// exception that excuses their overlap. It never excuses an intrusion.
+fn judge(gap: Int, first: Int?, second: Int?, sharing: Sharing) -> (List<Breach>, Text?) {
+  var breaches = List<Breach>(), waived_by: Text? = none
   if is_touching(gap) {
     breaches.push(:contact)
   } else {
@@ -275,12 +288,13 @@ fn judge(gap: Int, first: Int?, second: Int?, sharing: Sharing) -> List<Breach> 
   if first is some(a) and second is some(b) and falls_short(gap, a + b) {
     match sharing {
       :allowed => {}
+      :excepted(exception) => waived_by = exception
       :forbidden(rule) => breaches.push(:forbidden_overlap(rule))
       :uncovered => breaches.push(:uncovered_overlap)
     }
   }
 
-  breaches
+  (breaches, waived_by)
 }
 
 pub fn is_touching(gap: Int) -> Bool { gap <= tolerance }

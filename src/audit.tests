@@ -1,5 +1,5 @@
 import random
-import ./rulebook { Selector, SharingRule }
+import ./rulebook { Exception, Selector, SharingRule }
 import ./shapes {
   horseshoe, in_millimetres, micrometres, model_gap, polygon, random_outline, rectangle, turned,
 }
@@ -67,9 +67,33 @@ test beside_low {
   "slide", 0.9    => [:second_intrudes]
 }
 
+// The same two under an exception for every pair: their breaches, and their waiver's gap.
+fn excepted_beside_low(motion: Str, gap: F64) -> (List<Breach>, List<Int>) {
+  anything = Exception { name: "anything", first: Selector {}, second: Selector {} }
+  pieces = [piece("still", 1, rectangle(-1, 0, 1, 1)), piece(motion, 1, rectangle(gap, 0, 1, 1))]
+  found = audit(Plan { pieces }, Rulebook { ..sample_book(), exceptions: [anything] })
+  (
+    found.conflicts.flat_map(conflict => conflict.breaches),
+    found.waivers.map(waiver => waiver.gap.length),
+  )
+}
+
+test excepted_beside_low {
+  "swing", 3.9985 => ([], [])
+  "swing", 3.9984 => ([], [3_998_400])
+  "swing", 2.9985 => ([], [2_998_500])
+  "swing", 2.9984 => ([:first_intrudes], [2_998_400])
+  "swing", 0.9    => ([:first_intrudes, :second_intrudes], [900_000])
+  "swing", -0.5   => ([:contact], [0])
+  "spin", 2.5     => ([], [2_500_000])
+  "still", 1.0    => ([], [])
+  "still", 0.9    => ([:first_intrudes, :second_intrudes], [])
+  "slide", 0.9    => ([:second_intrudes], [])
+}
+
 test "pieces that meet fail even if they need no clearance" {
-  expect judge(0, 0, 0, :allowed) == [:contact]
-  expect judge(1600, 0, 0, :uncovered) == []
+  expect judge(0, 0, 0, :allowed) == ([:contact], none)
+  expect judge(1600, 0, 0, :uncovered) == ([], none)
 }
 
 test "pieces with no zones are still found to meet, from every side" {

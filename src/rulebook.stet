@@ -1,5 +1,5 @@
 // The user's table: how much clear ground each piece needs, and which pieces may share it. Where
-// rows disagree the safer one wins, so their order never changes a verdict.
+// rows disagree the safer one wins, unless there's an exception. Order never changes a verdict.
 import ./units { Length }
 
 // All that the table looks at in a piece.
@@ -10,9 +10,19 @@ pub data Selector { motion: Text? = none, above: Length? = none, up_to: Length? 
 
 pub data ClearanceRule { name: Text, pieces: Selector, clearance: Length }
 pub data SharingRule { name: Text, first: Selector, second: Selector, allow: Bool }
-pub data Rulebook { clearances: List<ClearanceRule>, sharing: List<SharingRule> }
+pub data Exception { name: Text, first: Selector, second: Selector }
 
-pub type Sharing = allowed | forbidden(rule: Text) | uncovered
+pub data Rulebook {
+  clearances: List<ClearanceRule>,
+  sharing: List<SharingRule>,
+  exceptions: List<Exception> = [],
+}
+
+pub type Sharing =
+  | allowed
+  | excepted(exception: Text)  // It's allowed, but the sharing rows alone wouldn't allow it.
+  | forbidden(rule: Text)
+  | uncovered
 
 pub spec fn fits(kind: Kind, selector: Selector) -> Bool {
   (selector.motion is none or selector.motion == kind.motion)
@@ -45,8 +55,12 @@ pub fn Selector.matches(self, kind: Kind) -> Bool {
   true
 }
 
-pub fn SharingRule.covers(self, a: Kind, b: Kind) -> Bool {
-  (@first.matches(a) and @second.matches(b)) or (@first.matches(b) and @second.matches(a))
+pub fn SharingRule.covers(self, a: Kind, b: Kind) -> Bool { match_pair(@first, @second, a, b) }
+
+fn Exception.covers(self, a: Kind, b: Kind) -> Bool { match_pair(@first, @second, a, b) }
+
+fn match_pair(first: Selector, second: Selector, a: Kind, b: Kind) -> Bool {
+  (first.matches(a) and second.matches(b)) or (first.matches(b) and second.matches(a))
 }
 
 // The row that sets this kind's clearance, or none if no row covers it.
@@ -67,9 +81,11 @@ pub fn Rulebook.sharing_for(self, a: Kind, b: Kind) -> Sharing {
   claim (result is :forbidden(_)) == says(self, false, a, b)
   claim if result is :forbidden(name) { forbids(self, name, a, b) }
 
-  if @sharing.first_where(rule => not rule.allow and rule.covers(a, b)) is some(ban) {
-    return :forbidden(ban.name)
+  ban = @sharing.first_where(rule => not rule.allow and rule.covers(a, b))
+  if ban is none and @sharing.any(rule => rule.covers(a, b)) { return :allowed }
+  if @exceptions.first_where(rule => rule.covers(a, b)) is some(exception) {
+    return :excepted(exception.name)
   }
 
-  if @sharing.any(rule => rule.covers(a, b)) { :allowed } else { :uncovered }
+  if ban is some(rule) { :forbidden(rule.name) } else { :uncovered }
 }

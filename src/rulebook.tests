@@ -45,3 +45,25 @@ test "one piece's motion isn't paired with the other's height" {
   expect rule.covers(kind("spin", 50), kind("still", 5))
   expect not rule.covers(kind("spin", 5), kind("still", 50))
 }
+
+test "the first exception that covers a pair allows it, if the sharing rows don't" {
+  (swing, low) = (Selector { motion: "swing" }, Selector { up_to: 10 })
+  book = Rulebook {
+    clearances: [],
+    sharing: [
+      SharingRule { name: "low", first: low, second: low, allow: true },
+      SharingRule { name: "ban", first: swing, second: Selector {}, allow: false },
+    ],
+    exceptions: [
+      Exception { name: "spinners", first: Selector { motion: "spin" }, second: low },
+      Exception { name: "mixed", first: Selector { motion: "spin" }, second: swing },
+    ],
+  }
+
+  expect book.sharing_for(kind("spin", 11), kind("swing", 10)) == :excepted("spinners")
+  expect book.sharing_for(kind("spin", 10), kind("swing", 11)) == :excepted("mixed")
+  expect book.sharing_for(kind("still", 10), kind("spin", 11)) == :excepted("spinners")
+  expect book.sharing_for(kind("still", 10), kind("spin", 10)) == :allowed
+  expect book.sharing_for(kind("still", 11), kind("spin", 10)) == :uncovered
+  expect book.sharing_for(kind("still", 10), kind("swing", 10)) == :forbidden("ban")
+}
