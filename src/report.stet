@@ -1,6 +1,6 @@
 // Puts an audit into words.
 import json { quote }
-import ./audit { Area, Audit, Breach, Conflict, Lapse, Obstacle, Obstruction, Piece, Plan }
+import ./audit { Area, Audit, Breach, Conflict, Lapse, Obstacle, Obstruction, Piece, Plan, Waiver }
 import ./outlines { Gap }
 import ./rulebook { ClearanceRule, Kind }
 import ./segments { Point }
@@ -187,11 +187,20 @@ pub fn write(pieces: [Piece], found: Audit, listed: [Violation]) -> Text {
     text.add("  {quote(piece.name)} ({describe_kind(piece.kind)}): {clearance}\n")
   }
 
+  if not found.waivers.is_empty() { text.add("\nExceptions\n") }
+  for waiver in found.waivers { text.add(waiver_line(waiver, pieces)) }
+
   if not listed.is_empty() { text.add("\nViolations\n") }
   for i, violation in listed { text.add(entry(i + 1, violation)) }
 
   if not pieces.is_empty() { text.add("\n") }
   text + verdict(found, listed) + "\n"
+}
+
+fn waiver_line(waiver: Waiver, pieces: [Piece]) -> Text {
+  both = "{quote(pieces[waiver.first].name)} and {quote(pieces[waiver.second].name)}"
+  gap = in_metres(waiver.gap.length)
+  "  {both} share ground by exception {quote(waiver.exception)}. They are {gap} m apart.\n"
 }
 
 fn entry(number: Int, violation: Violation) -> Text {

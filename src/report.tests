@@ -1,5 +1,5 @@
 import random
-import ./rulebook { Rulebook, Selector, SharingRule }
+import ./rulebook { Exception, Rulebook, Selector, SharingRule }
 import ./shapes { horseshoe, model_distance, model_edge_distance, random_outline, rectangle }
 
 fn book() -> Rulebook {
@@ -17,8 +17,8 @@ fn unit_square(name: Str, motion: Str, x: F64) -> Piece {
   Piece { name, kind: Kind { motion, height: 500_000 }, outline: rectangle(x, 0, 1, 1) }
 }
 
-fn report_on(pieces: [Piece]) -> Text {
-  found = audit.audit(Plan { pieces }, book())
+fn report_on(pieces: [Piece], exceptions: [Exception] = []) -> Text {
+  found = audit.audit(Plan { pieces }, Rulebook { ..book(), exceptions })
   write(pieces, found, violations(Plan { pieces }, found))
 }
 
@@ -51,6 +51,34 @@ test "each kind of violation names its pieces, place and rule" {
          Equipment may never stand in another piece's zone.
 
     FAIL: 5 violations among 4 pieces (tolerance 0.0015 m)
+
+    """
+}
+
+test "an exception is shown for an overlap, and leaves an intrusion among the violations" {
+  swing = Selector { motion: "swing" }
+  pieces = [
+    unit_square("A", "swing", 0),
+    unit_square("B", "swing", 3),
+    unit_square("C", "swing", 8),
+  ]
+  expect report_on(pieces, [Exception { name: `"bays"`, first: swing, second: swing }]) == """
+    Clearances
+      "A" (swing, 0.500 m high): 3.000 m by rule "C2"
+      "B" (swing, 0.500 m high): 3.000 m by rule "C2"
+      "C" (swing, 0.500 m high): 3.000 m by rule "C2"
+
+    Exceptions
+      "A" and "B" share ground by exception "\\"bays\\"". They are 2.000 m apart.
+      "B" and "C" share ground by exception "\\"bays\\"". They are 4.000 m apart.
+
+    Violations
+      1. Intrusion: "A" stands in the zone of "B" at (1.000, 0.000)
+         Rule "C2" keeps that ground clear. They are 2.000 m apart and need 3.000 m.
+      2. Intrusion: "B" stands in the zone of "A" at (3.000, 0.000)
+         Rule "C2" keeps that ground clear. They are 2.000 m apart and need 3.000 m.
+
+    FAIL: 2 violations among 3 pieces (tolerance 0.0015 m)
 
     """
 }
