@@ -7,7 +7,7 @@ import ./audit { Area, Obstacle, Piece, Plan, tolerance }
 import ./flaws
 import ./geometry
 import ./outlines { Outline }
-import ./rulebook { ClearanceRule, Kind, Rulebook, Selector, SharingRule }
+import ./rulebook { ClearanceRule, Exception, Kind, Rulebook, Selector, SharingRule }
 import ./segments { Point }
 import ./units { Length, metre }
 
@@ -162,7 +162,11 @@ fn read_outline(name: Str, corners: Corners) -> Outline {
   }
 }
 
-data RulesFile is Json { clearances: List<ClearanceEntry>, sharing: List<SharingEntry> }
+data RulesFile is Json {
+  clearances: List<ClearanceEntry>,
+  sharing: List<SharingEntry>,
+  exceptions: List<ExceptionEntry>?,
+}
 
 data ClearanceEntry is Json {
   name: Name,
@@ -173,6 +177,7 @@ data ClearanceEntry is Json {
 }
 
 data SharingEntry is Json { name: Name, first: SelectorEntry, second: SelectorEntry, allow: Bool }
+data ExceptionEntry is Json { name: Name, first: SelectorEntry, second: SelectorEntry }
 data SelectorEntry is Json { motion: Name?, above: Distance?, up_to: Distance? }
 
 spec fn is_limit(limit: Length?, written: Distance?) -> Bool {
@@ -215,11 +220,16 @@ pub fn read_rules(source: [u8]) -> Rulebook {
   }
 
   file = decode<RulesFile>(source)
-  check_distinct(file.clearances.map(row => row.name) + file.sharing.map(row => row.name), "rules")
+  exceptions = file.exceptions else []
+  names = file.clearances.map(row => row.name)
+    + file.sharing.map(row => row.name)
+    + exceptions.map(row => row.name)
+  check_distinct(names, "rules")
   motions = Set.of(file.clearances.map(row => row.motion))
   var book = Rulebook { clearances: [], sharing: [] }
   for row in file.clearances { book.clearances.push(read_clearance_rule(row, motions)) }
   for row in file.sharing { book.sharing.push(read_sharing_rule(row, motions)) }
+  for row in exceptions { book.exceptions.push(read_exception(row, motions)) }
   book
 }
 
@@ -242,6 +252,14 @@ fn read_sharing_rule(row: SharingEntry, motions: Set<Name>) -> SharingRule {
     first: read_selector(row.first, row.name, motions),
     second: read_selector(row.second, row.name, motions),
     allow: row.allow,
+  }
+}
+
+fn read_exception(row: ExceptionEntry, motions: Set<Name>) -> Exception {
+  Exception {
+    name: row.name,
+    first: read_selector(row.first, row.name, motions),
+    second: read_selector(row.second, row.name, motions),
   }
 }
 

@@ -296,6 +296,39 @@ test "a slip is refused on either side of a pairing" {
   expect sharing_problem("{row}}") == "line 1: \"sharing[0].{side}\": is needed"
 }
 
+fn exception_problem(rows: Str) -> Text {
+  ban = `{"name":"S1","first":{},"second":{},"allow":false}`
+  table = "\{\"clearances\":[{swing_row}],\"sharing\":[{ban}],\"exceptions\":[{rows}]}"
+  _ = read_rules(table) catch e { return e.message }
+  "none"
+}
+
+test exception_problem {
+  ""                                    => "none"
+  `{"name":"E","first":{},"second":{}}` => "none"
+  `{"first":{},"second":{}}`            => `line 1: "exceptions[0].name": is needed`
+  `{"name":"E","second":{}}`            => `line 1: "exceptions[0].first": is needed`
+  `{"name":"E","first":{}}`             => `line 1: "exceptions[0].second": is needed`
+  `{"name":"E","first":{},"second":{},"allow":false}` => `"exceptions[0]": line 1: the name at column 201 isn't allowed here`
+  `{"name":"a\nPASS","first":{},"second":{}}` => `line 1: "exceptions[0].name": can't be blank or contain control characters`
+}
+
+test "an exception can't have the name of a rule in any list" {
+  name = each("C1", "S1", "E")
+  row = `{"name":"E","first":{},"second":{}}`
+  expect exception_problem("{row},{row.replace("E", name)}") == "two rules are named \"{name}\""
+}
+
+test "each side of an exception is refused as a sharing row's is" {
+  (side, other_side) = each(("first", "second"), ("second", "first"))
+  selector =
+    each(`{"motion":"Swing"}`, `{"above":2,"up_to":2}`, `{"above":-1}`, `{"upto":2}`, "null")
+  fields = "\"name\":\"E\",\"{other_side}\":\{},\"{side}\":{selector}"
+  problem = sharing_problem("\{{fields},\"allow\":true}")
+  expect problem != "none"
+  expect exception_problem("\{{fields}}") == problem.replace("sharing", "exceptions")
+}
+
 test "a field that's given twice is refused" {
   expect sharing_problem(`{"name":"S","first":{},"second":{},"allow":false,"allow":true}`)
     == `line 1: "sharing[0].allow": appears twice`
