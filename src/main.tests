@@ -45,9 +45,15 @@ test "the report on any plan and table is the model's, however the plan is turne
   // An angle of a 3-4-5 triangle takes the half-metre grid to whole micrometres, with no rounding.
   angle = F64(4).atan2(3) * F64(rng.between(-5, 5))
   with_tool(() => {
-    write_file("table", table.file())
-    for grounds in [model.Grounds {}, site] {
-      expected = model.expected_run(plan, grounds, table)
+    plain = table.without_exceptions()
+    for (grounds, rows) in [
+      (model.Grounds {}, plain),
+      (site, plain),
+      (model.Grounds {}, table),
+      (site, table),
+    ] {
+      write_file("table", rows.file())
+      expected = model.expected_run(plan, grounds, rows)
       for (radians, shift) in [(0.0, (0.0, 0.0)), (angle, (512_345.678, -4_987_654.321))] {
         write_file("plan", model.plan_file(plan, grounds, radians, shift))
         ran = run_command("plan table")

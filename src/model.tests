@@ -12,7 +12,14 @@ const motions: List<Text> = ["still", "swing", "spin"]
 data Band { motion: Text?, above: F64?, up_to: F64? }
 data ClearanceRow { name: Text, band: Band, clearance: F64 }
 data SharingRow { name: Text, first: Band, second: Band, allow: Bool }
-pub data Table { clearances: List<ClearanceRow>, sharing: List<SharingRow> }
+data ExceptionRow { name: Text, first: Band, second: Band }
+
+pub data Table {
+  clearances: List<ClearanceRow>,
+  sharing: List<SharingRow>,
+  exceptions: List<ExceptionRow> = [],
+}
+
 pub data Equipment { name: Text, motion: Text, height: F64, outline: Outline }
 pub data Patch { name: Text, rating: F64, outline: Outline }
 pub data Fixture { name: Text, outline: Outline }
@@ -43,8 +50,16 @@ pub fn random_table(edit rng: random.Rng) -> Table {
     table.sharing.push(SharingRow { name: "S{i}", first, second, allow: rng.chance(0.7) })
   }
 
+  for i in 0..rng.between(1, 5) {
+    first = random_band(edit rng, known[rng.below(known.size)])
+    second = random_band(edit rng, known[rng.below(known.size)])
+    table.exceptions.push(ExceptionRow { name: "E{i}", first, second })
+  }
+
   table
 }
+
+pub fn Table.without_exceptions(self) -> Table { Table { ..self, exceptions: [] } }
 
 pub fn random_plan(edit rng: random.Rng) -> List<Equipment> {
   var plan = List<Equipment>()
@@ -111,7 +126,13 @@ pub fn Table.file(self) -> Text {
     \{"name":"{row.name}","allow":{row.allow},
     "first":\{{row.first.fields().join(",")}},"second":\{{row.second.fields().join(",")}}}
     """)
-  "\{\"clearances\":[{clearances.join(",")}],\"sharing\":[{sharing.join(",")}]}"
+  exceptions = @exceptions.map(row => """
+    \{"name":"{row.name}",
+    "first":\{{row.first.fields().join(",")}},"second":\{{row.second.fields().join(",")}}}
+    """)
+  var lists = "\"clearances\":[{clearances.join(",")}],\"sharing\":[{sharing.join(",")}]"
+  if not exceptions.is_empty() { lists.add(",\"exceptions\":[{exceptions.join(",")}]") }
+  "\{{lists}}"
 }
 
 // The plan's file, after it's rotated about the origin and then moved.
@@ -151,8 +172,14 @@ fn metres(length: F64) -> Text { "{length.to_fixed(4).trim_suffix("0")} m" }
 
 fn Equipment.kind(self) -> Text { "({@motion}, {metres(@height)} high)" }
 
-// Each violation's two lines, without its number or its place.
-fn pair_violations(a: Equipment, b: Equipment, table: Table) -> List<(Text, Text)> {
+// Each violation's two lines, without its number or its place. An overlap that would be one but for
+// an exception gets a line in `excepted`.
+fn pair_violations(
+  a: Equipment,
+  b: Equipment,
+  table: Table,
+  edit excepted: List<Text>,
+) -> List<(Text, Text)> {
   gap = (model_gap(a.outline, b.outline) * 1e4).round() / 1e4
   apart = "They are {metres(gap)} apart and need"
   var found = List<(Text, Text)>()
@@ -184,6 +211,18 @@ fn pair_violations(a: Equipment, b: Equipment, table: Table) -> List<(Text, Text
   rows = table.sharing.filter(
     row => (row.first.has(a) and row.second.has(b)) or (row.first.has(b) and row.second.has(a))
   )
+  exception = table.exceptions.first_where(
+    row => (row.first.has(a) and row.second.has(b)) or (row.first.has(b) and row.second.has(a))
+  )
+  if exception is some(named) {
+    if rows.is_empty() or rows.any(row => not row.allow) {
+      shared = "\"{a.name}\" and \"{b.name}\" share ground by exception \"{named.name}\""
+      excepted.push("  {shared}. They are {metres(gap)} apart.")
+    }
+
+    return found
+  }
+
   zones = "overlap: the zones of \"{a.name}\" and \"{b.name}\""
   if rows.first_where(row => not row.allow) is some(ban) {
     found.push(("Forbidden {zones}", "Rule \"{ban.name}\" forbids it. {apart} {metres(needed)}."))
@@ -267,8 +306,9 @@ pub fn expected_run(plan: [Equipment], grounds: Grounds, table: Table) -> (Int, 
     }
   }
 
+  var excepted = List<Text>()
   for i, a in plan {
-    for b in plan[i + 1..] { found.append(pair_violations(a, b, table)) }
+    for b in plan[i + 1..] { found.append(pair_violations(a, b, table, edit excepted)) }
   }
 
   for piece in plan {
@@ -278,6 +318,9 @@ pub fn expected_run(plan: [Equipment], grounds: Grounds, table: Table) -> (Int, 
   if grounds.surfacing is some(patches) {
     found.append(plan.filter_map(piece => surfacing_violation(piece, patches, table)))
   }
+
+  if not excepted.is_empty() { lines.push("\nExceptions") }
+  lines.append(excepted)
 
   if not found.is_empty() { lines.push("\nViolations") }
   for i, (title, detail) in found { lines.push("  {i + 1}. {title}\n     {detail}") }
