@@ -26,8 +26,8 @@ RULES = {
 }
 
 
-def may_share(a, b):
-    return "still" in (a, b) and "swing" not in (a, b)
+def may_share(a, b, excepted):
+    return (a, b) in excepted or (b, a) in excepted or ("still" in (a, b) and "swing" not in (a, b))
 
 
 def box(corner, width, depth):
@@ -86,7 +86,7 @@ def distance(corners, p):
     return -nearest if turns(corners, p) else nearest
 
 
-def right_colour(plan, p):
+def right_colour(plan, excepted, p):
     """Returns None for a spot that's too near to an edge to say."""
     spots = [(motion, distance(outline, p)) for motion, outline in plan]
     if any(min(abs(d), abs(d - CLEARANCES.get(motion, 0))) < 0.02 for motion, d in spots):
@@ -95,7 +95,7 @@ def right_colour(plan, p):
     within = [motion for motion, d in spots if d < CLEARANCES.get(motion, 0)]
     if any(d < 0 for _, d in spots):
         return INTRUSION if len(within) > 1 else PIECE
-    if not all(may_share(a, b) for a, b in itertools.combinations(within, 2)):
+    if not all(may_share(a, b, excepted) for a, b in itertools.combinations(within, 2)):
         return OVERLAP
     return ZONE if within else GROUND
 
@@ -196,12 +196,12 @@ def corners(outline):
     return [[p.real, p.imag] for p in outline]
 
 
-def check(plan, right_colour_at, least_spots, **site):
+def check(plan, right_colour_at, least_spots, rules=RULES, **site):
     pieces = [
         dict(name=f"P{i}", motion=motion, height=1, outline=corners(outline))
         for i, (motion, outline, *_) in enumerate(plan)
     ]
-    for name, contents in ("plan.json", {"pieces": pieces, **site}), ("rules.json", RULES):
+    for name, contents in ("plan.json", {"pieces": pieces, **site}), ("rules.json", rules):
         with open(name, "w") as file:
             json.dump(contents, file)
 
@@ -236,9 +236,12 @@ def check(plan, right_colour_at, least_spots, **site):
         assert abs(on_plan(markers[number]) - complex(float(x), float(y))) < 0.005, number
 
 
-def check_pieces(plan):
+def check_pieces(plan, excepted=()):
+    """`excepted` has the pairs of motions that the table makes an exception for."""
+    exceptions = [dict(name=a + b, first={"motion": a}, second={"motion": b}) for a, b in excepted]
+    rules = RULES | {"exceptions": exceptions}
     least_spots = dict.fromkeys([GROUND, ZONE, OVERLAP, PIECE, INTRUSION], 30)
-    check(plan, lambda p: right_colour(plan, p), least_spots)
+    check(plan, lambda p: right_colour(plan, excepted, p), least_spots, rules)
 
 
 def check_site(placed):
@@ -261,3 +264,8 @@ turn, shift = cmath.rect(1, math.radians(37.3)), 5e5 - 4e6j
 check_pieces([(motion, [p * turn + shift for p in outline[::-1]]) for motion, outline in PLAN[::-1]])
 check_site(lambda outline: outline)
 check_site(lambda outline: [p * turn + shift for p in outline[::-1]])
+
+# An exception for an uncovered overlap, and one for a forbidden one, whose intrusions still show.
+# There, one more spinner leaves enough illegal overlap to sample.
+check_pieces(PLAN, [("spin", "spin")])
+check_pieces(PLAN + [("spin", box(18.2 + 5j, 2, 3))], [("swing", "still")])

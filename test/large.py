@@ -19,7 +19,7 @@ def star(x, y, corners):
         yield x + radius * math.cos(angle), y + radius * math.sin(angle)
 
 
-def count_violations(outlines, degrees, areas=None, obstacles=()):
+def report(outlines, degrees, areas=None, obstacles=(), rules=RULES, exit_code=1):
     cos, sin = math.cos(math.radians(degrees)), math.sin(math.radians(degrees))
 
     def entries(letter, shapes, **fields):
@@ -35,15 +35,19 @@ def count_violations(outlines, degrees, areas=None, obstacles=()):
     plan = {"pieces": entries("P", outlines, motion="spinning", height=1)}
     if areas:
         plan |= {"surfacing": entries("A", areas, rating=1), "obstacles": entries("O", obstacles)}
-    for name, contents in ("plan.json", plan), ("rules.json", RULES):
+    for name, contents in ("plan.json", plan), ("rules.json", rules):
         with open(name, "w") as file:
             json.dump(contents, file)
 
     command = [os.environ["PROGRAM"], "plan.json", "rules.json", "--svg", "plan.svg"]
     run = subprocess.run(command, capture_output=True, text=True)
-    assert run.returncode == 1, run.stderr
+    assert run.returncode == exit_code, run.stderr
     xml.etree.ElementTree.parse("plan.svg")
-    return int(run.stdout.splitlines()[-1].split()[1].replace(",", ""))
+    return run.stdout
+
+
+def count_violations(*site):
+    return int(report(*site).splitlines()[-1].split()[1].replace(",", ""))
 
 
 # Zones overlap by 10 mm along each row, and just touch from one row to the next.
@@ -52,6 +56,15 @@ for side, corners in (50, 8), (4, 360), (2, 1000):
     for degrees in 0, 37.3:
         found = count_violations(grid, degrees)
         assert found == side * (side - 1), (side, corners, degrees, found)
+
+# The same overlaps pass by the last of many exceptions, and each is shown.
+side = 50
+grid = [list(star(5.99 * i, 6 * j, 8)) for i in range(side) for j in range(side)]
+exceptions = [{"name": f"E{k}", "first": {"up_to": k / 1000}, "second": {}} for k in range(1001)]
+for degrees in 0, 37.3:
+    text = report(grid, degrees, rules=RULES | {"exceptions": exceptions}, exit_code=0)
+    shown = text.count('share ground by exception "E1000". They are 3.990 m apart.')
+    assert shown == side * (side - 1), (degrees, shown)
 
 # Each piece is on its own pad, which is 10 mm short in every other row. In every other column, a
 # tree is 10 mm inside the zone. A lawn with many corners lies under the lower half of the rows.
