@@ -2,7 +2,9 @@
 import ./bounds { Bounds }
 import ./geometry
 import ./outlines { Gap, Outline, edge_end, is_distance, is_room, keep_gap, keeps_room }
-import ./rulebook { ClearanceRule, Kind, Rulebook, Sharing, fits, forbids, says }
+import ./rulebook {
+  ClearanceRule, Kind, Rulebook, Sharing, fits, forbids, is_excepted, rows_allow, says,
+}
 import ./segments { Point, cross, crosses, distance_formula, dot }
 import ./units { Length }
 
@@ -55,10 +57,10 @@ pub fn Audit.passes(self) -> Bool {
 }
 
 // The spec's rules for two pieces, each give or take 1.5 mm: they don't meet, neither is in the
-// other's zone, and their zones overlap only if the table allows that and doesn't forbid it.
+// other's zone, and their zones overlap only if the sharing rows or an exception allow that.
 pub spec fn get_along(book: Rulebook, a: Piece, b: Piece) -> Bool {
   opaque
-  may_share = says(book, true, a.kind, b.kind) and not says(book, false, a.kind, b.kind)
+  may_share = rows_allow(book, a.kind, b.kind) or is_excepted(book, a.kind, b.kind)
   nobody_intrudes = every row in book.clearances {
     if fits(a.kind, row.pieces) or fits(b.kind, row.pieces) {
       keep_gap(a.outline, b.outline, row.clearance - 1500)
@@ -113,7 +115,7 @@ pub spec fn zones_overlap(book: Rulebook, a: Piece, b: Piece) -> Bool {
 pub spec fn are_breaches(list: [Breach], book: Rulebook, a: Piece, b: Piece) -> Bool {
   opaque
   touch = not keep_gap(a.outline, b.outline, 1501)
-  overlap = zones_overlap(book, a, b)
+  overlap = zones_overlap(book, a, b) and not is_excepted(book, a.kind, b.kind)
   is_banned = says(book, false, a.kind, b.kind)
   is_allowed = says(book, true, a.kind, b.kind)
   list.count(breach => breach is :contact) == once_if(touch)

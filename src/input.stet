@@ -209,6 +209,12 @@ spec fn is_sharing_rule(rule: SharingRule, row: SharingEntry) -> Bool {
     and rule.allow == row.allow
 }
 
+spec fn is_exception(rule: Exception, row: ExceptionEntry) -> Bool {
+  rule.name == row.name
+    and is_selector(rule.first, row.first)
+    and is_selector(rule.second, row.second)
+}
+
 pub fn read_rules(source: [u8]) -> Rulebook {
   // The rules are the file's rows, with nothing dropped, added or changed.
   claim if succeeds { decode<RulesFile>(source) succeeds }
@@ -217,6 +223,15 @@ pub fn read_rules(source: [u8]) -> Rulebook {
       and result.sharing.size == file.sharing.size
       and (every i, row in file.clearances { is_clearance_rule(result.clearances[i], row) })
       and every i, row in file.sharing { is_sharing_rule(result.sharing[i], row) }
+  }
+
+  claim if succeeds and decode<RulesFile>(source) returns file {
+    if file.exceptions is some(rows) {
+      result.exceptions.size == rows.size
+        and every i, row in rows { is_exception(result.exceptions[i], row) }
+    } else {
+      result.exceptions.is_empty()
+    }
   }
 
   file = decode<RulesFile>(source)
@@ -256,6 +271,8 @@ fn read_sharing_rule(row: SharingEntry, motions: Set<Name>) -> SharingRule {
 }
 
 fn read_exception(row: ExceptionEntry, motions: Set<Name>) -> Exception {
+  claim if succeeds { is_exception(result, row) }
+
   Exception {
     name: row.name,
     first: read_selector(row.first, row.name, motions),

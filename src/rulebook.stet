@@ -46,6 +46,28 @@ pub spec fn forbids(book: Rulebook, name: Str, a: Kind, b: Kind) -> Bool {
   }
 }
 
+// Whether the sharing rows alone let the two kinds share ground.
+pub spec fn rows_allow(book: Rulebook, a: Kind, b: Kind) -> Bool {
+  says(book, true, a, b) and not says(book, false, a, b)
+}
+
+pub spec fn excepts(rule: Exception, a: Kind, b: Kind) -> Bool {
+  (fits(a, rule.first) and fits(b, rule.second)) or (fits(b, rule.first) and fits(a, rule.second))
+}
+
+pub spec fn is_excepted(book: Rulebook, a: Kind, b: Kind) -> Bool {
+  any rule in book.exceptions { excepts(rule, a, b) }
+}
+
+// Whether the first exception that covers the two kinds has this name.
+pub spec fn is_first_exception(book: Rulebook, name: Str, a: Kind, b: Kind) -> Bool {
+  any i, rule in book.exceptions {
+    rule.name == name
+      and excepts(rule, a, b)
+      and every earlier in 0..i { not excepts(book.exceptions[earlier], a, b) }
+  }
+}
+
 pub fn Selector.matches(self, kind: Kind) -> Bool {
   claim result == fits(kind, self)
 
@@ -77,8 +99,10 @@ pub fn Rulebook.clearance_rule(self, kind: Kind) -> ClearanceRule? {
 
 // Whether the zones of these two kinds may overlap.
 pub fn Rulebook.sharing_for(self, a: Kind, b: Kind) -> Sharing {
-  claim (result is :allowed) == (says(self, true, a, b) and not says(self, false, a, b))
-  claim (result is :forbidden(_)) == says(self, false, a, b)
+  claim (result is :allowed) == rows_allow(self, a, b)
+  claim (result is :excepted(_)) == (is_excepted(self, a, b) and not rows_allow(self, a, b))
+  claim (result is :forbidden(_)) == (says(self, false, a, b) and not is_excepted(self, a, b))
+  claim if result is :excepted(name) { is_first_exception(self, name, a, b) }
   claim if result is :forbidden(name) { forbids(self, name, a, b) }
 
   ban = @sharing.first_where(rule => not rule.allow and rule.covers(a, b))

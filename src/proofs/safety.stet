@@ -2,7 +2,8 @@
 part of audit
 
 // In a plan that passes, no piece is more than 1.55 mm inside the ground that any row keeps clear
-// around another. That's the tolerance and the rounding of the gap. The sharing rows don't matter.
+// around another. That's the tolerance and the rounding of the gap. The sharing rows and the
+// exceptions don't matter.
 pub proof fn pass_keeps_ground_clear(
   plan: Plan,
   book: Rulebook,
@@ -42,7 +43,7 @@ pub proof fn pass_keeps_zones_apart(
 
   spec a = plan.pieces[first]
   spec b = plan.pieces[second]
-  spec may_share = says(book, true, a.kind, b.kind) and not says(book, false, a.kind, b.kind)
+  spec may_share = rows_allow(book, a.kind, b.kind) or is_excepted(book, a.kind, b.kind)
   spec promised = max(a_row.clearance + b_row.clearance - 1550, 1550)
   claim if audit(plan, book).passes() and not may_share {
     geometry.stay_apart(a.outline, b.outline, promised)
