@@ -3,12 +3,13 @@ import ./bounds { Bounds }
 import ./geometry
 import ./outlines { Gap, Outline, edge_end, is_distance, is_room, keep_gap, keeps_room }
 import ./rulebook {
-  ClearanceRule, Kind, Rulebook, Sharing, fits, forbids, is_excepted, rows_allow, says,
+  ClearanceRule, Kind, Rulebook, Sharing, fits, forbids, is_excepted, is_first_exception,
+  rows_allow, says,
 }
 import ./segments { Point, cross, crosses, distance_formula, dot }
 import ./units { Length }
 
-part obstacles, surfacing, proofs/audit, proofs/motion, proofs/safety
+part obstacles, surfacing, proofs/audit, proofs/exceptions, proofs/motion, proofs/safety
 
 // How far a zone may be overlapped and still count as only touched: 1.5 mm. Rounding a rotated
 // plan's corners to the millimetre changes a gap by at most 1.42 mm, so zones that touched still
@@ -143,6 +144,47 @@ pub spec fn lists(conflicts: [Conflict], first: Int, second: Int) -> Bool {
   any conflict in conflicts { conflict.first == first and conflict.second == second }
 }
 
+// Whether the two zones overlap, and only an exception lets them.
+pub spec fn lean_on_exception(book: Rulebook, a: Piece, b: Piece) -> Bool {
+  opaque
+  zones_overlap(book, a, b)
+    and is_excepted(book, a.kind, b.kind)
+    and not rows_allow(book, a.kind, b.kind)
+}
+
+// Whether the list has just those pairs, once each and in the plan's order.
+pub spec fn are_waivers(list: [Waiver], pieces: [Piece], book: Rulebook) -> Bool {
+  (every waiver in list { is_waiver(waiver, pieces, book) })
+    and follow_plan(list)
+    and every j in 0..pieces.size {
+      every i in 0..j {
+        if lean_on_exception(book, pieces[i], pieces[j]) { waives(list, i, j) }
+      }
+    }
+}
+
+pub spec fn is_waiver(waiver: Waiver, pieces: [Piece], book: Rulebook) -> Bool {
+  (i, j) = (waiver.first, waiver.second)
+  i < j < pieces.size
+    and lean_on_exception(book, pieces[i], pieces[j])
+    and is_distance(waiver.gap.length, pieces[i].outline, pieces[j].outline)
+    and is_first_exception(book, waiver.exception, pieces[i].kind, pieces[j].kind)
+}
+
+pub spec fn follow_plan(list: [Waiver]) -> Bool {
+  every j in 0..list.size {
+    every i in 0..j { is_before(list[i], list[j].first, list[j].second) }
+  }
+}
+
+pub spec fn is_before(waiver: Waiver, first: Int, second: Int) -> Bool {
+  waiver.first < first or (waiver.first == first and waiver.second < second)
+}
+
+pub spec fn waives(list: [Waiver], first: Int, second: Int) -> Bool {
+  any waiver in list { waiver.first == first and waiver.second == second }
+}
+
 pub fn audit(plan: Plan, book: Rulebook) -> Audit {
   spec pieces = plan.pieces
 
@@ -173,6 +215,7 @@ pub fn audit(plan: Plan, book: Rulebook) -> Audit {
   claim result.zones.size == pieces.size
     and every i, piece in pieces { is_zone(result.zones[i], book, piece.kind) }
 
+  claim are_waivers(result.waivers, pieces, book)
   claim are_obstructions(result.obstructions, plan, book)
   claim are_lapses(result.lapses, plan, book)
 
@@ -207,11 +250,19 @@ fn compare_all(pieces: [Piece], sites: [Site], book: Rulebook) -> (List<Conflict
     }
   }
 
+  claim are_waivers(result.1, pieces, book)
+
   var conflicts = List<Conflict>(), waivers = List<Waiver>()
   for first, a in pieces {
     invariant every j in 0..pieces.size {
       every i in 0..min(j, first) {
         get_along(book, pieces[i], pieces[j]) or lists(conflicts, i, j)
+      }
+    }
+
+    invariant every j in 0..pieces.size {
+      every i in 0..min(j, first) {
+        if lean_on_exception(book, pieces[i], pieces[j]) { waives(waivers, i, j) }
       }
     }
 
@@ -221,9 +272,17 @@ fn compare_all(pieces: [Piece], sites: [Site], book: Rulebook) -> (List<Conflict
           and is_sound(conflict, pieces, book)
       }
 
+      invariant follow_plan(waivers) and every waiver in waivers {
+        is_before(waiver, first, second) and is_waiver(waiver, pieces, book)
+      }
+
       // The pairs of `first` that have been compared so far.
       invariant every j in first + 1..second {
         get_along(book, a, pieces[j]) or lists(conflicts, first, j)
+      }
+
+      invariant every j in first + 1..second {
+        if lean_on_exception(book, a, pieces[j]) { waives(waivers, first, j) }
       }
 
       if compare(a, sites[first], pieces[second], sites[second], book) is some(found) {
@@ -257,6 +316,11 @@ fn compare(a: Piece, a_site: Site, b: Piece, b_site: Site, book: Rulebook) -> Co
   claim (result is some(found) and found.breaches.size > 0) == not get_along(book, a, b)
   claim if result is some(found) {
     is_distance(found.gap.length, a.outline, b.outline) and are_breaches(found.breaches, book, a, b)
+  }
+
+  claim (result is some(found) and found.waived_by is not none) == lean_on_exception(book, a, b)
+  claim if result is some(found) and found.waived_by is some(name) {
+    is_first_exception(book, name, a.kind, b.kind)
   }
 
   // Most pairs are too far apart to breach anything, and their boxes show that cheaply.

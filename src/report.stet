@@ -173,6 +173,7 @@ pub fn violations(plan: Plan, found: Audit) -> List<Violation> {
 
 pub fn write(pieces: [Piece], found: Audit, listed: [Violation]) -> Text {
   claim every i, violation in listed { result.contains(entry(i + 1, violation)) }
+  claim every waiver in found.waivers { result.contains(waiver_line(waiver, pieces)) }
   claim result.ends_with("{verdict(found, listed)}\n")
 
   var text = ""
@@ -191,13 +192,22 @@ pub fn write(pieces: [Piece], found: Audit, listed: [Violation]) -> Text {
   for waiver in found.waivers { text.add(waiver_line(waiver, pieces)) }
 
   if not listed.is_empty() { text.add("\nViolations\n") }
-  for i, violation in listed { text.add(entry(i + 1, violation)) }
+  for i, violation in listed {
+    invariant every waiver in found.waivers { text.contains(waiver_line(waiver, pieces)) }
+    invariant every done in 0..i { text.contains(entry(done + 1, listed[done])) }
+
+    text.add(entry(i + 1, violation))
+  }
 
   if not pieces.is_empty() { text.add("\n") }
   text + verdict(found, listed) + "\n"
 }
 
 fn waiver_line(waiver: Waiver, pieces: [Piece]) -> Text {
+  claim result.contains(quote(pieces[waiver.first].name))
+    and result.contains(quote(pieces[waiver.second].name))
+    and result.contains(quote(waiver.exception))
+
   both = "{quote(pieces[waiver.first].name)} and {quote(pieces[waiver.second].name)}"
   gap = in_metres(waiver.gap.length)
   "  {both} share ground by exception {quote(waiver.exception)}. They are {gap} m apart.\n"
