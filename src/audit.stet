@@ -3,7 +3,7 @@ import ./bounds { Bounds }
 import ./geometry
 import ./outlines { Gap, Outline, edge_end, is_distance, is_room, keep_gap, keeps_room }
 import ./rulebook {
-  ClearanceRule, Kind, Rulebook, Sharing, fits, forbids, is_excepted, is_first_exception,
+  ClearanceRule, Kind, Rulebook, Sharing, excepts, fits, forbids, is_excepted, is_first_exception,
   rows_allow, says,
 }
 import ./segments { Point, cross, crosses, distance_formula, dot }

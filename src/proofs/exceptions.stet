@@ -21,3 +21,63 @@ proof fn passing_needs_exception(plain: Rulebook, book: Rulebook, a: Piece, b: P
 
   claim if get_along(book, a, b) { get_along(plain, a, b) or lean_on_exception(book, a, b) }
 }
+
+// Whether `more` is the table with one more exception, at that place in its list.
+pub spec fn adds_exception(book: Rulebook, more: Rulebook, at: Int) -> Bool {
+  have_same_rows(book, more)
+    and 0 <= at <= book.exceptions.size
+    and more.exceptions.size == book.exceptions.size + 1
+    and (every k in 0..at { more.exceptions[k] == book.exceptions[k] })
+    and every k in at + 1..more.exceptions.size { more.exceptions[k] == book.exceptions[k - 1] }
+}
+
+// If a new exception doesn't cover a pair, the pair has just the breaches and the waiver that the
+// table gave it before.
+pub proof fn exception_leaves_others_alone(
+  plan: Plan,
+  book: Rulebook,
+  more: Rulebook,
+  at: Size,
+  i: Size,
+  j: Size,
+) {
+  require adds_exception(book, more, at), i < j < plan.pieces.size
+  require not excepts(more.exceptions[at], plan.pieces[i].kind, plan.pieces[j].kind)
+
+  claim lists(audit(plan, more).conflicts, i, j) == lists(audit(plan, book).conflicts, i, j)
+  claim waives(audit(plan, more).waivers, i, j) == waives(audit(plan, book).waivers, i, j)
+  claim every conflict in audit(plan, more).conflicts {
+    if conflict.first == i and conflict.second == j {
+      are_breaches(conflict.breaches, book, plan.pieces[i], plan.pieces[j])
+    }
+  }
+
+  claim every waiver in audit(plan, more).waivers {
+    if waiver.first == i and waiver.second == j { is_waiver(waiver, plan.pieces, book) }
+  }
+
+  same_exception_applies(book, more, at, plan.pieces[i].kind, plan.pieces[j].kind)
+  same_rules_apply(book, more, plan.pieces[i], plan.pieces[j])
+}
+
+proof fn same_exception_applies(book: Rulebook, more: Rulebook, at: Int, a: Kind, b: Kind) {
+  require adds_exception(book, more, at), not excepts(more.exceptions[at], a, b)
+
+  claim is_excepted(more, a, b) == is_excepted(book, a, b)
+  claim every name: Text {
+    if is_first_exception(more, name, a, b) { is_first_exception(book, name, a, b) }
+  }
+
+  prove every k, rule in book.exceptions { rule == more.exceptions[k + once_if(k >= at)] }
+}
+
+proof fn same_rules_apply(book: Rulebook, more: Rulebook, a: Piece, b: Piece) {
+  require have_same_rows(book, more)
+  require is_excepted(more, a.kind, b.kind) == is_excepted(book, a.kind, b.kind)
+
+  claim get_along(more, a, b) == get_along(book, a, b)
+  claim lean_on_exception(more, a, b) == lean_on_exception(book, a, b)
+  claim every list: List<Breach> {
+    are_breaches(list, more, a, b) == are_breaches(list, book, a, b)
+  }
+}
