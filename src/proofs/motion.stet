@@ -52,10 +52,18 @@ pub proof fn motion_keeps_verdict(m: Motion, plan: Plan, moved: Plan, book: Rule
     }
   }
 
+  claim every j in 0..plan.pieces.size {
+    every i in 0..j {
+      waives(audit(plan, book).waivers, i, j) == waives(audit(moved, book).waivers, i, j)
+    }
+  }
+
   prove every j in 0..plan.pieces.size {
     every i in 0..j {
       get_along(book, plan.pieces[i], plan.pieces[j])
-        == get_along(book, moved.pieces[i], moved.pieces[j])
+          == get_along(book, moved.pieces[i], moved.pieces[j])
+        and lean_on_exception(book, plan.pieces[i], plan.pieces[j])
+          == lean_on_exception(book, moved.pieces[i], moved.pieces[j])
     }
   } by {
     keeps_pair(m, book, plan.pieces[i], plan.pieces[j], moved.pieces[i], moved.pieces[j])
@@ -70,6 +78,7 @@ proof fn keeps_pair(m: Motion, book: Rulebook, a: Piece, b: Piece, a2: Piece, b2
   require moves_piece(m, a, a2), moves_piece(m, b, b2)
 
   claim get_along(book, a, b) == get_along(book, a2, b2)
+  claim lean_on_exception(book, a, b) == lean_on_exception(book, a2, b2)
 
   keeps_gaps(m, a.outline, b.outline, a2.outline, b2.outline)
 }
