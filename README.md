@@ -72,14 +72,31 @@ isn't recognized.** Such an outline is audited as a fence, so a piece in its mid
   mean any motion, so `{}` is any piece.
 - If several rows apply, the largest clearance wins, and a row that forbids beats one that allows.
 
+**Exceptions** are a third list that the table may have. Two pieces that one covers may share ground,
+whatever the sharing rows say or leave out.
+
+```json
+"exceptions": [{ "name": "bays", "first": { "motion": "swinging" }, "second": { "motion": "swinging" } }]
+```
+
+- Every field is required. `first` and `second` are read, matched and refused as a sharing row's are,
+  and names must be distinct across all three lists.
+- **An exception only excuses an overlap of zones.** A piece that touches the other, or stands in its
+  zone, is still an intrusion, and obstacles and surfacing are judged as usual.
+- An overlap that's excused is drawn like any other that's allowed. If it would otherwise have failed,
+  the report shows it before the violations, with the first exception that covers the pair:
+
+      Exceptions
+        "Bay A" and "Bay B" share ground by exception "bays". They are 4.000 m apart.
+
 ## What fails
 | Violation | When |
 |-|-|
-| Intrusion | A piece stands in another's zone, or touches that piece. No row can allow it. |
-| Forbidden overlap | Two zones overlap, and a sharing row forbids it. |
-| Uncovered overlap | Two zones overlap, and no sharing row covers the pairing. |
+| Intrusion | A piece stands in another's zone, or touches that piece. No row or exception can allow it. |
+| Forbidden overlap | Two zones overlap, a sharing row forbids it, and no exception covers the pair. |
+| Uncovered overlap | Two zones overlap, and no sharing row or exception covers the pairing. |
 | No clearance | No clearance row covers a piece. |
-| Obstacle | An obstacle touches a piece, or else stands in its zone. No row can allow it. |
+| Obstacle | An obstacle touches a piece, or else stands in its zone. No row or exception can allow it. |
 | Off surfacing | A piece stands on no area. |
 | Thin surfacing | A piece is higher than the rating of every area that it stands on. |
 | Short surfacing | On every area that it stands on and that's rated for it, a piece has less room than its clearance. |
@@ -119,8 +136,8 @@ corners are written in full, that's only a gap within 0.002 mm of where passing 
 
 ## How sure it is
 **Proved,** for every plan and table, in any run that doesn't crash or run out of memory:
-- **Reading.** If a file is accepted, its pieces, areas, obstacles or rows are the ones that the
-  JSON decoder found in it, with every field kept and every length rounded to the micrometre.
+- **Reading.** If a file is accepted, its pieces, areas, obstacles, rows or exceptions are the ones
+  that the JSON decoder found in it, with every field kept and every length rounded to the micrometre.
 - **Retracing.** No plan is audited if one of its outlines, as read, only retraces itself. The check
   for that picks out no other outline.
 - **The gap** is the distance between the two shapes, to the nearest 0.1 mm. It's the least distance
@@ -129,11 +146,12 @@ corners are written in full, that's only a gap within 0.002 mm of where passing 
 - **The room** is the least distance between the edges in the same way, if every corner of the piece
   is inside the area and none of the area's is inside the piece. Otherwise there's none.
 - **The verdict.** A plan passes just when the table gives every piece a clearance, no pieces touch,
-  none stands in another's zone, zones overlap only where a row allows it and none forbids it, no
-  obstacle touches a piece or stands in a zone, and, if there's surfacing, each piece has room for
-  its zone on an area that's rated for it. So in a plan that passes, no piece or obstacle is more
-  than 1.55 mm inside the clearance that any row gives a piece, and zones that mayn't share ground
-  overlap by no more than that.
+  none stands in another's zone, zones overlap only where an exception covers the pair or a row
+  allows it and none forbids it, no obstacle touches a piece or stands in a zone, and, if there's
+  surfacing, each piece has room for its zone on an area that's rated for it. So in a plan that
+  passes, whatever its table's exceptions, no piece or obstacle is more than 1.55 mm inside the
+  clearance that any row gives a piece, and zones that mayn't share ground overlap by no more than
+  that.
 - **The ground under a zone.** If a plan with surfacing passes, each piece has one area, rated for
   its height, that holds every point under the piece, and every point that's nearer to it than its
   clearance less 1.551 mm. That's for points at whole micrometres, however concave the shapes are.
@@ -142,6 +160,11 @@ corners are written in full, that's only a gap within 0.002 mm of where passing 
   comes from the row with the largest clearance for its piece. Obstacles are found in order, by
   piece and then by obstacle. A piece's surfacing violation is the first that applies, with the
   right area and room.
+- **Exceptions.** The audit finds each pair whose zones may overlap only by an exception, once and in
+  the plan's order, with its gap and the first exception that covers it. The report has a line for
+  each, which names both pieces and that exception. So a pair that fails without the exceptions, and
+  passes with them, is always shown. Adding an exception, anywhere in the list, changes none of the
+  breaches of a pair that it doesn't cover, nor whether that pair leans on an exception, or on which.
 - **The report** has an entry for each breach, with its kind, its pieces, any obstacle or area, and
   any row that it breaks, and one for each piece that has no clearance. It ends with the verdict,
   which counts just those.
@@ -149,8 +172,8 @@ corners are written in full, that's only a gap within 0.002 mm of where passing 
   only after that audit's whole report is printed. Otherwise it's 2 or 3, unless a closed pipe or a
   signal stops the run.
 - **Rotating or moving.** Any rotation or move that takes all of the site's corners exactly to whole
-  micrometres leaves the verdict and the pairs of pieces that are listed as they were, if both plans
-  are accepted.
+  micrometres leaves the verdict, the pairs of pieces that fail and the pairs that lean on an
+  exception as they were, if both plans are accepted.
 - **Moving markers aside** loses none, leaves none over another or over a violation's place, takes
   none past the picture's top or sides, and leaves alone one that's a pixel clear of every place and
   every other marker.
@@ -160,9 +183,10 @@ corners are written in full, that's only a gap within 0.002 mm of where passing 
   includes the messages, finding flat and self-crossing outlines, and that rotating a plan or
   starting an outline at another corner doesn't change whether it's refused.
 - Rotations that need rounding, at every whole degree and right at the tolerance.
-- Each violation's place, the lengths that it prints, the layout and order of the entries, the
-  report's list of clearances, and that the report has nothing else in it. Whole runs on random
-  plans, sites and tables are compared with a separate model, apart from their places.
+- Each violation's place, the lengths that the report prints, the layout and order of its entries and
+  its lines for exceptions, its list of clearances, and that it has nothing else in it. Whole runs on
+  random plans, sites and tables, with and without exceptions, are compared with a separate model,
+  apart from their places.
 - The drawing. A script paints it, and checks each spot's colour and each marker's place. Random
   crowds of up to 100 violations are read back from the SVG, to check that each number is in one
   marker, that the markers are drawn apart, inside the picture and above the caption, and that their
