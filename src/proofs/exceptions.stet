@@ -67,8 +67,6 @@ proof fn same_exception_applies(book: Rulebook, more: Rulebook, at: Int, a: Kind
   claim every name: Text {
     if is_first_exception(more, name, a, b) { is_first_exception(book, name, a, b) }
   }
-
-  prove every k, rule in book.exceptions { rule == more.exceptions[k + once_if(k >= at)] }
 }
 
 proof fn same_rules_apply(book: Rulebook, more: Rulebook, a: Piece, b: Piece) {
