@@ -189,7 +189,12 @@ pub fn write(pieces: [Piece], found: Audit, listed: [Violation]) -> Text {
   }
 
   if not found.waivers.is_empty() { text.add("\nExceptions\n") }
-  for waiver in found.waivers { text.add(waiver_line(waiver, pieces)) }
+  for i, waiver in found.waivers {
+    // Without this, the prover needs its longer search.
+    invariant every done in 0..i { text.contains(waiver_line(found.waivers[done], pieces)) }
+
+    text.add(waiver_line(waiver, pieces))
+  }
 
   if not listed.is_empty() { text.add("\nViolations\n") }
   for i, violation in listed {
