@@ -138,45 +138,48 @@ corners are written in full, that's only a gap within 0.002 mm of where passing 
 **Proved,** for every plan and table, in any run that doesn't crash or run out of memory:
 - **Reading.** If a file is accepted, its pieces, areas, obstacles, rows or exceptions are the ones
   that the JSON decoder found in it, with every field kept and every length rounded to the micrometre.
-- **Retracing.** No plan is audited if one of its outlines, as read, only retraces itself. The check
-  for that picks out no other outline.
+- **Retracing.** No plan is audited if one of its outlines only retraces itself, corner for corner.
+  That check refuses no other outline. One that comes back by other corners has no inside, so the
+  rules below only keep things clear of its edges.
 - **The gap** is the distance between the two shapes, to the nearest 0.1 mm. It's the least distance
   between any spots on their edges, or 0 if a corner of one is inside the other. That holds for any
   outline, however concave, by [definitions](src/geometry.stet) that share no code with the program.
-- **The room** is the least distance between the edges in the same way, if every corner of the piece
-  is inside the area and none of the area's is inside the piece. Otherwise there's none.
-- **The verdict.** A plan passes just when the table gives every piece a clearance, no pieces touch,
-  none stands in another's zone, zones overlap only where an exception covers the pair or a row
-  allows it and none forbids it, no obstacle touches a piece or stands in a zone, and, if there's
-  surfacing, each piece has room for its zone on an area that's rated for it. So in a plan that
-  passes, whatever its table's exceptions, no piece or obstacle is more than 1.55 mm inside the
-  clearance that any row gives a piece, and zones that mayn't share ground overlap by no more than
-  that.
+- **The room** is the distance from a piece to the edge of an area, to the nearest 0.1 mm. A piece
+  that isn't wholly inside the area has none.
+- **The verdict.** A plan passes if all of these hold, within the tolerance, and fails otherwise:
+  - The table gives every piece a clearance.
+  - No piece or obstacle touches another piece, or stands in its zone.
+  - Two zones overlap only if an exception covers the pair, or a row allows it and none forbids it.
+  - If there's surfacing, each piece has room for its zone on an area that's rated for it.
+- **What a pass lets through.** No piece or obstacle is more than 1.55 mm inside another piece's zone,
+  whatever the exceptions. Zones that mayn't share ground overlap by no more than that. The 1.55 mm
+  is the tolerance plus the rounding of a gap.
 - **The ground under a zone.** If a plan with surfacing passes, each piece has one area, rated for
   its height, that holds every point under the piece, and every point that's nearer to it than its
-  clearance less 1.551 mm. That's for points at whole micrometres, however concave the shapes are.
-- **The findings.** The audit finds each breach of those rules once, and nothing else. Each has the
-  right pair, kind, intruder and gap. A forbidden overlap names a row that forbids it, and a zone
-  comes from the row with the largest clearance for its piece. Obstacles are found in order, by
-  piece and then by obstacle. A piece's surfacing violation is the first that applies, with the
-  right area and room.
+  clearance less 1.551 mm, however concave the shapes are. Another area with a lower rating may lie
+  on that ground too, and isn't flagged.
+- **The findings.** The audit finds each violation once, and nothing else. Each has the right pair,
+  kind, intruder and gap. A forbidden overlap names a row that forbids it, and a zone comes from the
+  row with the largest clearance for its piece. Obstacles are found in order, by piece and then by
+  obstacle. A piece's surfacing violation is the first that applies, with the right area and room.
 - **Exceptions.** The audit finds each pair whose zones may overlap only by an exception, once and in
   the plan's order, with its gap and the first exception that covers it. The report has a line for
-  each, which names both pieces and that exception. So a pair that fails without the exceptions, and
-  passes with them, is always shown. Adding an exception, anywhere in the list, changes none of the
-  breaches of a pair that it doesn't cover, nor whether that pair leans on an exception, or on which.
-- **The report** has an entry for each breach, with its kind, its pieces, any obstacle or area, and
-  any row that it breaks, and one for each piece that has no clearance. It ends with the verdict,
-  which counts just those.
+  each, which names both pieces and that exception. So a pair that passes only by an exception is
+  always shown.
+- **An exception changes nothing for a pair that it doesn't cover.** The proved part is that the pair
+  keeps the same kinds of violation, and the same exception if it needs one. The proof doesn't cover
+  a violation's place, or which row is named when several apply.
+- **The report** has an entry for each violation, with its kind, its pieces, any obstacle or area, and
+  any row that it breaks. It ends with the verdict, which counts just those.
 - **The exit code.** Once the command line is accepted, the code is 0 for a pass or 1 for a fail
-  only after that audit's whole report is printed. Otherwise it's 2 or 3, unless a closed pipe or a
+  only after the whole report is printed. Otherwise it's 2 or 3, unless a closed pipe or a
   signal stops the run.
-- **Rotating or moving.** Any rotation or move that takes all of the site's corners exactly to whole
-  micrometres leaves the verdict, the pairs of pieces that fail and the pairs that lean on an
-  exception as they were, if both plans are accepted.
-- **Moving markers aside** loses none, leaves none over another or over a violation's place, takes
-  none past the picture's top or sides, and leaves alone one that's a pixel clear of every place and
-  every other marker.
+- **Rotating or moving** the whole site doesn't change the verdict, which pairs of pieces fail, or
+  which need an exception. That's proved if both plans are accepted and every corner lands exactly on
+  a whole micrometre, as after a quarter turn. Most angles need rounding, and those are only tested.
+- **Moving markers aside** loses none, and leaves none over another or over a violation's place. It
+  takes none past the picture's top or sides, and doesn't move one that's in nothing's way. Markers
+  are only moved if there are at most 100, and that they're drawn where they were put is only tested.
 
 **Only tested:**
 - Opening the files and decoding their JSON, and which other files are accepted or refused. That
