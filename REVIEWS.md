@@ -44,3 +44,57 @@ Each of these was seen, and could hurt a user. None breaks a rule as it's writte
    surfacing". So is one that crosses the slit that leads to a hole in an area. README.md says so.
 7. **A turn can tip a gap at the tolerance's very edge.** Corners that are 2.698 m by 2.951 m apart,
    and need 4 m, pass upright and fail at 60 of 360 whole degrees. NOTES.md's rule 5 allows that.
+
+## 2027-01-07, second review, at 1fb7ae4
+**One bug found,** in the drawing. No wrong verdict or report was found. The examples below use
+examples/rules.json.
+
+### Bug: a marker's line can't be seen where it lies on an intrusion
+**Input.** Two pieces that are 0.3 m apart, run with `--svg`:
+
+```json
+{ "pieces": [
+  { "name": "Swings", "motion": "swinging", "height": 2.4, "outline": [[0, 0.3], [4, 0.3], [4, 2.3], [0, 2.3]] },
+  { "name": "Deck", "motion": "stationary", "height": 1, "outline": [[2, 0], [0, -0.5], [0, -2], [4, -2], [4, -0.5]] }
+] }
+```
+
+**The right answer.** A line that can be seen leads from marker "1" to (2, 0.3), and another from
+"2,3" to (2, 0). NOTES.md's rule 8 says that with up to 100 violations, every number can be read and
+followed to its place, and README.md says that a line joins each marker to its place.
+
+**What it did.** The report is right, but neither line shows. Both are in the SVG, dark red on the same
+dark red, and deleting them changes just 7 pixels of the picture. The markers float on the shading.
+"2,3" is under its place, but "1" has been moved over its own, so a reader can't go by position.
+
+This is common. In 104 of 200 random parks of 12 pieces on about 50 m by 35 m, some marker's line
+couldn't be seen at all, and in 46 that marker had been moved. In 200 more, where no pieces touch,
+58 had such a line. This isn't gap 5 above: it needs no crowd, and no other marker is in the way.
+
+### What was tried, in the built program
+- The drawings, rendered by librsvg 2.54 and looked at. None was seen in a browser.
+- The rendered colours of 150 random sites, with rings, concave pieces, areas, obstacles and
+  exceptions, against a separate model at 484,000 spots. All matched, apart from gap 8 below.
+- Each kind of field left out, or given each of 22 odd values, and 20,000 files with damaged bytes.
+  None crashed it, and none that wasn't JSON got a verdict.
+- Every Unicode character from the space up, in a name. Each is refused or gives a well-formed drawing.
+- `--svg` aimed at standard output, a pipe, a folder, a dangling link and an input that's read as
+  /dev/stdin. A drawing that's cut short by a size limit, and eight runs that write one file at once.
+- 40,000 pieces (3 s), 1.5 million violations (3 s), a table of 100,000 rows (1 s), and one piece of
+  20,000 corners that are rounded to the millimetre (7 s).
+
+### For the owner to decide
+These follow on from the seven above. Each was seen, and none breaks a rule as it's written.
+
+8. **One viewer drops some shading on a clockwise piece.** "Deck" is stationary, 1 m high and
+   `[[0,0],[0,10],[10,10],[10,0]]`, and the obstacle "Oak" is `[[0.2,4],[1.2,4],[1.2,5],[0.2,5]]`.
+   librsvg paints the oak plain blue, but as an intrusion if the deck is listed the other way round.
+   The same happens to a piece that overlaps the deck. The SVG is right by the standard, so the fault
+   is the viewer's. Should the drawing work around it?
+9. **A U-shaped piece's name can sit over another piece.** "Fort" is
+   `[[0,0],[14,0],[14,8],[12,8],[12,2],[2,2],[2,8],[0,8]]`, and "Spinner" is
+   `[[6,6],[8,6],[8,8],[6,8]]`, in its mouth. Both names are drawn on the same spot, over the spinner,
+   so neither can be read and the fort has none. It's like gap 5, but on a site that's 14 m wide.
+10. **Outlines in millimetres pass.** Swings and a deck that are 300 mm apart, with their corners in
+    millimetres and their heights in metres, get PASS with no warning. README.md does ask for metres.
+    Should a piece that's 4 km long be flagged?
