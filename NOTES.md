@@ -1,11 +1,5 @@
 # Notes
 
-## Open questions about the spec
-- Should an exception excuse an intrusion? The ticket for exceptions says that a covered pair "moves
-  out of the violations", but SPEC.md says that an intrusion always fails (rule 3). The rule is kept.
-  If covered pieces touch, or one stands in the other's zone, that's still a violation and the plan
-  fails. Only the overlap of their zones moves to "Exceptions", so the pair can be in both sections.
-
 ## Rules that must always hold
 1. A zone is all the ground within its clearance of the outline, however concave that is, and so
    its corners are round.
@@ -30,6 +24,8 @@
 - A pair has one violation of each kind, at its closest place, even if it overlaps in several. Each
   piece's intrusion counts separately, but pieces that touch get one intrusion, not two.
 - The safer sharing row wins, however narrow the other is. Only an exception can lift a ban.
+- A covered pair with an intrusion is in both sections: its overlap under "Exceptions", and its
+  intrusion under "Violations".
 - An exception gives no piece a clearance, so a piece that has none still fails.
 - Pieces that touch fail, even if their clearances are 0. Draw a composite structure as one outline.
 - The tolerance applies to intrusions too.
