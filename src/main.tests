@@ -572,6 +572,118 @@ test "with an empty list every piece is off the surfacing, and that's listed las
   })
 }
 
+test "a hard path that crosses the rubber beside a tower fails it" with scenarios {
+  with_tool(() => {
+    ran = audit_site(
+      pieces: [piece("Tower", "stationary", 2.5, "[[0,1],[1,0],[2,1],[1,2]]")],
+      surfacing: [
+        area("Rubber", 3, "[[-5,-5],[7,-5],[7,7],[-5,7]]"),
+        area("Path", 0, "[[2.5,-6],[3.7,-6],[3.7,8],[2.5,8]]"),
+      ],
+    )
+
+    expect ran == CommandResult {
+      exit_code: 1,
+      stdout: """
+        Clearances
+          "Tower" (stationary, 2.500 m high): 2.500 m by rule "tall"
+
+        Violations
+          1. Poor surfacing: "Tower" is too near "Path" at (2.500, 1.000)
+             It is 2.500 m high, and that area is rated for 0.000 m.
+
+        FAIL: 1 violation among 1 piece (tolerance 0.0015 m)
+
+        """,
+    }
+  })
+}
+
+test "the nearest poor edge is named, unless the piece has another surfacing violation"
+    with scenarios {
+  with_tool(() => {
+    ran = audit_site(
+      pieces: [
+        piece("A", "stationary", 2.2, "[[-1,0],[0,-1],[1,0],[0,1]]"),
+        piece("B", "stationary", 2.2, "[[9,0],[10,-1],[11,0],[10,1]]"),
+        piece("Mast", "stationary", 2.2, "[[19,0],[20,-1],[21,0],[20,1]]"),
+        piece("Tiles", "ground", 0.3, "[[39,0],[40,-1],[41,0],[40,1]]"),
+        piece("Net", "stationary", 2.2, "[[49,0],[50,-1],[51,0],[50,1]]"),
+        piece("Tower", "stationary", 2.2, "[[62,0],[63,-1],[64,0],[63,1]]"),
+      ],
+      surfacing: [
+        area("Kerb", 0, "[[3.4985,-1],[4,-1],[4,1],[3.4985,1]]"),
+        area("Drain", 0, "[[13.4984,-1],[14,-1],[14,1],[13.4984,1]]"),
+        area("Rubber", 3, "[[-5,-5],[65,-5],[65,10],[-5,10]]"),
+        area("Sand", 1.5, "[[23,-1],[24,-1],[24,1],[23,1]]"),
+        area("Mat", 2.2, "[[19,-2.5],[21,-2.5],[21,-1.5],[19,-1.5]]"),
+        area("Bark", 1, "[[17,-1],[18,-1],[18,1],[17,1]]"),
+        area("Slab", 0, "[[19,2],[21,2],[21,3],[19,3]]"),
+        area("Paving", 0, "[[41,0],[42,-1],[42,1]]"),
+        area("Lawn", 0.6, "[[45,-8],[53,-8],[53,12],[45,12]]"),
+        area("Step", 0, "[[61,-1],[61.5,-1],[61.5,1],[61,1]]"),
+      ],
+    )
+
+    expect ran == CommandResult {
+      exit_code: 1,
+      stdout: """
+        Clearances
+          "A" (stationary, 2.200 m high): 2.500 m by rule "tall"
+          "B" (stationary, 2.200 m high): 2.500 m by rule "tall"
+          "Mast" (stationary, 2.200 m high): 2.500 m by rule "tall"
+          "Tiles" (ground, 0.300 m high): 0.000 m by rule "flush"
+          "Net" (stationary, 2.200 m high): 2.500 m by rule "tall"
+          "Tower" (stationary, 2.200 m high): 2.500 m by rule "tall"
+
+        Violations
+          1. Poor surfacing: "B" is too near "Drain" at (13.498, 0.000)
+             It is 2.200 m high, and that area is rated for 0.000 m.
+          2. Poor surfacing: "Mast" is too near "Bark" at (18.000, 0.000)
+             It is 2.200 m high, and that area is rated for 1.000 m.
+          3. Poor surfacing: "Tiles" is too near "Paving" at (41.000, 0.000)
+             It is 0.300 m high, and that area is rated for 0.000 m.
+          4. Poor surfacing: "Net" is too near "Lawn" at (53.000, 0.000)
+             It is 2.200 m high, and that area is rated for 0.600 m.
+          5. Short surfacing: the zone of "Tower" runs off "Rubber" at (65.000, 0.000)
+             Rule "tall" needs 2.500 m of surfacing, and there is 1.000 m.
+
+        FAIL: 5 violations among 6 pieces (tolerance 0.0015 m)
+
+        """,
+    }
+  })
+}
+
+test "a thick pad within a thin one passes, with a path that its zone just reaches" with scenarios {
+  with_tool(() => {
+    ran = audit_site(
+      pieces: [
+        piece("Tower", "stationary", 2.2, "[[-1,0],[0,-1],[1,0],[0,1]]"),
+        piece("Beam", "stationary", 0.4, "[[9,0],[10,-1],[11,0],[10,1]]"),
+      ],
+      surfacing: [
+        area("Pad", 3, "[[-3.5,-3.5],[3.5,-3.5],[3.5,3.5],[-3.5,3.5]]"),
+        area("Grass", 0.6, "[[-150,-20],[150,-20],[150,20],[-150,20]]"),
+        area("Path", 0, "[[3.5,-20],[5,-20],[5,20],[3.5,20]]"),
+        area("Sand", 0.4, "[[11.5,-2],[14,-2],[14,2],[11.5,2]]"),
+      ],
+      obstacles: [obstacle("Hedge", "[[-150,20],[150,20],[150,21],[-150,21]]")],
+    )
+
+    expect ran == CommandResult {
+      stdout: """
+        Clearances
+          "Tower" (stationary, 2.200 m high): 2.500 m by rule "tall"
+          "Beam" (stationary, 0.400 m high): 1.500 m by rule "low"
+
+        PASS: 0 violations among 2 pieces (tolerance 0.0015 m)
+
+        """,
+    }
+  })
+}
+
 test "an area and an obstacle can't have the same name" with scenarios {
   with_tool(() => {
     ran = audit_site(
