@@ -107,3 +107,23 @@ pub proof fn pass_keeps_zone_on_surfacing(
     }
   }
 }
+
+// In a plan that passes, an area that's rated below a piece's height has no edge under the piece,
+// or more than 1.55 mm inside the ground that any row keeps clear around it. So it's either clear
+// of that ground, or lies beneath all of it.
+pub proof fn pass_keeps_poor_edges_out(
+  plan: Plan,
+  book: Rulebook,
+  piece: Piece,
+  area: Area,
+  row: ClearanceRule,
+) {
+  require plan.pieces.has(piece), plan.surfacing is some(areas) and areas.has(area)
+  require book.clearances.has(row), fits(piece.kind, row.pieces), area.rating < piece.kind.height
+
+  spec promised = max(row.clearance - 1550, 1550)
+  claim if audit(plan, book).passes() {
+    geometry.stay_apart(piece.outline, area.outline, promised)
+      or geometry.stays_within(piece.outline, area.outline, promised)
+  }
+}
