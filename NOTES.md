@@ -19,6 +19,8 @@
 10. An obstacle in a zone always fails, whatever the table allows.
 11. A pair that passes only by an exception is always shown in the report.
 12. An exception changes nothing for a pair that it doesn't cover.
+13. No piece passes with the edge of an area that's rated below its height under it or in its zone,
+    beyond the tolerance.
 
 ## Other rules that a user would notice
 - A pair has one violation of each kind, at its closest place, even if it overlaps in several. Each
@@ -38,7 +40,8 @@
 - A plan with no pieces passes, whatever else is on the site.
 - An obstacle's place is its nearest point to the piece, or a point of both if they overlap. A piece
   that's wholly inside an obstacle touches it, so draw a fence around the site as a thin ring.
-- A piece with no clearance can still be off the surfacing, or too high for it.
+- A piece with no clearance can still be off the surfacing, too high for it, or on a poor edge.
+- A poor area's place is its edge's nearest point, or a point of that edge under the piece.
 - Rooms are compared after they're rounded, and ratings and heights to the micrometre. A piece
   that's just as high as a rating is protected.
 - An outline is refused if it fits in a straight strip that's 1.5 mm wide, or crosses itself by more
@@ -54,7 +57,8 @@
 - The drawing is written whether the plan passes or fails, and never over an input file. Bad input
   leaves an earlier drawing as it was. If the drawing can't be written, no report is printed.
 - The key only has the site's colours if the plan has a `surfacing` list or an obstacle.
-- A zone that's shaded whole includes the ground under its piece, so a piece with no zone shows too.
+- A zone that's shaded whole, or on a poor area, includes the ground under its piece, so a piece with
+  no zone shows too.
 - An obstacle's or an area's name goes over its top, like a piece's. If another name is there, it
   moves to a free spot at one of its corners, provided there are at most 100 obstacles and areas.
 - A label that would run over the side of the drawing is moved in.

@@ -49,6 +49,11 @@ isn't recognized.** Such an outline is audited as a fence, so a piece in its mid
   areas that meet aren't joined, and a slit counts as an edge.** So a zone that spans two areas
   fails, even if both are rated for it. Draw the ground that they cover together as one more area,
   with the lower of their ratings.
+- A piece has to keep its zone off the *edge* of any area that's rated below its height. **A plan
+  doesn't say which area lies on top,** and that sets two limits:
+  - A poorer area that holds the whole zone counts as lying beneath, so a thick pad within a thin one
+    passes. It would pass even if the thin one were really on top.
+  - A pad that's laid over a poorer area's edge can fail until it's cut out of that area's outline.
 - An obstacle has no zone, and is only judged against pieces. It's solid, so draw a fence around the
   site as a thin ring or as separate sides.
 
@@ -100,20 +105,21 @@ whatever the sharing rows say or leave out.
 | Off surfacing | A piece stands on no area. |
 | Thin surfacing | A piece is higher than the rating of every area that it stands on. |
 | Short surfacing | On every area that it stands on and that's rated for it, a piece has less room than its clearance. |
+| Poor surfacing | The edge of an area that's rated below a piece's height is under the piece, touches it, or is in its zone. |
 
 A pair has one violation of each kind, at its closest place, even if it overlaps in several. Each
 piece's intrusion counts separately. The drawing shades all of the shared ground.
 
 A piece's *room* in an area is the least distance between their edges. It *stands on* the area if
 it's wholly inside, with more than 1.5 mm of room. A piece gets only the first surfacing violation
-that applies. A thin one names the best rated area, and a short one the roomiest that's rated for
-it, or the first listed among equals. The report lists the pieces' own violations, then obstacles,
-then surfacing.
+that applies. A thin one names the best rated area, a short one the roomiest that's rated for it,
+and a poor one the area with the nearest edge, or the first listed among equals. The report lists
+the pieces' own violations, then obstacles, then surfacing.
 
 ## The drawing
 Areas are drawn beneath the zones. An obstacle is shaded as an intrusion where it's in a zone. A
-short zone is shaded where it's off the named area, and the whole zone is shaded for a piece that's
-off the surfacing or too high for it.
+short zone is shaded where it's off the named area, and a poor one where it's on it. The whole zone
+is shaded for a piece that's off the surfacing or too high for it.
 
 Each violation's number is in one marker, and a line joins that to its place. Violations at one place
 may share a marker. With up to 100 violations, markers move aside so that none overlaps another or
@@ -126,7 +132,8 @@ A zone is all the ground within the clearance of its outline, so its corners are
 overlap when the gap between the outlines is less than the two clearances added up. Lengths are read
 to the micrometre, and each gap is found with exact integers and then rounded to the nearest 0.1 mm.
 A zone is on an area when the piece's room is at least its clearance. A room is rounded as a gap is,
-and has the same tolerance.
+and has the same tolerance. So does the distance from a piece to a poorer area's edge, which is 0 if
+that edge is under the piece.
 
 **The tolerance is 1.5 mm.** A gap that falls short by no more than that passes, and pieces within
 1.5 mm of each other count as touching. So zones that are drawn just touching still pass after you
@@ -151,13 +158,15 @@ corners are written in full, that's only a gap within 0.002 mm of where passing 
   - No piece or obstacle touches another piece, or stands in its zone.
   - Two zones overlap only if an exception covers the pair, or a row allows it and none forbids it.
   - If there's surfacing, each piece has room for its zone on an area that's rated for it.
+  - No edge of an area that's rated below a piece's height touches it, or is under it or in its zone.
 - **What a pass lets through.** No piece or obstacle is more than 1.55 mm inside another piece's zone,
   whatever the exceptions. Zones that mayn't share ground overlap by no more than that. The 1.55 mm
   is the tolerance plus the rounding of a gap.
 - **The ground under a zone.** If a plan with surfacing passes, each piece has one area, rated for
   its height, that holds every point under the piece, and every point that's nearer to it than its
-  clearance less 1.551 mm, however concave the shapes are. Another area with a lower rating may lie
-  on that ground too, and isn't flagged.
+  clearance less 1.551 mm, however concave the shapes are. An area that's rated below its height has
+  no edge under it, or more than 1.55 mm inside its zone. Such an area may still hold the whole zone,
+  and is then taken to lie beneath.
 - **The findings.** The audit finds each violation once, and nothing else. Each has the right pair,
   kind, intruder and gap. A forbidden overlap names a row that forbids it, and a zone comes from the
   row with the largest clearance for its piece. Obstacles are found in order, by piece and then by

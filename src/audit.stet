@@ -1,7 +1,10 @@
 // Judges a plan against the table.
 import ./bounds { Bounds }
 import ./geometry
-import ./outlines { Gap, Outline, edge_end, is_distance, is_room, keep_gap, keeps_room }
+import ./outlines {
+  Gap, Outline, edge_end, is_distance, is_edge_distance, is_room, keep_gap, keeps_off_edge,
+  keeps_room,
+}
 import ./rulebook {
   ClearanceRule, Kind, Rulebook, Sharing, excepts, fits, forbids, is_excepted, is_first_exception,
   rows_allow, says,
@@ -220,7 +223,7 @@ pub fn audit(plan: Plan, book: Rulebook) -> Audit {
   claim are_lapses(result.lapses, plan, book)
 
   // A plan passes just when the table covers every piece, every pair is legal, no obstacle is in a
-  // piece's way, and any surfacing protects every piece.
+  // piece's way, and any surfacing protects every piece and has no poor edge near it.
   claim result.passes()
     == ((every piece in pieces { is_covered(book, piece.kind) })
       and (every j in 0..pieces.size {
@@ -366,3 +369,6 @@ fn judge(gap: Int, first: Int?, second: Int?, sharing: Sharing) -> (List<Breach>
 pub fn is_touching(gap: Int) -> Bool { gap <= tolerance }
 
 fn falls_short(gap: Int, needed: Int) -> Bool { gap < needed - tolerance }
+
+// Whether something that's `gap` from a piece touches it, or is in its zone.
+fn Site.is_invaded(self, gap: Int) -> Bool { is_touching(gap) or falls_short(gap, @reach) }

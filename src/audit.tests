@@ -171,29 +171,80 @@ fn lapse_on(motion: Str, pads: [(F64, F64)]) -> Text {
     outline: rectangle(-room, -room, 1 + 2 * room, 1 + 2 * room),
   })
 
+  lapse_among(motion, areas)
+}
+
+fn lapse_among(motion: Str, areas: [Area]) -> Text {
   plan = Plan { pieces: [piece(motion, 1, rectangle(0, 0, 1, 1))], surfacing: areas }
   match audit(plan, sample_book()).lapses[0] {
     none => "none"
     some(:off) => "off"
     some(:thin(area)) => "thin {area}"
     some(:short(area, room)) => "short {area} {room.length}"
+    some(:poor(area, gap)) => "poor {area} {gap.length}"
   }
 }
 
 test lapse_on {
-  "still", [(1, 0.9985)]                    => "none"
-  "still", [(1, 0.9984)]                    => "short 0 998400"
-  "still", [(1, 0.0016)]                    => "short 0 1600"
-  "still", [(1, 0.0015)]                    => "off"
-  "still", [(0.999999, 5)]                  => "thin 0"
-  "still", [(0.5, 5), (0.8, 0.1), (0.8, 5)] => "thin 1"
-  "still", [(0.5, 5), (3, 0.0015)]          => "thin 0"
-  "still", [(0.5, 5), (3, 0.5)]             => "short 1 500000"  // A thin area doesn't extend a thick one.
-  "still", [(3, 0.5), (1, 5)]               => "none"
-  "still", [(1, 0.5), (3, 0.50004)]         => "short 0 500000"  // Their rooms round to the same.
-  "slide", [(1, 0.0016)]                    => "none"
-  "slide", [(0.5, 5)]                       => "thin 0"
-  "slide", []                               => "off"
+  "still", [(1, 0.9985)]                              => "none"
+  "still", [(1, 0.9984)]                              => "short 0 998400"
+  "still", [(1, 0.0016)]                              => "short 0 1600"
+  "still", [(1, 0.0015)]                              => "off"
+  "still", [(0.999999, 5)]                            => "thin 0"
+  "still", [(0.5, 5), (0.8, 0.1), (0.8, 5)]           => "thin 1"
+  "still", [(0.5, 5), (3, 0.0015)]                    => "thin 0"
+  "still", [(0.5, 5), (3, 0.5)]                       => "short 1 500000"  // A thin area doesn't extend a thick one.
+  "still", [(3, 0.5), (1, 5)]                         => "none"
+  "still", [(1, 0.5), (3, 0.50004)]                   => "short 0 500000"  // Their rooms round to the same.
+  "slide", [(1, 0.0016)]                              => "none"
+  "slide", [(0.5, 5)]                                 => "thin 0"
+  "slide", []                                         => "off"
+  "still", [(1, 5), (0.5, 0.9985)]                    => "none"  // The poorer area lies beneath.
+  "still", [(1, 5), (0.999999, 0.9984)]               => "poor 1 998400"
+  "still", [(1, 5), (1, 0.5)]                         => "none"
+  "still", [(0, 0.50004), (0.5, 0.5), (1, 5)]         => "poor 0 500000"
+  "still", [(0.5, 0.5), (0, 0.6), (1, 5), (0.5, 0.4)] => "poor 3 400000"
+  "still", [(1, 0.9), (0, 0.1)]                       => "short 0 900000"
+}
+
+// The same piece on wide rubber, with a path that's rated for nothing.
+fn lapse_by_path(motion: Str, outline: Outline) -> Text {
+  rubber = Area { name: "Rubber", rating: 1_000_000, outline: rectangle(-9, -9, 20, 20) }
+  lapse_among(motion, [rubber, Area { name: "Path", rating: 0, outline }])
+}
+
+test lapse_by_path {
+  "still", rectangle(1.9985, 0, 1, 1)       => "none"
+  "still", rectangle(1.9984, 0, 1, 1)       => "poor 1 998400"
+  "still", rectangle(1.6, 1.8, 1, 1)        => "none"      // The zone's corner is round.
+  "still", rectangle(0.4, 0.4, 0.2, 0.2)    => "poor 1 0"  // under the piece
+  "still", rectangle(-5, 0.4, 10, 0.2)      => "poor 1 0"  // across it
+  "still", rectangle(0, 0, 1, 1)            => "poor 1 0"  // along its edges
+  "still", turned(horseshoe(), 0, (-4, -4)) => "none"
+  "slide", rectangle(1.0016, 0, 1, 1)       => "none"
+  "slide", rectangle(1.0015, 0, 1, 1)       => "poor 1 1500"
+  "slide", rectangle(0, -1.0015, 1, 1)      => "poor 1 1500"
+}
+
+test "a poor edge that's drawn right at a limit keeps its verdict at every angle" {
+  (gap, is_legal) = each((1.9985, true), (1.9984, false))
+
+  // The piece is outside the path, or else on it.
+  path = each(rectangle(1 + gap, -9, 2, 20), rectangle(-gap, -9, 20, 20))
+  for degrees in 0..360 {
+    angle = F64(degrees).to_radians()
+    shift = (512_345.678, -4_987_654.321)
+    bark = turned(rectangle(-5, -5, 11, 11), angle, shift)
+    plan = Plan {
+      pieces: [piece("spin", 1, turned(rectangle(0, 0, 1, 1), angle, shift))],
+      surfacing: [
+        Area { name: "Bark", rating: 1_000_000, outline: bark },
+        Area { name: "Path", rating: 0, outline: turned(path, angle, shift) },
+      ],
+    }
+
+    expect audit(plan, sample_book()).passes() == is_legal
+  }
 }
 
 test "a site that's drawn right at a limit keeps its verdict at every angle" {

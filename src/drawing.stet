@@ -208,6 +208,7 @@ fn unprotected_ground(piece: Int, lapse: Lapse) -> Html {
   match lapse {
     :off | :thin(_) => "<use href='#zone{piece}'/><use href='#piece{piece}'/>"
     :short(area, _) => "<use href='#zone{piece}' clip-path='url(#off{area})'/>"
+    :poor(area, _) => "<use href='#area{area}' clip-path='url(#within{piece})'/>"
   }
 }
 
@@ -364,7 +365,7 @@ fn site_key() -> Html {
   """
     <rect y="46" width="16" height="16" fill="#fdf0cf" stroke="#b7862b"/><text x="22" y="59">surfacing</text>
     <rect x="120" y="46" width="16" height="16" fill="#3b82f6" stroke="#1e293b"/><text x="142" y="59">obstacle</text>
-    <rect x="245" y="46" width="16" height="16" fill="#b7a3df"/><text x="267" y="59">off, thin or short surfacing</text>
+    <rect x="245" y="46" width="16" height="16" fill="#b7a3df"/><text x="267" y="59">off, thin, short or poor surfacing</text>
 
     """
 }

@@ -3,7 +3,7 @@
 import random
 import ./mazes { random_maze, traced }
 import ./outlines { Outline }
-import ./shapes { model_gap, model_room, proper_outline, rectangle, turned }
+import ./shapes { model_gap, model_gap_to_edge, model_room, proper_outline, rectangle, turned }
 import ./segments { Point }
 
 // With few motions and heights, rows often overlap, and pieces are often right at a row's limit.
@@ -290,6 +290,22 @@ fn surfacing_violation(piece: Equipment, patches: [Patch], table: Table) -> (Tex
   )
 }
 
+fn Patch.edge_gap(self, piece: Equipment) -> F64 {
+  (model_gap_to_edge(piece.outline, @outline) * 1e4).round() / 1e4
+}
+
+fn poor_violation(piece: Equipment, patches: [Patch], table: Table) -> (Text, Text)? {
+  poorer = patches.filter(patch => patch.rating < piece.height)
+  nearest = try poorer.sorted_by(patch => patch.edge_gap(piece)).first()
+  gap = nearest.edge_gap(piece)
+  if gap > 0.00155 and gap > (table.zone(piece)?.clearance else 0) - 0.00155 { return none }
+
+  (
+    "Poor surfacing: \"{piece.name}\" is too near \"{nearest.name}\"",
+    "It is {metres(piece.height)} high, and that area is rated for {metres(nearest.rating)}.",
+  )
+}
+
 // The exit code, and the report without its places.
 pub fn expected_run(plan: [Equipment], grounds: Grounds, table: Table) -> (Int, Text) {
   var lines: List<Text> = ["Clearances"], found = List<(Text, Text)>()
@@ -316,7 +332,9 @@ pub fn expected_run(plan: [Equipment], grounds: Grounds, table: Table) -> (Int, 
   }
 
   if grounds.surfacing is some(patches) {
-    found.append(plan.filter_map(piece => surfacing_violation(piece, patches, table)))
+    found.append(plan.filter_map(piece => {
+      surfacing_violation(piece, patches, table) else poor_violation(piece, patches, table)
+    }))
   }
 
   if not excepted.is_empty() { lines.push("\nExceptions") }

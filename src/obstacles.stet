@@ -110,5 +110,5 @@ fn obstructs(
 
   gap = outlines.gap(obstacle.outline, piece.outline)
   proof length_decides(obstacle.outline, piece.outline, gap.length)
-  if is_touching(gap.length) or falls_short(gap.length, site.reach) { gap } else { none }
+  if site.is_invaded(gap.length) { gap } else { none }
 }

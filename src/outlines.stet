@@ -97,6 +97,26 @@ pub spec fn is_room(length: Int, a: Outline, b: Outline) -> Bool {
     and not is_within(a, b, length + 50)
 }
 
+// Whether `a` is at least `distance` from the edge of `b`, on either side of that edge.
+pub spec fn is_off_edge(a: Outline, b: Outline, distance: Int) -> Bool {
+  are_apart(a, b, distance) or is_within(a, b, distance)
+}
+
+// The same, with the distance between them taken to the nearest 0.1 mm.
+pub spec fn keeps_off_edge(a: Outline, b: Outline, least: Int) -> Bool {
+  opaque
+  keep_gap(a, b, least) or keeps_room(a, b, least)
+}
+
+// Whether `length` is the distance from `a` to the edge of `b`, to the nearest 0.1 mm.
+pub spec fn is_edge_distance(length: Int, a: Outline, b: Outline) -> Bool {
+  opaque
+  length >= 0
+    and length % 100 == 0
+    and (length == 0 or is_off_edge(a, b, length - 50))
+    and not is_off_edge(a, b, length + 50)
+}
+
 pub fn gap(first: Outline, second: Outline) -> Gap {
   claim never panics
   claim terminates
@@ -141,6 +161,19 @@ pub fn room(inner: Outline, outer: Outline) -> Gap? {
   if first_crossing(inner, outer) is not none { return none }
 
   gap_between_edges(inner, outer)
+}
+
+// The shortest line from `shape` to the edge of `other`, whether it's inside `other` or outside.
+// Its length is 0 if any of that edge is under `shape`.
+pub fn gap_to_edge(shape: Outline, other: Outline) -> Gap {
+  claim never panics
+  claim terminates
+  claim is_edge_distance(result.length, shape, other)
+
+  under = if turns_around(shape, other[0]) != 0 { other[0] } else { first_crossing(shape, other) }
+  if under is some(point) { return Gap { length: 0, start: point, end: point } }
+
+  gap_between_edges(shape, other)
 }
 
 fn gap_between_edges(first: Outline, second: Outline) -> Gap {

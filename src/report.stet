@@ -104,6 +104,8 @@ pub spec fn tells_lapse(
       and violation.title == "Short surfacing: the zone of {name} runs off {quote(areas[i].name)}"
       and zone is some(rule)
       and violation.detail.starts_with("Rule {quote(rule.name)} ")
+    :poor(i, _) => i < areas.size
+      and violation.title == "Poor surfacing: {name} is too near {quote(areas[i].name)}"
   }
 }
 
@@ -293,13 +295,10 @@ fn describe_lapse(lapse: Lapse, party: Party, areas: [Area]) -> Violation {
       place: party.piece.outline[0],
       detail: "Equipment must stand on safety surfacing.",
     }
-    :thin(area) => {
-      (height, rating) = (in_metres(party.piece.kind.height), in_metres(areas[area].rating))
-      Violation {
-        title: "Thin surfacing: {party.name()} is too high for {quote(areas[area].name)}",
-        place: party.piece.outline[0],
-        detail: "It is {height} m high, and that area is rated for {rating} m.",
-      }
+    :thin(area) => Violation {
+      title: "Thin surfacing: {party.name()} is too high for {quote(areas[area].name)}",
+      place: party.piece.outline[0],
+      detail: excess_height(party.piece, areas[area]),
     }
     :short(area, room) => {
       rule = party.rule()
@@ -310,7 +309,17 @@ fn describe_lapse(lapse: Lapse, party: Party, areas: [Area]) -> Violation {
         detail: "Rule {quote(rule.name)} needs {needed} m of surfacing, and there is {there} m.",
       }
     }
+    :poor(area, gap) => Violation {
+      title: "Poor surfacing: {party.name()} is too near {quote(areas[area].name)}",
+      place: gap.end,
+      detail: excess_height(party.piece, areas[area]),
+    }
   }
+}
+
+fn excess_height(piece: Piece, area: Area) -> Text {
+  (height, rating) = (in_metres(piece.kind.height), in_metres(area.rating))
+  "It is {height} m high, and that area is rated for {rating} m."
 }
 
 // The place is the intruder's nearest point to the owner.

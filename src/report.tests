@@ -128,3 +128,25 @@ test "a place is on the obstacle or the area's edge, as near to the piece as tha
     }
   }
 }
+
+test "a poor area's place is on its edge, and under the piece or as near as that gets" (seed: Int) {
+  var rng = random.new(seed)
+  rubber = Area { name: "Rubber", rating: 500_000, outline: rectangle(-20, -20, 50, 50) }
+  for _ in 0..20 {
+    swing = Piece { ..unit_square("A", "swing", 0), outline: random_outline(edit rng, 6) }
+    scale = rng.between(1, 3)
+    path = random_outline(edit rng, 4).map(p => Point { x: scale * p.x, y: scale * p.y })
+    plan = Plan {
+      pieces: [swing],
+      surfacing: [rubber, Area { name: "Path", rating: 0, outline: path }],
+    }
+
+    gap = shapes.model_gap_to_edge(swing.outline, path)
+    found = violations(plan, audit.audit(plan, book()))
+    expect found.size == if gap < 2.99845 { 1 } else { 0 }
+    for violation in found {
+      expect model_edge_distance(violation.place, path) < 0.000_002
+      expect (model_distance(violation.place, swing.outline) - gap).abs() < 0.000_002
+    }
+  }
+}

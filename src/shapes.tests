@@ -135,3 +135,13 @@ pub fn model_room(inner: Outline, outer: Outline) -> F64 {
   for corner in outer { nearest = min(nearest, model_edge_distance(corner, inner)) }
   nearest
 }
+
+// In metres, from anywhere on or in `shape` to the edge of `other`.
+pub fn model_gap_to_edge(shape: Outline, other: Outline) -> F64 {
+  if sides_meet(shape, other) { return 0 }
+
+  var nearest = F64.infinity()
+  for corner in shape { nearest = min(nearest, model_edge_distance(corner, other)) }
+  for corner in other { nearest = min(nearest, model_distance(corner, shape)) }
+  nearest
+}

@@ -6,9 +6,10 @@ pub data Area { name: Text, rating: Length, outline: Outline }
 
 // What can be wrong with a piece's surfacing. An area is given by its position in the plan.
 pub type Lapse =
-  | off                           // The piece stands on no area.
-  | thin(area: Size)              // It's too high even for this one, the best rated under it.
+  | off  // The piece stands on no area.
+  | thin(area: Size)  // It's too high even for this one, the best rated under it.
   | short(area: Size, room: Gap)  // Its zone runs off this one, the roomiest that's rated for it.
+  | poor(area: Size, gap: Gap)  // It's too near this one's edge, the nearest that's rated below it.
 
 pub spec fn stands_on(piece: Piece, area: Area) -> Bool {
   opaque
@@ -34,18 +35,39 @@ pub spec fn is_protected(book: Rulebook, piece: Piece, areas: [Area]) -> Bool {
   any area in areas { protects(book, area, piece) }
 }
 
-pub spec fn is_surfaced(plan: Plan, book: Rulebook) -> Bool {
-  if plan.surfacing is some(areas) {
-    every piece in plan.pieces { is_protected(book, piece, areas) }
+// The rule for an area that's rated below a piece's height, give or take 1.5 mm: its edge doesn't
+// meet the piece, and isn't in its zone. A plan doesn't say which area is on top, so one that holds
+// the whole zone is taken to lie beneath.
+pub spec fn is_harmless(book: Rulebook, area: Area, piece: Piece) -> Bool {
+  opaque
+  if area.rating < piece.kind.height {
+    keeps_off_edge(piece.outline, area.outline, 1501) and every row in book.clearances {
+      if fits(piece.kind, row.pieces) {
+        keeps_off_edge(piece.outline, area.outline, row.clearance - 1500)
+      }
+    }
   }
 }
 
-// Whether just the pieces that no area protects have a lapse, and it's the right one.
+pub spec fn lands_safely(book: Rulebook, piece: Piece, areas: [Area]) -> Bool {
+  is_protected(book, piece, areas) and every area in areas { is_harmless(book, area, piece) }
+}
+
+pub spec fn is_surfaced(plan: Plan, book: Rulebook) -> Bool {
+  if plan.surfacing is some(areas) {
+    every piece in plan.pieces { lands_safely(book, piece, areas) }
+  }
+}
+
+// Whether just the pieces that break those rules have a lapse, and it's the right one.
 pub spec fn are_lapses(list: [Lapse?], plan: Plan, book: Rulebook) -> Bool {
   list.size == plan.pieces.size and every i, piece in plan.pieces {
     if plan.surfacing is some(areas) {
-      (list[i] is none) == is_protected(book, piece, areas)
-        and if list[i] is some(lapse) { is_lapse(lapse, piece, areas) }
+      (list[i] is none) == lands_safely(book, piece, areas)
+        and if list[i] is some(lapse) {
+          is_lapse(lapse, piece, areas)
+            and (lapse is :poor(_, _)) == is_protected(book, piece, areas)
+        }
     } else {
       list[i] is none
     }
@@ -71,6 +93,25 @@ pub spec fn is_lapse(lapse: Lapse, piece: Piece, areas: [Area]) -> Bool {
           not keeps_room(piece.outline, area.outline, room.length + once_if(i >= named))
         }
       }
+    :poor(named, gap) => named < areas.size
+      and is_poor_edge(areas[named], gap, piece)
+      and keep_off_poor(piece, areas, named, gap.length + 1)
+      and keep_off_poor(piece, areas, areas.size, gap.length)
+  }
+}
+
+pub spec fn is_poor_edge(area: Area, gap: Gap, piece: Piece) -> Bool {
+  area.rating < piece.kind.height and is_edge_distance(gap.length, piece.outline, area.outline)
+}
+
+// Whether the piece keeps that far from the edge of each poorer area among the first `count`.
+pub spec fn keep_off_poor(piece: Piece, areas: [Area], count: Int, distance: Int) -> Bool {
+  count <= areas.size and every i in 0..count { keeps_off_if_poor(piece, areas[i], distance) }
+}
+
+pub spec fn keeps_off_if_poor(piece: Piece, area: Area, distance: Int) -> Bool {
+  if area.rating < piece.kind.height {
+    every least in 0..=distance { keeps_off_edge(piece.outline, area.outline, least) }
   }
 }
 
@@ -85,10 +126,14 @@ fn find_lapses(plan: Plan, sites: [Site], book: ProofOnly<Rulebook>) -> List<Lap
 
   areas = plan.surfacing else return List.filled(sites.size, none)
   boxes = areas.map(area => bounds.around(area.outline))
-  List.filled_by(sites.size, i => find_lapse(plan.pieces[i], sites[i], areas, boxes, book))
+  List.filled_by(sites.size, i => {
+    find_lack_of_cover(plan.pieces[i], sites[i], areas, boxes, book)
+      else find_poor_edge(plan.pieces[i], sites[i], areas, boxes, book)
+  })
 }
 
-fn find_lapse(
+// Says what's wrong, unless some area protects the piece.
+fn find_lack_of_cover(
   piece: Piece,
   site: Site,
   areas: [Area],
@@ -98,7 +143,7 @@ fn find_lapse(
   proved require describes(site, piece, book), box_all(boxes, areas)
 
   claim (result is none) == is_protected(book, piece, areas)
-  claim if result is some(lapse) { is_lapse(lapse, piece, areas) }
+  claim if result is some(lapse) { is_lapse(lapse, piece, areas) and lapse is not :poor(_, _) }
 
   footings = find_footings(piece, site.box, areas, boxes)
 
@@ -160,4 +205,67 @@ fn room_on(piece: Piece, piece_box: Bounds, area: Area, area_box: Bounds) -> Gap
   room = try outlines.room(piece.outline, area.outline)
   proof room_decides(piece.outline, area.outline, room.length)
   if is_touching(room.length) { none } else { room }
+}
+
+fn find_poor_edge(
+  piece: Piece,
+  site: Site,
+  areas: [Area],
+  boxes: [Bounds],
+  book: ProofOnly<Rulebook>,
+) -> Lapse? {
+  proved require describes(site, piece, book), box_all(boxes, areas)
+
+  claim (result is none) == every area in areas { is_harmless(book, area, piece) }
+  claim if result is some(lapse) { is_lapse(lapse, piece, areas) and lapse is :poor(_, _) }
+
+  var nearest: (Size, Gap)? = none
+  for i, area in areas {
+    invariant (nearest is none) == every j in 0..i { is_harmless(book, areas[j], piece) }
+    invariant match nearest {
+      none => keep_off_poor(piece, areas, i, least_gap(site))
+      some((named, gap)) => named < i
+        and gap.length < least_gap(site)
+        and is_poor_edge(areas[named], gap, piece)
+        and keep_off_poor(piece, areas, named, gap.length + 1)
+        and keep_off_poor(piece, areas, i, gap.length)
+    }
+
+    gap = poor_edge_gap(piece, site, area, boxes[i], book) else continue
+    if nearest is some((_, least)) and least.length <= gap.length { continue }
+    nearest = (i, gap)
+  }
+
+  (area, gap) = try nearest
+  :poor(area, gap)
+}
+
+// Returns the gap from the piece to the area's edge, if the area is too poor to be that near.
+fn poor_edge_gap(
+  piece: Piece,
+  site: Site,
+  area: Area,
+  box: Bounds,
+  book: ProofOnly<Rulebook>,
+) -> Gap? {
+  proved require describes(site, piece, book), bounds.holds(box, area.outline)
+
+  claim (result is none) == is_harmless(book, area, piece)
+  claim if result is some(gap) {
+    gap.length < least_gap(site) and is_poor_edge(area, gap, piece)
+  }
+
+  claim keeps_off_if_poor(piece, area, result?.length else least_gap(site))
+
+  if piece.kind.height <= area.rating { return none }
+
+  reach = site.reach + 2 * tolerance  // A piece with no zone can still be touched.
+  if site.box.is_apart(box, reach) {
+    proof bounds.boxes_keep_apart(piece.outline, area.outline, site.box, box, reach)
+    return none
+  }
+
+  gap = outlines.gap_to_edge(piece.outline, area.outline)
+  proof edge_length_decides(piece.outline, area.outline, gap.length)
+  if site.is_invaded(gap.length) { gap } else { none }
 }

@@ -50,18 +50,23 @@ PLAN = [
 ]
 
 # Every piece is 1 m high. The last item is the area that its zone has to stay on, if there is one.
+# POOR has the area that it has to stay off, by the piece's number.
 SITE_PIECES = [
     ("spin", box(7.5 + 7.5j, 2, 2), "Rubber"),  # runs off at the inner corner, onto the bark
     ("spin", box(1 + 1j, 2, 2), "Rubber"),  # runs off two edges, and has less room on the mat
-    ("still", box(15 + 4j, 2, 2), "Rubber"),  # passes
+    ("still", box(15 + 4j, 2, 2), "Rubber"),  # touches the bark
     ("still", box(14 + 14j, 2, 2), None),  # only on the bark, which is too thin
     ("still", box(19 + 1j, 3, 2), None),  # over the edge
     ("slide", box(23 + 8j, 2, 2), None),  # has no zone, and is on nothing
+    ("still", box(9.5 + 1.5j, 2, 2), "Rubber"),  # passes
+    ("still", box(1.2 + 13.8j, 3.6, 5), "Rubber"),  # has a drain under it, far from its edges
 ]
+POOR = {2: "Bark", 7: "Drain"}
 AREAS = [
     ("Mat", 2, box(0.5 + 0.5j, 4, 4)),
     ("Rubber", 1, [0, 20, 20 + 10j, 10 + 10j, 10 + 20j, 20j]),
     ("Bark", 0.5, box(6 + 6j, 13, 13)),
+    ("Drain", 0, box(2.3 + 15j, 1.4, 2.5)),
 ]
 OBSTACLES = [
     ("Wall", box(3.5 + 6.5j, 3.5, 6)),  # partly in a zone
@@ -113,6 +118,8 @@ def right_site_colour(pieces, areas, obstacles, p):
     if to_obstacle < 0:
         return INTRUSION if needed else OBSTACLE
     if any(on is None or to_area[on] > 0 for on in needed):
+        return UNPROTECTED
+    if any(spots[i][0] < spots[i][1] and to_area[area] < 0 for i, area in POOR.items()):
         return UNPROTECTED
     if needed:
         return PIECE if any(d < 0 for d, _, _ in spots) else ZONE

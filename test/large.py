@@ -19,7 +19,7 @@ def star(x, y, corners):
         yield x + radius * math.cos(angle), y + radius * math.sin(angle)
 
 
-def report(outlines, degrees, areas=None, obstacles=(), rules=RULES, exit_code=1):
+def report(outlines, degrees, areas=None, obstacles=(), poor_areas=(), rules=RULES, exit_code=1):
     cos, sin = math.cos(math.radians(degrees)), math.sin(math.radians(degrees))
 
     def entries(letter, shapes, **fields):
@@ -35,6 +35,7 @@ def report(outlines, degrees, areas=None, obstacles=(), rules=RULES, exit_code=1
     plan = {"pieces": entries("P", outlines, motion="spinning", height=1)}
     if areas:
         plan |= {"surfacing": entries("A", areas, rating=1), "obstacles": entries("O", obstacles)}
+        plan["surfacing"] += entries("L", poor_areas, rating=0)
     for name, contents in ("plan.json", plan), ("rules.json", rules):
         with open(name, "w") as file:
             json.dump(contents, file)
@@ -78,3 +79,11 @@ lawn = [(k - 10, -10 - k % 2) for k in range(400)] + [(390, 4.5 * side - 4), (-1
 for degrees in 0, 37.3:
     found = count_violations(grid, degrees, pads + [lawn], trees)
     assert found == side * side // 2 + side * side // 4, (degrees, found)
+
+# With a lawn that's rated for nothing, the row along its upper edge is too near that. The rows that
+# it lies beneath still pass.
+pads = [[(9 * i + 3 * x, 9 * j + 3 * y) for x, y in square] for i, j in spots]
+lawn = lawn[:-2] + [(390, 4.5 * side - 2), (-10, 4.5 * side - 2)]
+for degrees in 0, 37.3:
+    text = report(grid, degrees, pads, poor_areas=[lawn])
+    assert text.count("Poor surfacing") == side and f"FAIL: {side} violations" in text, degrees

@@ -11,6 +11,9 @@ spec fn describe_all(sites: [Site], pieces: [Piece], book: Rulebook) -> Bool {
   sites.size == pieces.size and every i, piece in pieces { describes(sites[i], piece, book) }
 }
 
+// The least gap to a piece that neither touches it nor is in its zone.
+spec fn least_gap(site: Site) -> Int { max(site.reach - 1500, 1501) }
+
 spec fn box_all(boxes: [Bounds], areas: [Area]) -> Bool {
   boxes.size == areas.size and every i, area in areas { bounds.holds(boxes[i], area.outline) }
 }
@@ -45,6 +48,13 @@ proof fn room_decides(a: Outline, b: Outline, length: Int) {
   require is_room(length, a, b)
 
   claim every least: Int { keeps_room(a, b, least) == (max(least, 1) <= length) }
+}
+
+// And comparing one with the measured gap to an edge answers `keeps_off_edge`.
+proof fn edge_length_decides(a: Outline, b: Outline, length: Int) {
+  require is_edge_distance(length, a, b)
+
+  claim every least: Int { keeps_off_edge(a, b, least) == (least <= length) }
 }
 
 // Of all the rows that fit a piece, only the one that sets its zone matters.

@@ -110,7 +110,7 @@ proof fn keeps_surfacing(m: Motion, book: Rulebook, plan: Plan, plan2: Plan) {
 
   if plan.surfacing is some(areas) and plan2.surfacing is some(areas2) {
     prove every i in 0..plan.pieces.size {
-      is_protected(book, plan.pieces[i], areas) == is_protected(book, plan2.pieces[i], areas2)
+      lands_safely(book, plan.pieces[i], areas) == lands_safely(book, plan2.pieces[i], areas2)
     } by {
       keeps_protection(m, book, plan.pieces[i], areas, plan2.pieces[i], areas2)
     }
@@ -127,9 +127,10 @@ proof fn keeps_protection(
 ) {
   require moves_piece(m, piece, piece2), moves_areas(m, areas, areas2)
 
-  claim is_protected(book, piece, areas) == is_protected(book, piece2, areas2)
+  claim lands_safely(book, piece, areas) == lands_safely(book, piece2, areas2)
   prove every i in 0..areas.size {
     protects(book, areas[i], piece) == protects(book, areas2[i], piece2)
+      and is_harmless(book, areas[i], piece) == is_harmless(book, areas2[i], piece2)
   } by {
     keeps_gaps(m, piece.outline, areas[i].outline, piece2.outline, areas2[i].outline)
   }

@@ -126,4 +126,14 @@ pub proof fn pass_keeps_poor_edges_out(
     geometry.stay_apart(piece.outline, area.outline, promised)
       or geometry.stays_within(piece.outline, area.outline, promised)
   }
+
+  if is_harmless(book, area, piece) {
+    spec least = max(row.clearance - 1500, 1501)
+    prove keeps_off_edge(piece.outline, area.outline, least)
+    if keeps_room(piece.outline, area.outline, least) {
+      outlines.room_is_kept(piece.outline, area.outline, least)
+    } else {
+      outlines.matches_geometry(piece.outline, area.outline, promised)
+    }
+  }
 }
