@@ -171,6 +171,34 @@ test "an outline that only retraces itself gets no verdict" with scenarios {
   })
 }
 
+test "a plan whose corners are in millimetres gets no verdict" with scenarios {
+  with_tool(() => {
+    expect audit_outlines([
+      ("Swings", "[[0,0],[4000,0],[4000,2000],[0,2000]]"),
+      ("Deck", "[[4300,0],[6300,0],[6300,2000],[4300,2000]]"),
+    ])
+      == CommandResult {
+        exit_code: 2,
+        stderr: "fallzone: plan: the outline of \"Swings\" is over 200 m across: are its corners in metres?\n",
+      }
+
+    expect read_file("out") is none
+  })
+}
+
+test "a piece can be just 200 m from corner to corner" with scenarios {
+  with_tool(() => {
+    expect audit_outlines([
+      ("Maze", "[[0,0],[160,0],[160,120],[0,120]]"),
+      ("Trail", "[[0,200],[160,200],[160,320.001],[0,320.001]]"),
+    ])
+      == CommandResult {
+        exit_code: 2,
+        stderr: "fallzone: plan: the outline of \"Trail\" is over 200 m across: are its corners in metres?\n",
+      }
+  })
+}
+
 test "a rail that sticks out of a deck has a zone" with scenarios {
   with_tool(() => {
     expect audit_outlines([
