@@ -98,6 +98,15 @@ pub spec fn holds_zone(outer: [Point], inner: [Point], reach: Int) -> Bool {
   }
 }
 
+// Whether each of the outline's corners is less than `distance` from all of the others.
+pub spec fn spans_less_than(outline: [Point], distance: Int) -> Bool {
+  every a in outline {
+    every b in outline {
+      (a.x - b.x) * (a.x - b.x) + (a.y - b.y) * (a.y - b.y) < distance * distance
+    }
+  }
+}
+
 // Whether the outline steps from any corner to another as often as it steps back.
 pub spec fn only_retraces(outline: [Point]) -> Bool {
   every from: Point {

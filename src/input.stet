@@ -64,6 +64,11 @@ pub spec fn retraces_nothing(plan: Plan) -> Bool {
     }
 }
 
+// Whether the piece is at most 200 m across, to the nearest 0.1 mm.
+pub spec fn has_likely_size(piece: Piece) -> Bool {
+  geometry.spans_less_than(piece.outline, 200_000_050)
+}
+
 pub fn read_plan(source: [u8]) -> Plan {
   // The pieces, areas and obstacles are the file's, with nothing dropped, added or changed.
   claim if succeeds { decode<PlanFile>(source) succeeds }

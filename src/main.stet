@@ -57,6 +57,11 @@ fn run(options: Options) -> Bool {
   // An outline that only retraces itself has no inside, so a piece in its middle would pass.
   claim before audit.audit(plan, _) { input.retraces_nothing(plan) }
 
+  // With corners in a smaller unit than metres, every gap would look wide enough.
+  claim before audit.audit(plan, _) {
+    every piece in plan.pieces { input.has_likely_size(piece) }
+  }
+
   // There's only a verdict once the whole report of that audit is printed.
   claim if succeeds {
     any audit.audit(plan, _) returned found {
