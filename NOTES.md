@@ -21,6 +21,7 @@
 12. An exception changes nothing for a pair that it doesn't cover.
 13. No piece passes with the edge of an area that's rated below its height under it or in its zone,
     beyond the tolerance.
+14. A piece that's more than 200 m across never gets a verdict.
 
 ## Other rules that a user would notice
 - A pair has one violation of each kind, at its closest place, even if it overlaps in several. Each
@@ -49,6 +50,7 @@
   it makes is wider than that, and so does going around the same ground twice in one direction.
   Repeated corners, a closing corner and edges that touch are accepted.
 - An outline that's flat or only retraces itself is said to have no area, even if it crosses itself.
+  A piece is only said to be too wide if its outline has no other flaw.
 - No two pieces, areas or obstacles can have the same name, and nor can two rules. Names and motions
   are compared exactly, and can't be blank or contain control characters.
 - An unknown field is refused. So is a row whose heights cover nothing, and a sharing row or an

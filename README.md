@@ -27,6 +27,10 @@ either direction, and may be concave. A motion is any word that your table uses.
 ] }
 ```
 
+A piece with two corners more than 200 m apart is refused, since they're probably in a smaller unit,
+such as millimetres. That distance is rounded as a gap is. Areas and obstacles may be any size, and
+pieces any distance apart. **Wrong units that leave every piece within 200 m aren't noticed.**
+
 An outline that only retraces itself is refused as having no area, like a square that's listed
 forward and then backward, or a bent line that's drawn out and back. That means that for any two of
 its corners, it steps from the first to the second as often as from the second to the first. The
@@ -41,8 +45,8 @@ isn't recognized.** Such an outline is audited as a fence, so a piece in its mid
 "obstacles": [{ "name": "Oak", "outline": [[9, 0], [10, 0], [10, 1], [9, 1]] }]
 ```
 
-- Every field is required. Outlines and names are read and refused as a piece's are, and names must
-  be distinct across all three lists.
+- Every field is required. Outlines and names are read and refused as a piece's are, but for the limit
+  on size, and names must be distinct across all three lists.
 - An area's `rating` is the greatest height of piece that it protects. Without `surfacing`, or with
   `null`, surfacing isn't checked. With an empty list, every piece is off it.
 - Areas may be concave, and may overlap, like a thick pad within a thin one. **Each is judged alone:
@@ -148,6 +152,8 @@ corners are written in full, that's only a gap within 0.002 mm of where passing 
 - **Retracing.** No plan is audited if one of its outlines only retraces itself, corner for corner.
   That check refuses no other outline. One that comes back by other corners has no inside, so the
   rules below only keep things clear of its edges.
+- **Size.** No plan is audited if a piece has two corners more than 200 m apart, to the nearest 0.1 mm.
+  That check finds no other outline too wide.
 - **The gap** is the distance between the two shapes, to the nearest 0.1 mm. It's the least distance
   between any spots on their edges, or 0 if a corner of one is inside the other. That holds for any
   outline, however concave, by [definitions](src/geometry.stet) that share no code with the program.

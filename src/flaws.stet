@@ -1,8 +1,9 @@
 // What makes a list of corners unfit to be a piece's outline.
+import ./bounds
 import ./geometry
 import ./outlines { Outline, edge_end, gap_step, turns_around }
-import ./segments { Point, cross, crosses, squared_distance }
-import ./units { Coordinate }
+import ./segments { Point, cross, crosses, dot, squared_distance }
+import ./units { Coordinate, Length }
 
 // Lengths count to the nearest 0.1 mm here, as gaps do, so that rotating a plan doesn't tip one
 // that was drawn exactly at the tolerance.
@@ -71,6 +72,24 @@ fn count_steps(outline: Outline) -> Map<(Point, Point), Int> {
   }
 
   steps
+}
+
+// Whether two of the outline's corners are more than `limit` apart.
+pub fn is_wider_than(outline: Outline, limit: Length) -> Bool {
+  claim result == not geometry.spans_less_than(outline, limit + 50)
+
+  margin = i128(margin_for(limit))
+
+  // Nearly every piece is so small that its box settles it, without trying each pair.
+  box = bounds.around(outline)
+  (width, depth) = (i128(box.right - box.left), i128(box.top - box.bottom))
+  if width * width + depth * depth < margin * margin { return false }
+
+  for i, a in outline {
+    if outline[..i].any(b => dot(a, b, b) >= margin * margin) { return true }
+  }
+
+  false
 }
 
 // The ways to see that an outline crosses itself.

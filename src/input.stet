@@ -13,6 +13,9 @@ import ./units { Length, metre }
 
 pub data Invalid { message: Text }
 
+// A piece that's any wider probably has its corners in a smaller unit.
+const max_piece_metres = 200
+
 type Position = F64 where -1e8 <= it <= 1e8, "must be from -100000000 to 100000000 metres"
 type Distance = F64 where 0 <= it <= 1e8, "must be from 0 to 100000000 metres"
 type Name = Text where is_name(it), "can't be blank or contain control characters"
@@ -97,6 +100,9 @@ pub fn read_plan(source: [u8]) -> Plan {
   }
 
   claim if succeeds { retraces_nothing(result) }
+  claim if succeeds {
+    every piece in result.pieces { has_likely_size(piece) }
+  }
 
   file = decode<PlanFile>(source)
   areas = file.surfacing else []
@@ -116,13 +122,21 @@ pub fn read_plan(source: [u8]) -> Plan {
 
 fn read_piece(entry: PieceEntry) -> Piece {
   claim if succeeds {
-    is_piece(result, entry) and not geometry.only_retraces(result.outline)
+    is_piece(result, entry)
+      and not geometry.only_retraces(result.outline)
+      and has_likely_size(result)
+  }
+
+  outline = read_outline(entry.name, entry.outline)
+  if flaws.is_wider_than(outline, max_piece_metres * metre) {
+    problem = "is over {max_piece_metres} m across: are its corners in metres?"
+    fail Invalid { message: "the outline of {json.quote(entry.name)} {problem}" }
   }
 
   Piece {
     name: entry.name,
     kind: Kind { motion: entry.motion, height: micrometres(entry.height) },
-    outline: read_outline(entry.name, entry.outline),
+    outline,
   }
 }
 

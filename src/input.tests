@@ -121,7 +121,21 @@ test outline_problem {
   "[[0,0],[2,2],[2,0],[0,2]]"            => `the outline of "Tower" crosses itself at (1.000, 1.000)`
   "[[0,0],[1,0],[1,0],[1,1],[0,0]]"      => "none"
   "[[0,0],[4,0],[4,4],[2,-0.001],[0,4]]" => "none"
-  "[[-1e8,-1e8],[1e8,-1e8],[1e8,1e8]]"   => "none"
+  "[[-1e8,-1e8],[1e8,-1e8],[1e8,1e8]]"   => too_wide
+  "[[0,0],[200.000049,0],[100,1]]"       => "none"
+  "[[0,0],[200.00005,0],[100,1]]"        => too_wide
+  "[[0,0],[900,0],[400,0.0015]]"         => `the outline of "Tower" has no area`
+  "[[0,0],[900,900],[900,0],[0,900]]"    => `the outline of "Tower" crosses itself at (450.000, 450.000)`
+}
+
+const too_wide = `the outline of "Tower" is over 200 m across: are its corners in metres?`
+
+test "areas and obstacles can be any size, and pieces any distance apart" {
+  (list, item) = site_entry("Oak", "[[-1e8,-1e8],[1e8,-1e8],[1e8,1e8]]")
+  expect site_problem("\"{list}\":[{item}]") == "none"
+
+  far = entry("Mast", outline: "[[1e8,1e8],[99999999,1e8],[1e8,99999999]]")
+  expect plan_problem("{entry()},{far}") == "none"
 }
 
 test "an outline that crosses itself at a corner is refused" {
@@ -145,6 +159,17 @@ test "an outline that crosses itself by just the tolerance is accepted at every 
   outline = polygon([(0, 0), (4, 0), (4, 4), (2, -0.0015), (0, 4)])
   for degrees in 0..360 {
     expect problem_with(turned(outline, F64(degrees).to_radians(), (0, 0))) == "none"
+  }
+}
+
+test "only its furthest corners decide whether a piece is too wide, at every angle" {
+  (width, problem) = each((200.0, "none"), (200.0001, too_wide))
+
+  // Those two aren't neighbours, and the box around it is always more than 200 m across.
+  ways = listings(polygon([(0, 0), (90, -60), (width, 0), (100, 10), (80, 70)]))
+  for degrees in 0..360 {
+    outline = turned(ways[degrees % ways.size], F64(degrees).to_radians(), (5e5, -4e6))
+    expect problem_with(outline) == problem
   }
 }
 
