@@ -755,7 +755,7 @@ fn audit_excepting(exceptions: Str, pieces: [Text], site: [Text] = []) -> Comman
       "exceptions":{exceptions}}
       """,
   )
-  run_command("plan table")
+  run_command("plan table --svg out")
 }
 
 test "an exception lets two swing bays share ground" with scenarios {
@@ -929,5 +929,36 @@ test "an exception with a misspelled motion or another rule's name is refused" w
         exit_code: 2,
         stderr: "fallzone: table: two rules are named \"swings-alone\"\n",
       }
+  })
+}
+
+test "swings that are 0.3 m from a deck have three violations, in two markers" with scenarios {
+  with_tool(() => {
+    pieces = [
+      piece("Swings", "swinging", 2.4, "[[0,0.3],[4,0.3],[4,2.3],[0,2.3]]"),
+      piece("Deck", "stationary", 1, "[[2,0],[0,-0.5],[0,-2],[4,-2],[4,-0.5]]"),
+    ]
+    expect audit_excepting("[]", pieces) == CommandResult {
+      exit_code: 1,
+      stdout: """
+        Clearances
+          "Swings" (swinging, 2.400 m high): 3.000 m by rule "swing"
+          "Deck" (stationary, 1.000 m high): 1.500 m by rule "low"
+
+        Violations
+          1. Intrusion: "Swings" stands in the zone of "Deck" at (2.000, 0.300)
+             Rule "low" keeps that ground clear. They are 0.300 m apart and need 1.500 m.
+          2. Intrusion: "Deck" stands in the zone of "Swings" at (2.000, 0.000)
+             Rule "swing" keeps that ground clear. They are 0.300 m apart and need 3.000 m.
+          3. Forbidden overlap: the zones of "Swings" and "Deck" at (2.000, 0.000)
+             Rule "swings-alone" forbids it. They are 0.300 m apart and need 4.500 m.
+
+        FAIL: 3 violations among 2 pieces (tolerance 0.0015 m)
+
+        """,
+    }
+
+    seen = pictures.markers_in(read_file("out") else panic("it's drawn"))
+    expect seen.map(marker => marker.text) == ["1", "2,3"]
   })
 }

@@ -1,0 +1,117 @@
+#!/usr/bin/env python3
+"""Renders the built program's drawing in a real viewer, librsvg, and looks at the pixels.
+
+Points are complex numbers.
+"""
+import ctypes
+import json
+import os
+import re
+import subprocess
+import sys
+import xml.etree.ElementTree
+
+try:
+    rsvg, cairo = ctypes.CDLL("librsvg-2.so.2"), ctypes.CDLL("libcairo.so.2")
+except OSError:
+    with open(os.environ["SKIP_FILE"], "w") as file:
+        file.write("librsvg isn't installed")
+    sys.exit()
+
+
+class Pointer(ctypes.c_void_p):
+    """Unlike c_void_p, this isn't turned into an int when it's returned."""
+
+
+for function in (
+    rsvg.rsvg_handle_new_from_data,
+    cairo.cairo_image_surface_create_for_data,
+    cairo.cairo_create,
+):
+    function.restype = Pointer
+
+CLEARANCES = {"stationary": 1.5, "swinging": 3, "spinning": 2}
+RULES = {
+    "clearances": [{"name": m, "motion": m, "clearance": c} for m, c in CLEARANCES.items()],
+    "sharing": [{"name": "ban", "first": {"motion": "swinging"}, "second": {}, "allow": False}],
+}
+DARK_RED = 0x99, 0x1B, 0x1B
+
+
+def piece(name, motion, outline):
+    return dict(name=name, motion=motion, height=1, outline=outline)
+
+
+def draw(plan):
+    for name, contents in ("plan.json", plan), ("rules.json", RULES):
+        with open(name, "w") as file:
+            json.dump(contents, file)
+
+    command = [os.environ["PROGRAM"], "plan.json", "rules.json", "--svg", "plan.svg"]
+    run = subprocess.run(command, capture_output=True, text=True)
+    assert run.returncode in (0, 1), run.stderr
+    return xml.etree.ElementTree.parse("plan.svg").getroot()
+
+
+class Rendering:
+    def __init__(self, root, zoom):
+        self.zoom = zoom
+        self.width, height = (zoom * int(float(n)) for n in root.get("viewBox").split()[2:])
+        self.pixels = ctypes.create_string_buffer(4 * self.width * height)
+        source = xml.etree.ElementTree.tostring(root)
+        handle = rsvg.rsvg_handle_new_from_data(source, ctypes.c_size_t(len(source)), None)
+        surface = cairo.cairo_image_surface_create_for_data(
+            self.pixels, 0, self.width, height, 4 * self.width
+        )
+        context = cairo.cairo_create(surface)
+
+        # The viewport is as tall as the picture, even if its last row is only part of a pixel.
+        size = [zoom * float(n) for n in root.get("viewBox").split()]
+        assert rsvg.rsvg_handle_render_document(handle, context, (ctypes.c_double * 4)(*size), None)
+        cairo.cairo_destroy(context)
+        cairo.cairo_surface_destroy(surface)
+
+    def colour(self, at):
+        offset = 4 * (int(at.imag * self.zoom) * self.width + int(at.real * self.zoom))
+        argb = int.from_bytes(self.pixels[offset : offset + 4], sys.byteorder)
+        return tuple(argb.to_bytes(4, "big")[1:])
+
+
+def contrast(a, b):
+    """As WCAG defines it. It asks for 3 between a line and what's beside it."""
+
+    def luminance(colour):
+        linear = [c / 3294.6 if c <= 10 else ((c / 255 + 0.055) / 1.055) ** 2.4 for c in colour]
+        return 0.2126 * linear[0] + 0.7152 * linear[1] + 0.0722 * linear[2] + 0.05
+
+    return max(luminance(a), luminance(b)) / min(luminance(a), luminance(b))
+
+
+def check_lines(plan):
+    """Each marker's line stands out all along, unless it's behind a marker."""
+    root = draw(plan)
+    seen = Rendering(root, zoom=2)
+    markers = [
+        [float(rect.get(name)) for name in ("x", "y", "width", "height")]
+        for rect in root.iterfind(".//{*}rect[@rx]")
+    ]
+    lines = root.findall(".//{*}path[@stroke='#991b1b']")
+    assert len(lines) == len(markers) > 0
+    for line in lines:
+        x1, y1, x2, y2 = map(float, re.findall(r"[\d.]+", line.get("d")))
+        start, end = complex(x1, y1), complex(x2, y2)
+        ahead = (end - start) / abs(end - start)
+        for step in range(1, int(abs(end - start))):
+            p = start + step * ahead
+            if any(-1 < p.real - x < w + 1 and -1 < p.imag - y < h + 1 for x, y, w, h in markers):
+                continue
+
+            beside = [seen.colour(p + ahead * (i + side)) for i in range(-2, 3) for side in (2j, -2j)]
+            assert seen.colour(p) == DARK_RED, (p, plan)
+            assert any(contrast(DARK_RED, colour) >= 3 for colour in beside), (p, plan)
+
+
+# Both lines lie on intrusions.
+swings = piece("Swings", "swinging", [[0, 0.3], [4, 0.3], [4, 2.3], [0, 2.3]])
+deck = piece("Deck", "stationary", [[2, 0], [0, -0.5], [0, -2], [4, -2], [4, -0.5]])
+check_lines({"pieces": [swings, deck]})
