@@ -3,9 +3,12 @@
 
 Points are complex numbers.
 """
+import cmath
 import ctypes
 import json
+import math
 import os
+import random
 import re
 import subprocess
 import sys
@@ -40,6 +43,34 @@ DARK_RED = 0x99, 0x1B, 0x1B
 
 def piece(name, motion, outline):
     return dict(name=name, motion=motion, height=1, outline=outline)
+
+
+def random_outline(rng, span, size):
+    """A box, an L or a U, counterclockwise, and upright half of the time."""
+    shape = rng.choice([
+        [0, 1, 1 + 0.6j, 0.6j],
+        [0, 1, 1 + 0.3j, 0.3 + 0.3j, 0.3 + 1j, 1j],
+        [0, 1, 1 + 0.7j, 0.8 + 0.7j, 0.8 + 0.2j, 0.2 + 0.2j, 0.2 + 0.7j, 0.7j],
+    ])
+    turn = cmath.rect(size * rng.uniform(0.3, 1), rng.choice([0, rng.uniform(0, math.tau)]))
+    shift = complex(rng.uniform(0, span), rng.uniform(0, span / 2))
+    return [[(p * turn + shift).real, (p * turn + shift).imag] for p in shape]
+
+
+def random_site(seed):
+    """It's crowded enough to have each of the drawing's colours, on top of each other."""
+    rng = random.Random(seed)
+    span = rng.choice([15, 40])
+    motions = rng.choices(list(CLEARANCES), k=6)
+    lawn = [[-9, -9], [span + 9, -9], [span + 9, span / 2 + 9], [-9, span / 2 + 9]]
+    return {
+        "pieces": [piece(f"Piece {i}", m, random_outline(rng, span, 9)) for i, m in enumerate(motions)],
+        "surfacing": [
+            dict(name="Lawn", rating=1, outline=lawn),
+            dict(name="Sand", rating=0, outline=random_outline(rng, span, 20)),
+        ][rng.choice([0, 0, 1]) :],
+        "obstacles": [dict(name=f"Oak {i}", outline=random_outline(rng, span, 4)) for i in range(3)],
+    }
 
 
 def draw(plan):
@@ -115,3 +146,5 @@ def check_lines(plan):
 swings = piece("Swings", "swinging", [[0, 0.3], [4, 0.3], [4, 2.3], [0, 2.3]])
 deck = piece("Deck", "stationary", [[2, 0], [0, -0.5], [0, -2], [4, -2], [4, -0.5]])
 check_lines({"pieces": [swings, deck]})
+for seed in range(30):
+    check_lines(random_site(seed))
