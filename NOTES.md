@@ -67,5 +67,6 @@
 - A marker hangs right under its place, unless it would hide a violation's place, or come within a
   pixel of a marker with a lower number that stays. One that moves keeps off names, lines and other
   places where it can. One that stays may cover a name.
+- A line that crosses a name is painted over it.
 - Numbers at one place that don't fit across the picture are split into markers of five.
 - Markers are moved if there are at most 100 of them, however many numbers they hold.

@@ -127,9 +127,10 @@ is shaded for a piece that's off the surfacing or too high for it.
 
 Each violation's number is in one marker, and a line joins that to its place. Violations at one place
 may share a marker. With up to 100 violations, markers move aside so that none overlaps another or
-the caption, and the picture grows downward if they need the room. In a dense crowd a line may pass
-behind a marker, but it's never painted over a number. **With more than 100 violations, every number
-is still drawn, but markers may overlap.**
+the caption, and the picture grows downward if they need the room. A line is dark red with a white
+border, so it stands out on every colour. In a dense crowd it may pass behind a marker, but it's
+never painted over a number. **With more than 100 violations, every number is still drawn, but
+markers may overlap.**
 
 ## Method and tolerance
 A zone is all the ground within the clearance of its outline, so its corners are round. Two zones
@@ -209,7 +210,8 @@ corners are written in full, that's only a gap within 0.002 mm of where passing 
   crowds of up to 100 violations are read back from the SVG, to check that each number is in one
   marker, that the markers are drawn apart, inside the picture and above the caption, and that their
   lines join them to their places and cover no number. Labels are checked against typical letter
-  widths, and not in a real viewer.
+  widths, and not in a real viewer. Where librsvg is installed, random sites are rendered by it, to
+  check that each line stands out along its whole length.
 - That the drawing never replaces an input, and whether an error exits with 2 or with 3.
 - That the program doesn't crash. Measuring a gap or a room is proved not to. Elsewhere, any
   overflow or bad index that the compiler can't rule out is checked at run time, and ends the run

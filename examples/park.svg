@@ -33,16 +33,22 @@
 <g fill="#991b1b"><use href='#piece3' clip-path='url(#within4)'/><use href='#piece4' clip-path='url(#within3)'/></g>
 <g fill="none" stroke="#1e293b" stroke-width="1.5"><use href='#piece0'/><use href='#piece1'/><use href='#piece2'/><use href='#piece3'/><use href='#piece4'/><use href='#piece5'/></g>
 <g text-anchor="middle">
-<path d="M500.00 610.00L500.00 626.00" stroke="#991b1b" stroke-width="2"/>
-<path d="M310.00 370.00L310.00 386.00" stroke="#991b1b" stroke-width="2"/>
-<path d="M790.00 274.00L790.00 290.00" stroke="#991b1b" stroke-width="2"/>
-<path d="M810.00 230.00L810.00 246.00" stroke="#991b1b" stroke-width="2"/>
 <text x='190.00' y='356.00'>Fort</text>
 <text x='630.00' y='516.00'>Swings</text>
 <text x='410.00' y='320.00'>Roundabout</text>
 <text x='710.00' y='260.00'>Beam</text>
 <text x='870.00' y='156.00'>Steps</text>
 <text x='630.00' y='96.00'>Playhouse</text>
+<g stroke-linecap="round">
+<path d="M500.00 610.00L500.00 626.00" stroke="#ffffff" stroke-width="5"/>
+<path d="M310.00 370.00L310.00 386.00" stroke="#ffffff" stroke-width="5"/>
+<path d="M790.00 274.00L790.00 290.00" stroke="#ffffff" stroke-width="5"/>
+<path d="M810.00 230.00L810.00 246.00" stroke="#ffffff" stroke-width="5"/>
+</g>
+<path d="M500.00 610.00L500.00 626.00" stroke="#991b1b" stroke-width="2"/>
+<path d="M310.00 370.00L310.00 386.00" stroke="#991b1b" stroke-width="2"/>
+<path d="M790.00 274.00L790.00 290.00" stroke="#991b1b" stroke-width="2"/>
+<path d="M810.00 230.00L810.00 246.00" stroke="#991b1b" stroke-width="2"/>
 <rect x="490.00" y="626.00" width="20.00" height="20" rx="10" fill="#ffffff" stroke="#991b1b"/>
 <text x="500.00" y="641.00" font-size="13" fill="#991b1b">1</text>
 <rect x="300.00" y="386.00" width="20.00" height="20" rx="10" fill="#ffffff" stroke="#991b1b"/>

@@ -97,8 +97,11 @@ pub fn draw(plan: Plan, found: Audit, violations: [Violation]) -> Text {
     caption_y = max(caption_y, in_pixels(marker.frame.bottom()) + 20)
   }
 
-  // The markers' lines come before all of the text, so that none is painted over a number.
-  lines = marks.map(((marker, _)) => marker_line(marker))
+  // A white casing sets each dark line off from any colour, even a name's. All of the casings come
+  // before the lines, so that none hides a line, and the markers last, so that nothing hides a
+  // number.
+  casings = marks.map(((marker, _)) => marker_line(marker, "#ffffff", 5))
+  lines = marks.map(((marker, _)) => marker_line(marker, "#991b1b", 2))
   labels = marks.map(((marker, text)) => marker_label(marker.frame, text))
   has_site = plan.surfacing is not none or not plan.obstacles.is_empty()
   width = number(picture_width)
@@ -115,7 +118,9 @@ pub fn draw(plan: Plan, found: Audit, violations: [Violation]) -> Text {
     {site_layers(found.lapses, obstacles)}<g fill="#991b1b">{found.conflicts.flat_map(intrusions)}{found.obstructions.map(obstructing_part)}</g>
     <g fill="none" stroke="#1e293b" stroke-width="1.5">{uses}{obstacles}</g>
     <g text-anchor="middle">
-    {lines}{names.map(name => name.label())}{labels}</g>
+    {names.map(name => name.label())}<g stroke-linecap="round">
+    {casings}</g>
+    {lines}{labels}</g>
     {caption(report.verdict(found, violations), view, caption_y, has_site)}
     </svg>
 
@@ -322,9 +327,9 @@ fn hang(at: Vec2<F64>, width: F64) -> Marker {
   Marker { place, frame }
 }
 
-fn marker_line(marker: Marker) -> Html {
+fn marker_line(marker: Marker, colour: Str, width: Int) -> Html {
   """
-    <path d="M{pair(marker.place.in_pixels())}L{pair(marker.joint())}" stroke="#991b1b" stroke-width="2"/>
+    <path d="M{pair(marker.place.in_pixels())}L{pair(marker.joint())}" stroke="{colour}" stroke-width="{width}"/>
 
     """
 }

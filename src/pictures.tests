@@ -66,6 +66,10 @@ pub fn expect_readable(picture: Str, places: [Vec2<F64>]) {
 
   // Whatever comes later in an SVG is painted on top.
   if not markers.is_empty() {
+    // Each line lies on a white one. No white one lies on a line, and no name on either.
+    beneath = picture.cut_text("stroke=\"#991b1b\"").0
+    expect paths_in(beneath, "#ffffff") == lines and paths_in(picture, "#ffffff") == lines
+    expect not between(picture, "stroke=\"#ffffff\"", " rx=").contains("<text")
     expect not between(picture, " rx=", "translate(").contains("<path")
   }
 }
@@ -81,9 +85,11 @@ pub fn name_in(picture: Str, name: Str) -> Vec2<F64> {
 }
 
 // Where each marker's line starts and ends.
-pub fn lines_in(picture: Str) -> List<(Vec2<F64>, Vec2<F64>)> {
+pub fn lines_in(picture: Str) -> List<(Vec2<F64>, Vec2<F64>)> { paths_in(picture, "#991b1b") }
+
+fn paths_in(picture: Str, colour: Str) -> List<(Vec2<F64>, Vec2<F64>)> {
   picture.lines()
-    .filter(element => element.starts_with("<path") and element.contains("#991b1b"))
+    .filter(element => element.starts_with("<path") and element.contains(colour))
     .map(element => (point(between(element, "M", "L")), point(between(element, "L", "\""))))
 }
 
