@@ -235,8 +235,9 @@ test "areas and obstacles that share their edges have their names apart, and in 
   })
 
   // Each name is about 40 pixels wide and 15 high.
-  spots =
-    ["Deck", "Bark", "Sand", "Turf", "Wall", "Kerb"].map(name => pictures.name_in(picture, name))
+  spots = ["Deck", "Bark", "Sand", "Turf", "Wall", "Kerb"].map(
+    name => pictures.name_in(picture, name).text_at
+  )
   for i, spot in spots {
     expect 20 <= spot.x <= 980 and 15 <= spot.y <= pictures.caption_top(picture)
     expect spots[..i].all(other => (other - spot).x.abs() > 40 or (other - spot).y.abs() > 15)

@@ -962,3 +962,41 @@ test "swings that are 0.3 m from a deck have three violations, in two markers" w
     expect seen.map(marker => marker.text) == ["1", "2,3"]
   })
 }
+
+test "names that start on top of each other can all be read, and none is across a mouth"
+    with scenarios {
+  with_tool(() => {
+    pieces = [
+      piece("Toddler swings", "swinging", 2, "[[0,0],[3,0],[3,2],[0,2]]"),
+      piece("Junior swings", "swinging", 2, "[[7,1],[8,0],[10,0],[10,2],[8,2]]"),
+      piece("Fort", "stationary", 1, "[[86,0],[100,0],[100,8],[98,8],[98,2],[88,2],[88,8],[86,8]]"),
+      piece("Spinner", "spinning", 0.5, "[[92,6],[94,6],[94,8],[92,8]]"),
+    ]
+    expect audit_excepting("[]", pieces) == CommandResult {
+      exit_code: 1,
+      stdout: """
+        Clearances
+          "Toddler swings" (swinging, 2.000 m high): 3.000 m by rule "swing"
+          "Junior swings" (swinging, 2.000 m high): 3.000 m by rule "swing"
+          "Fort" (stationary, 1.000 m high): 1.500 m by rule "low"
+          "Spinner" (spinning, 0.500 m high): 2.000 m by rule "spinner"
+
+        Violations
+          1. Forbidden overlap: the zones of "Toddler swings" and "Junior swings" at (5.000, 1.000)
+             Rule "swings-alone" forbids it. They are 4.000 m apart and need 6.000 m.
+
+        FAIL: 1 violation among 4 pieces (tolerance 0.0015 m)
+
+        """,
+    }
+
+    picture = read_file("out") else panic("it's drawn")
+    names = ["Toddler swings", "Junior swings", "Spinner", "Fort"]
+    seen = pictures.markers_in(picture) + names.map(name => pictures.name_in(picture, name))
+    for i, label in seen { expect not seen[..i].any(other => label.overlaps(other)) }
+
+    // The fort's mouth is from x = 834 to 920, and its base is at y = 136.
+    fort = pictures.name_in(picture, "Fort")
+    expect fort.right < 834 or fort.left > 920 or fort.top > 136
+  })
+}

@@ -1,7 +1,8 @@
-// Reads the markers back from a drawing's SVG, for the tests. It calls none of the drawing's code.
+// Reads the markers and names back from a drawing's SVG, for the tests. It calls none of the
+// drawing's code.
 import vectors { Vec2, vec2 }
 
-// A marker's box, and its text with the middle of that text's baseline.
+// A marker's or a name's box, and its text with the middle of that text's baseline.
 pub data Seen { left: F64, right: F64, top: F64, bottom: F64, text: Text, text_at: Vec2<F64> }
 
 pub fn Seen.overlaps(self, other: Seen) -> Bool {
@@ -76,12 +77,28 @@ pub fn expect_readable(picture: Str, places: [Vec2<F64>]) {
 
 pub fn caption_top(picture: Str) -> F64 { point(between(picture, "translate(", ")")).y - 15 }
 
-// The middle of the name's baseline.
-pub fn name_in(picture: Str, name: Str) -> Vec2<F64> {
+// The box that the name's letters fill, if each is as wide as an average one in a wide font.
+pub fn name_in(picture: Str, name: Str) -> Seen {
   label = picture.lines().first_where(element => element.ends_with(">{name}</text>"))
     else panic("it isn't drawn")
   quoted = label.replace("'", "\"")
-  vec2(length(quoted, "x"), length(quoted, "y"))
+  (x, y, width) = (length(quoted, "x"), length(quoted, "y"), 8.5 * F64(name.size))
+  left = if quoted.contains(`text-anchor="start"`) {
+    x
+  } else if quoted.contains(`text-anchor="end"`) {
+    x - width
+  } else {
+    x - width / 2
+  }
+
+  Seen {
+    left,
+    right: left + width,
+    top: y - 12,
+    bottom: y + 3,
+    text: name,
+    text_at: vec2(left + width / 2, y),
+  }
 }
 
 // Where each marker's line starts and ends.
