@@ -1,9 +1,10 @@
+import math { tau }
 import random
 import ./audit { Area, Breach, Obstacle, Piece }
 import ./outlines { Gap }
-import ./pictures { expect_readable, lines_in, markers_in }
+import ./pictures { Seen, expect_readable, lines_in, markers_in, name_in }
 import ./rulebook { Kind, Rulebook }
-import ./shapes { at, polygon, rectangle }
+import ./shapes { at, model_distance, polygon, rectangle, turned }
 
 fn drawn(pieces: [Piece]) -> Text { drawn_site(Plan { pieces }) }
 
@@ -235,13 +236,137 @@ test "areas and obstacles that share their edges have their names apart, and in 
   })
 
   // Each name is about 40 pixels wide and 15 high.
-  spots = ["Deck", "Bark", "Sand", "Turf", "Wall", "Kerb"].map(
-    name => pictures.name_in(picture, name).text_at
-  )
+  spots =
+    ["Deck", "Bark", "Sand", "Turf", "Wall", "Kerb"].map(name => name_in(picture, name).text_at)
   for i, spot in spots {
     expect 20 <= spot.x <= 980 and 15 <= spot.y <= pictures.caption_top(picture)
     expect spots[..i].all(other => (other - spot).x.abs() > 40 or (other - spot).y.abs() > 15)
   }
 
   expect spots[0] == vec2(500.0, 36.0)  // A piece's name never moves.
+}
+
+// Draws each outline as a piece, an area or an obstacle, with a violation at each of the places. A
+// point (x, y) is drawn at the pixel (x, -y). Returns the picture, and where each name is seen.
+fn named(outlines: [Outline], places: [Point], edit rng: random.Rng) -> (Text, List<Seen>) {
+  kind = Kind { motion: "still", height: 0 }
+  names = List.filled_by(outlines.size, i => "N{i}" + "n".repeat(rng.below(18)))
+  var pieces = List<Piece>(), obstacles = List<Obstacle>()
+  var areas: List<Area> = [Area { name: "Lawn", rating: 0, outline: rectangle(50, -50, 900, -900) }]
+  for i, outline in outlines {
+    match rng.below(4) {
+      0 => areas.push(Area { name: names[i], rating: 0, outline })
+      1 => obstacles.push(Obstacle { name: names[i], outline })
+      else => pieces.push(Piece { name: names[i], kind, outline })
+    }
+  }
+
+  // Nothing is shaded, so the audit needn't be a real one.
+  found = Audit {
+    zones: List.filled(pieces.size, none),
+    conflicts: [],
+    waivers: [],
+    obstructions: [],
+    lapses: List.filled(pieces.size, none),
+  }
+
+  violations = places.map(place => Violation { title: "", place, detail: "" })
+  picture = draw(Plan { pieces, surfacing: areas, obstacles }, found, violations)
+  (picture, names.map(name => name_in(picture, name)))
+}
+
+// Points all over the name, at most 5 pixels apart.
+fn points_of(name: Seen) -> List<Point> {
+  steps = 2 * name.text.size
+  List.filled_by(
+    4 * (steps + 1),
+    i => at(
+      name.left + (name.right - name.left) * F64(i / 4) / F64(steps),
+      -name.top - 5 * F64(i % 4),
+    ),
+  )
+}
+
+fn expect_beside(name: Seen, outline: Outline) {
+  expect 0 <= name.left and name.right <= 1000 and 0 <= name.top
+  gap = points_of(name).map(point => model_distance(point, outline)).min() else never
+  expect 1 < gap < 25
+}
+
+test "a name is beside its outline and never across its mouth, whichever way that opens" (
+  seed: Int,
+) {
+  var rng = random.new(seed)
+  (arm, mouth, depth) = (2 + 30 * rng.float(), 20 + 150 * rng.float(), 10 + 100 * rng.float())
+  (right, longer) = (mouth + arm, [0.0, 0.0, 2.0, 20.0][rng.below(4)])
+  shape = polygon([
+    (-arm, -arm),
+    (right, -arm),
+    (right, depth),
+    (mouth, depth),
+    (mouth, 0),
+    (0, 0),
+    (0, depth + longer),
+    (-arm, depth + longer),
+  ])
+
+  // It's often square to the picture, or nearly so.
+  angle = tau / 4 * (F64(rng.below(4)) + [0.0, 0.05, 1.0][rng.below(3)] * (rng.float() - 0.5))
+  shift = (300 + 400 * rng.float(), -300 - 400 * rng.float())
+  outline = turned(if rng.chance(0.5) { shape } else { shape.reversed() }, angle, shift)
+  opening = turned(rectangle(3, 0, mouth - 6, depth + 25), angle, shift)
+
+  // Several names for one outline push each other aside. With over 100, a piece's name doesn't
+  // move.
+  (_, seen) = named(List.filled([1, 3, 12, 101][rng.below(4)], outline), [], edit rng)
+  for name in seen.first_items(12) {
+    expect_beside(name, outline)
+    expect points_of(name).all(point => model_distance(point, opening) > 0)
+  }
+}
+
+// Whether a name would have plenty of room with its middle at this pixel, even in a wider font.
+fn has_room(name: Seen, middle: Vec2<F64>, others: [Seen]) -> Bool {
+  half = vec2(6 * F64(name.text.size) + 6, 15)
+  (low, high) = (middle - half, middle + half)
+  0 <= low.x and high.x <= 1000 and others.all(other => {
+    slack = 3 * F64(other.text.size) + 2
+    other.right + slack < low.x
+      or high.x < other.left - slack
+      or other.bottom < low.y
+      or high.y < other.top
+  })
+}
+
+test "among up to 100 names, one overlaps another or a marker only if it has nowhere to go" (
+  seed: Int,
+) {
+  var rng = random.new(seed)
+  spread = [100.0, 300.0, 800.0][rng.below(3)]
+  boxes = List.filled_by(
+    rng.between(1, 99),
+    _ => (vec2(rng.float(), rng.float()) * spread + 100, vec2(rng.float(), rng.float()) * 40 + 1),
+  )
+  outlines = boxes.map(
+    ((middle, half)) => rectangle(middle.x - half.x, half.y - middle.y, 2 * half.x, -2 * half.y)
+  )
+  places = List.filled_by(rng.below(30), _ => {
+    at(100 + spread * rng.float(), -100 - spread * rng.float())
+  })
+
+  (picture, seen) = named(outlines, places, edit rng)
+  rest = markers_in(picture) + [name_in(picture, "Lawn")]
+  for i, name in seen {
+    expect_beside(name, outlines[i])
+    others = seen[..i] + seen[i + 1..] + rest
+    if not others.any(other => name.overlaps(other)) { continue }
+
+    // It has stayed over its top, and there's no room at the middle of any side.
+    (middle, half) = boxes[i]
+    expect (name.text_at.y - (middle.y - half.y - 14)).abs() < 0.02
+    (across, down) = (half.x + 5.5 * F64(name.text.size) + 10, half.y + 19)
+    for step in [vec2(across, 0), vec2(-across, 0), vec2(0, down), vec2(0, -down)] {
+      expect not has_room(name, middle + step, others)
+    }
+  }
 }
