@@ -1,5 +1,5 @@
-// Finds room in the drawing for the markers that hold the violations' numbers. Lengths are whole
-// hundredths of a pixel, as the drawing writes them, and y points down.
+// Finds room in the drawing for the names, and for the markers that hold the violations' numbers.
+// Lengths are whole hundredths of a pixel, as the drawing writes them, and y points down.
 import math { tau }
 import vectors { Vec2, vec2 }
 
@@ -16,6 +16,10 @@ pub data Spot { x: Int, y: Int }
 pub data Frame { left: Int, top: Int, width: Int, height: Int }
 pub data Marker { place: Spot, frame: Frame }
 
+// A spot for a name. The frame is a generous guess, so the anchor says which part the text fills.
+pub data Label { frame: Frame, anchor: Anchor = :middle }
+pub type Anchor = start | middle | end
+
 type Pixels = Decimal(2)
 
 pub fn from_pixels(pixels: F64) -> Int {
@@ -26,7 +30,7 @@ pub fn in_pixels(length: Int) -> F64 { F64(length) / F64(pixel) }
 
 pub fn Spot.in_pixels(self) -> Vec2<F64> { vec2(in_pixels(@x), in_pixels(@y)) }
 
-fn Frame.right(self) -> Int { @left + @width }
+pub fn Frame.right(self) -> Int { @left + @width }
 
 pub fn Frame.bottom(self) -> Int { @top + @height }
 
@@ -163,6 +167,79 @@ fn clutter(marker: Marker, hung: [Marker], settled: [Marker?], names: [Frame]) -
 
   // A line that runs through another's place could be taken to end there.
   total + 200 * hung.count(other => line.meets(around(other.place, 3 * pixel)))
+}
+
+// Chooses one of each name's spots. A name starts at its first, and moves if it overlaps another
+// name or a marker and has a spot that's free. If it can, it keeps off the markers' lines too.
+pub fn spread(spots: [List<Label>], markers: [Marker]) -> List<Label> {
+  require every list in spots { list.size > 0 }
+
+  claim result.size == spots.size and every i, label in result { spots[i].has(label) }
+
+  // A name that overlaps anything has stayed where it started, and has no free spot.
+  claim every i, label in result {
+    is_clear(label.frame, i, result, markers)
+      or (label == spots[i][0]
+        and every spot in spots[i] { not is_clear(spot.frame, i, result, markers) })
+  }
+
+  // A name that moves may free a spot for one that had none. But nothing ever moves onto a name, so
+  // each moves at most twice: to a free spot, and to one that no line crosses.
+  var placed = spots.map(list => list[0])
+  loop {
+    invariant are_placed(placed, spots, markers)
+
+    var has_moved = false
+
+    // Later names make way first.
+    for i in reverse 0..spots.size {
+      invariant are_placed(placed, spots, markers)
+      invariant has_moved or every j in i..spots.size { is_at_rest(j, spots[j], placed, markers) }
+
+      placed[i] = better_spot(i, spots[i], placed, markers) else continue
+      has_moved = true
+    }
+
+    if not has_moved { return placed }
+  }
+}
+
+fn better_spot(name: Size, spots: [Label], placed: [Label], markers: [Marker]) -> Label? {
+  require name < placed.size
+
+  claim if result is some(spot) {
+    spots.has(spot) and is_clear(spot.frame, name, placed, markers)
+  } else {
+    is_at_rest(name, spots, placed, markers)
+  }
+
+  // A large plan's names have one spot each, so this keeps it from taking quadratic time.
+  if spots == [placed[name]] { return none }
+
+  is_covered = not has_room(placed[name].frame, name, placed, markers)
+  if not is_covered and not is_crossed(placed[name].frame, markers) { return none }
+
+  best = spots.first_where(
+    spot => has_room(spot.frame, name, placed, markers) and not is_crossed(spot.frame, markers)
+  )
+  if best is not none or not is_covered { return best }
+
+  spots.first_where(spot => has_room(spot.frame, name, placed, markers))
+}
+
+// Whether the frame keeps off the markers, and off all of the names but this one.
+fn has_room(frame: Frame, name: Size, placed: [Label], markers: [Marker]) -> Bool {
+  claim result == is_clear(frame, name, placed, markers)
+
+  for i, other in placed {
+    if i != name and not are_apart(frame, other.frame) { return false }
+  }
+
+  markers.all(marker => are_apart(frame, marker.frame))
+}
+
+fn is_crossed(frame: Frame, markers: [Marker]) -> Bool {
+  markers.any(marker => marker.line().meets(frame))
 }
 
 type Line { start: Spot, end: Spot }

@@ -1,4 +1,4 @@
-// The terms of the claims about markers. They call none of the code that places them.
+// The terms of the claims about markers and names. They call none of the code that places them.
 part of layout
 
 // Whether the frames overlap, or come within a pixel of it.
@@ -35,6 +35,12 @@ pub spec fn is_in_nothings_way(hung: [Marker], i: Int) -> Bool {
     and every j, other in hung { j == i or not collide(hung[i].frame, other.frame) }
 }
 
+// Whether the frame overlaps no marker, and no name but the one with this number.
+pub spec fn is_clear(frame: Frame, name: Int, names: [Label], markers: [Marker]) -> Bool {
+  (every i, other in names { i == name or not collide(frame, other.frame) })
+    and every marker in markers { not collide(frame, marker.frame) }
+}
+
 spec fn avoids(frame: Frame, settled: [Marker?]) -> Bool {
   every entry in settled {
     if entry is some(other) { not collide(frame, other.frame) }
@@ -51,4 +57,20 @@ spec fn is_sound(settled: [Marker?], hung: [Marker]) -> Bool {
         }
       }
   }
+}
+
+// Whether each name is at its first spot, or at another that overlaps nothing.
+spec fn are_placed(placed: [Label], spots: [List<Label>], markers: [Marker]) -> Bool {
+  placed.size == spots.size and every i, label in placed {
+    spots[i].size > 0
+      and spots[i].has(label)
+      and (label == spots[i][0] or is_clear(label.frame, i, placed, markers))
+  }
+}
+
+// Whether the name overlaps nothing, or has no spot where it wouldn't.
+spec fn is_at_rest(name: Int, spots: [Label], placed: [Label], markers: [Marker]) -> Bool {
+  0 <= name < placed.size
+    and (is_clear(placed[name].frame, name, placed, markers)
+      or every spot in spots { not is_clear(spot.frame, name, placed, markers) })
 }
