@@ -61,12 +61,17 @@
 - The key only has the site's colours if the plan has a `surfacing` list or an obstacle.
 - A zone that's shaded whole, or on a poor area, includes the ground under its piece, so a piece with
   no zone shows too.
-- An obstacle's or an area's name goes over its top, like a piece's. If another name is there, it
-  moves to a free spot at one of its corners, provided there are at most 100 obstacles and areas.
+- A mouth is a bay that would hold over 3 pixels of rain from above, below or either side.
+  So an upright L has none. A name that can't avoid one overhangs it as little as it can.
+- Of two names that overlap, an area's moves before an obstacle's, that before a piece's, and a later
+  one before an earlier one. It goes as near to the middle of a side as it can, and if possible not
+  onto a piece or an obstacle.
+- With more than 100 names, those of areas and obstacles still move, if there are at most 100 of them.
 - A label that would run over the side of the drawing is moved in.
 - A marker hangs right under its place, unless it would hide a violation's place, or come within a
   pixel of a marker with a lower number that stays. One that moves keeps off names, lines and other
-  places where it can. One that stays may cover a name.
-- A line that crosses a name is painted over it.
+  places where it can. A name makes way for one that stays.
+- A name that a marker's line would cross moves too, if it has a free spot that no line crosses.
+  Otherwise the line is painted over it.
 - Numbers at one place that don't fit across the picture are split into markers of five.
 - Markers are moved if there are at most 100 of them, however many numbers they hold.

@@ -132,6 +132,12 @@ border, so it stands out on every colour. In a dense crowd it may pass behind a 
 never painted over a number. **With more than 100 violations, every number is still drawn, but
 markers may overlap.**
 
+Each name goes beside its own outline, usually over its top, and never across an open mouth such as a
+U's. With up to 100 names, one that would overlap another name or a marker moves to a free spot beside
+its outline. **If no spot is free, it stays where it is, and may be hard to read.** So may the names
+in a plan that has more than 100. A name can only overhang a mouth if it has no other spot in the
+picture, as with a long name on an H that fills it.
+
 ## Method and tolerance
 A zone is all the ground within the clearance of its outline, so its corners are round. Two zones
 overlap when the gap between the outlines is less than the two clearances added up. Lengths are read
@@ -196,6 +202,9 @@ corners are written in full, that's only a gap within 0.002 mm of where passing 
 - **Moving markers aside** loses none, and leaves none over another or over a violation's place. It
   takes none past the picture's top or sides, and doesn't move one that's in nothing's way. Markers
   are only moved if there are at most 100, and that they're drawn where they were put is only tested.
+- **Moving names aside** loses none. Of the spots that were found for it, a name ends at one that
+  overlaps no other name or marker, or else it has none that's free, and stays at its first. Finding
+  the spots, guessing how wide a name is, and drawing it where it was put are only tested.
 
 **Only tested:**
 - Opening the files and decoding their JSON, and which other files are accepted or refused. That
@@ -209,9 +218,10 @@ corners are written in full, that's only a gap within 0.002 mm of where passing 
 - The drawing. A script paints it, and checks each spot's colour and each marker's place. Random
   crowds of up to 100 violations are read back from the SVG, to check that each number is in one
   marker, that the markers are drawn apart, inside the picture and above the caption, and that their
-  lines join them to their places and cover no number. Labels are checked against typical letter
-  widths, and not in a real viewer. Where librsvg is installed, random sites are rendered by it, to
-  check that each line stands out along its whole length.
+  lines join them to their places and cover no number. Names are read back too, for random crowds and
+  U shapes at any angle, and checked against typical letter widths.
+- The drawing in a real viewer, if librsvg is installed: that each line stands out along its whole
+  length on random sites, and that a few names keep apart in its font. No browser has been tried.
 - That the drawing never replaces an input, and whether an error exits with 2 or with 3.
 - That the program doesn't crash. Measuring a gap or a room is proved not to. Elsewhere, any
   overflow or bad index that the compiler can't rule out is checked at run time, and ends the run

@@ -1,10 +1,10 @@
 // Draws an audited plan as SVG, with y pointing up. Nothing here affects the verdict.
 import markup
-import unicode
 import vectors { Vec2, vec2 }
 import ./audit { Audit, Conflict, Lapse, Obstruction, Plan }
 import ./bounds
-import ./layout { Frame, Marker, Spot, from_pixels, in_pixels }
+import ./layout { Frame, Label, Marker, Spot, from_pixels, in_pixels, label_middle }
+import ./naming
 import ./outlines { Outline }
 import ./report { Violation }
 import ./segments { Point }
@@ -16,10 +16,9 @@ const margin = 50.0
 const plan_size = picture_width - 2 * margin
 const caption_height = 70.0
 const key_row_height = 26.0
-const letter_width = 11.0  // This is a generous guess, since the viewer picks the font.
 
-// With more markers than this, or more areas and obstacles, their labels are left where they start,
-// since arranging them takes quadratic time.
+// With more markers or names than this, they're left where they start, since arranging them takes
+// quadratic time. The names of areas and obstacles still move, unless there are more of those.
 const max_arranged = 100
 
 // Maps micrometres to pixels. Viewers have too few digits to be given a map grid's coordinates.
@@ -27,6 +26,17 @@ type View { left: Int, top: Int, scale: F64, height: F64 }
 
 fn View.pixel(self, point: Point) -> Vec2<F64> {
   vec2(F64(point.x - @left), F64(@top - point.y)) * @scale + margin
+}
+
+fn View.frame(self, outline: Outline) -> Frame {
+  box = bounds.around(outline)
+  corner = @pixel(Point { x: box.left, y: box.top })
+  Frame {
+    left: from_pixels(corner.x),
+    top: from_pixels(corner.y),
+    width: from_pixels(F64(box.right - box.left) * @scale),
+    height: from_pixels(F64(box.top - box.bottom) * @scale),
+  }
 }
 
 // Fits every zone, area and obstacle into the picture.
@@ -90,8 +100,10 @@ pub fn draw(plan: Plan, found: Audit, violations: [Violation]) -> Text {
     obstacles.push("<use href='#obstacle{i}'/>")
   }
 
-  names = place_names(plan, view)
-  marks = markers(violations, names.map(name => name.frame()), view)
+  names = list_names(plan, view)
+  marks = markers(violations, names.map(name => name.spots[0].frame), view)
+  placed = layout.spread(names.map(name => name.spots), marks.map(((marker, _)) => marker))
+  name_labels = List.filled_by(names.size, i => name_label(placed[i], names[i].text))
   var caption_y = view.height + 2 * margin
   for (marker, _) in marks {
     caption_y = max(caption_y, in_pixels(marker.frame.bottom()) + 20)
@@ -118,7 +130,7 @@ pub fn draw(plan: Plan, found: Audit, violations: [Violation]) -> Text {
     {site_layers(found.lapses, obstacles)}<g fill="#991b1b">{found.conflicts.flat_map(intrusions)}{found.obstructions.map(obstructing_part)}</g>
     <g fill="none" stroke="#1e293b" stroke-width="1.5">{uses}{obstacles}</g>
     <g text-anchor="middle">
-    {names.map(name => name.label())}<g stroke-linecap="round">
+    {name_labels}<g stroke-linecap="round">
     {casings}</g>
     {lines}{labels}</g>
     {caption(report.verdict(found, violations), view, caption_y, has_site)}
@@ -221,71 +233,41 @@ fn obstructing_part(found: Obstruction) -> Html {
   "<use href='#obstacle{found.obstacle}' clip-path='url(#within{found.piece})'/>"
 }
 
-// A name, and the middle of its baseline.
-type Name { text: Text, at: Vec2<F64> }
+// A name, and the spots where it may go, best first.
+type Name { text: Text, spots: List<Label> }
 
-// Areas and obstacles often share an edge with each other, so their names make way for earlier
-// ones.
-fn place_names(plan: Plan, view: View) -> List<Name> {
-  var names = plan.pieces.map(piece => name_over(piece.name, piece.outline, view))
-  var taken = names.map(name => name.frame())
-  others = plan.obstacles.map(obstacle => (obstacle.name, obstacle.outline))
-    + plan.areas().map(area => (area.name, area.outline))
-  for (text, outline) in others {
-    name = if others.size <= max_arranged {
-      name_clear_of(taken, text, outline, view)
-    } else {
-      name_over(text, outline, view)
-    }
-
-    taken.push(name.frame())
-    names.push(name)
-  }
-
-  names
-}
-
-// If the usual spot is taken, this tries just under and over each corner.
-fn name_clear_of(taken: [Frame], text: Str, outline: Outline, view: View) -> Name {
-  usual = name_over(text, outline, view)
-  beside_corners = outline
-    .map(corner => view.pixel(corner))
-    .flat_map(at => [20.0, -8.0].map(down => Name {
+// The pieces' names come first, so the others make way for them.
+fn list_names(plan: Plan, view: View) -> List<Name> {
+  solids = plan.pieces.map(piece => (piece.name, piece.outline))
+    + plan.obstacles.map(obstacle => (obstacle.name, obstacle.outline))
+  all = solids + plan.areas().map(area => (area.name, area.outline))
+  are_few = all.size <= max_arranged
+  others_are_few = all.size - plan.pieces.size <= max_arranged
+  shapes = if are_few { solids.map(((_, outline)) => view.frame(outline)) } else { [] }
+  List.filled_by(all.size, i => {
+    (text, outline) = all[i]
+    corners = outline.map(corner => view.pixel(corner))
+    may_move = if i < plan.pieces.size { are_few } else { others_are_few }
+    Name {
       text,
-      at: vec2(label_middle(at.x, name_width(text)), at.y + down),
-    }))
-
-  tries = [usual] + beside_corners
-  tries.first_where(name => name.is_clear_of(taken)) else usual
+      spots: if may_move {
+        naming.spots(text, corners, shapes)
+      } else {
+        [naming.best_spot(text, corners)]
+      },
+    }
+  })
 }
 
-fn Name.is_clear_of(self, taken: [Frame]) -> Bool {
-  frame = @frame()
-  taken.all(other => layout.are_apart(frame, other))
-}
-
-// The name goes over the highest corner, since the middle of a concave piece may be outside it.
-fn name_over(text: Str, outline: Outline, view: View) -> Name {
-  top = bounds.around(outline).top
-  highest = outline.filter(corner => corner.y == top).map(corner => view.pixel(corner))
-  at = (highest[0] + highest[highest.size - 1]) / 2
-  Name { text, at: vec2(label_middle(at.x, name_width(text)), at.y - 14) }
-}
-
-fn name_width(text: Str) -> F64 { letter_width * F64(unicode.display_width(text)) }
-
-fn Name.frame(self) -> Frame {
-  width = from_pixels(name_width(@text))
-  Frame {
-    left: from_pixels(@at.x) - width / 2,
-    top: from_pixels(@at.y - 14),
-    width,
-    height: 18 * layout.pixel,
+fn name_label(label: Label, text: Str) -> Html {
+  frame = label.frame
+  y = number(in_pixels(frame.top) + 14)
+  match label.anchor {
+    :middle => "<text x='{number(in_pixels(frame.left + frame.width / 2))}' y='{y}'>{text}</text>\n"
+    :start =>
+      "<text x='{number(in_pixels(frame.left))}' y='{y}' text-anchor='start'>{text}</text>\n"
+    :end => "<text x='{number(in_pixels(frame.right()))}' y='{y}' text-anchor='end'>{text}</text>\n"
   }
-}
-
-fn Name.label(self) -> Html {
-  "<text x='{number(@at.x)}' y='{number(@at.y)}'>{@text}</text>\n"
 }
 
 // Returns each marker, with the report's numbers that it holds.
@@ -341,12 +323,6 @@ fn marker_label(frame: Frame, text: Str) -> Html {
     <text x="{number(left + width / 2)}" y="{number(top + 15)}" font-size="13" fill="#991b1b">{text}</text>
 
     """
-}
-
-// Centres a label on `x`, or as near to that as keeps it in the picture.
-fn label_middle(x: F64, width: F64) -> F64 {
-  half = min(width, picture_width) / 2
-  x.clamp(half, picture_width - half)
 }
 
 // The verdict, a key to the colours, and a scale bar whose length is a power of ten.

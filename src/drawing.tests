@@ -100,7 +100,7 @@ test "each name and marker is in the picture, wherever its place is" (seed: Int)
   (letter, pixels) = each(("n", 8.5), ("N", 10.8), ("滑", 15.0))
   name = letter.repeat(rng.between(1, 40))
   outline = polygon([(x - 1, 0), (x + 1, 0), (x, 1)])
-  label = name_over(name, outline, view).label()
+  label = name_label(naming.best_spot(name, outline.map(corner => view.pixel(corner))), name)
   expect_placed(middle_of(name, label.text()), pixels * F64(name.char_count()), x + 50)
 
   count = rng.between(1, 20)
@@ -243,7 +243,7 @@ test "areas and obstacles that share their edges have their names apart, and in 
     expect spots[..i].all(other => (other - spot).x.abs() > 40 or (other - spot).y.abs() > 15)
   }
 
-  expect spots[0] == vec2(500.0, 36.0)  // A piece's name never moves.
+  expect spots[0] == vec2(500.0, 36.0)  // The others make way for a piece's name.
 }
 
 // Draws each outline as a piece, an area or an obstacle, with a violation at each of the places. A
@@ -369,4 +369,21 @@ test "among up to 100 names, one overlaps another or a marker only if it has now
       expect not has_room(name, middle + step, others)
     }
   }
+}
+
+test "with over 100 names, a piece's name stays, and an area's still makes way" {
+  (count, moves) = each((99, true), (100, false))
+  kind = Kind { motion: "still", height: 0 }
+
+  // The first two pieces and the area are on the same spot.
+  pieces = List.filled_by(count, i => Piece {
+    name: "P{i}",
+    kind,
+    outline: rectangle(F64(i / 2 * 2), F64(min(i / 2, 1) * -20), 1, 1),
+  })
+
+  bark = Area { name: "Bark", rating: 0, outline: pieces[0].outline }
+  picture = drawn_site(Plan { pieces, surfacing: [bark] })
+  expect name_in(picture, "P0").overlaps(name_in(picture, "P1")) != moves
+  expect not name_in(picture, "P0").overlaps(name_in(picture, "Bark"))
 }

@@ -34,6 +34,20 @@ pub fn Frame.right(self) -> Int { @left + @width }
 
 pub fn Frame.bottom(self) -> Int { @top + @height }
 
+// The area that's in both frames.
+pub fn Frame.shared(self, other: Frame) -> Int {
+  width = min(@right(), other.right()) - max(@left, other.left)
+  height = min(@bottom(), other.bottom()) - max(@top, other.top)
+  max(width, 0) * max(height, 0)
+}
+
+// Centres a label on the pixel `x`, or as near to that as keeps it in the picture.
+pub fn label_middle(x: F64, width: F64) -> F64 {
+  whole = in_pixels(picture_width)
+  half = min(width, whole) / 2
+  x.clamp(half, whole - half)
+}
+
 // Leaves each marker where it hangs, unless it would hide a place or an earlier marker. Those that
 // would are moved, and if possible not onto one of the `names`.
 pub fn arrange(hung: [Marker], names: [Frame]) -> List<Marker> {
@@ -74,7 +88,7 @@ fn is_free(frame: Frame, hung: [Marker], settled: [Marker?]) -> Bool {
 }
 
 // The pixel between them is for their rims.
-pub fn are_apart(a: Frame, b: Frame) -> Bool {
+fn are_apart(a: Frame, b: Frame) -> Bool {
   b.left - a.right() >= pixel
     or a.left - b.right() >= pixel
     or b.top - a.bottom() >= pixel
@@ -219,12 +233,11 @@ fn better_spot(name: Size, spots: [Label], placed: [Label], markers: [Marker]) -
   is_covered = not has_room(placed[name].frame, name, placed, markers)
   if not is_covered and not is_crossed(placed[name].frame, markers) { return none }
 
-  best = spots.first_where(
+  first_free = try spots.find_where(spot => has_room(spot.frame, name, placed, markers))
+  uncrossed = spots[first_free..].first_where(
     spot => has_room(spot.frame, name, placed, markers) and not is_crossed(spot.frame, markers)
   )
-  if best is not none or not is_covered { return best }
-
-  spots.first_where(spot => has_room(spot.frame, name, placed, markers))
+  if is_covered { uncrossed else spots[first_free] } else { uncrossed }
 }
 
 // Whether the frame keeps off the markers, and off all of the names but this one.

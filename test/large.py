@@ -87,3 +87,7 @@ lawn = lawn[:-2] + [(390, 4.5 * side - 2), (-10, 4.5 * side - 2)]
 for degrees in 0, 37.3:
     text = report(grid, degrees, pads, poor_areas=[lawn])
     assert text.count("Poor surfacing") == side and f"FAIL: {side} violations" in text, degrees
+
+# As many names as are moved, all on one spot, among thousands of markers.
+pile = [[(40 * x, 40 * y) for x, y in star(k / 300, k % 7 / 20, 40)] for k in range(100)]
+assert count_violations(pile, 37.3) == 100 * 99

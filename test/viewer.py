@@ -5,6 +5,7 @@ Points are complex numbers.
 """
 import cmath
 import ctypes
+import itertools
 import json
 import math
 import os
@@ -84,21 +85,24 @@ def draw(plan):
     return xml.etree.ElementTree.parse("plan.svg").getroot()
 
 
+def load(root, zoom):
+    """Returns librsvg's handle for the picture, and the rectangle that it fills."""
+    source = xml.etree.ElementTree.tostring(root)
+    handle = rsvg.rsvg_handle_new_from_data(source, ctypes.c_size_t(len(source)), None)
+    return handle, (ctypes.c_double * 4)(*(zoom * float(n) for n in root.get("viewBox").split()))
+
+
 class Rendering:
     def __init__(self, root, zoom):
         self.zoom = zoom
-        self.width, height = (zoom * int(float(n)) for n in root.get("viewBox").split()[2:])
+        handle, viewport = load(root, zoom)
+        self.width, height = map(int, viewport[2:])
         self.pixels = ctypes.create_string_buffer(4 * self.width * height)
-        source = xml.etree.ElementTree.tostring(root)
-        handle = rsvg.rsvg_handle_new_from_data(source, ctypes.c_size_t(len(source)), None)
         surface = cairo.cairo_image_surface_create_for_data(
             self.pixels, 0, self.width, height, 4 * self.width
         )
         context = cairo.cairo_create(surface)
-
-        # The viewport is as tall as the picture, even if its last row is only part of a pixel.
-        size = [zoom * float(n) for n in root.get("viewBox").split()]
-        assert rsvg.rsvg_handle_render_document(handle, context, (ctypes.c_double * 4)(*size), None)
+        assert rsvg.rsvg_handle_render_document(handle, context, viewport, None)
         cairo.cairo_destroy(context)
         cairo.cairo_surface_destroy(surface)
 
@@ -142,9 +146,37 @@ def check_lines(plan):
             assert any(contrast(DARK_RED, colour) >= 3 for colour in beside), (p, plan)
 
 
+def check_names(plan):
+    """The letters of each name keep off the others and the markers, in the viewer's own font."""
+    root = draw(plan)
+    labels = root.findall("{*}g[@text-anchor]/{*}text")
+    labels = [text for text in labels if not text.get("fill")] + root.findall(".//{*}rect[@rx]")
+    assert len(labels) >= len(plan["pieces"])
+    for i, label in enumerate(labels):
+        label.set("id", f"label{i}")
+
+    handle, viewport = load(root, zoom=1)
+    boxes = [(ctypes.c_double * 4)() for _ in labels]
+    for i, box in enumerate(boxes):
+        name = f"#label{i}".encode()
+        assert rsvg.rsvg_handle_get_geometry_for_layer(handle, name, viewport, box, None, None)
+    for (x, y, w, h), (x2, y2, w2, h2) in itertools.combinations(boxes, 2):
+        assert x + w <= x2 or x2 + w2 <= x or y + h <= y2 or y2 + h2 <= y, plan
+
+
 # Both lines lie on intrusions.
 swings = piece("Swings", "swinging", [[0, 0.3], [4, 0.3], [4, 2.3], [0, 2.3]])
 deck = piece("Deck", "stationary", [[2, 0], [0, -0.5], [0, -2], [4, -2], [4, -0.5]])
 check_lines({"pieces": [swings, deck]})
 for seed in range(30):
     check_lines(random_site(seed))
+
+# Two names at every distance from each other, on a site that's 100 m wide.
+hut = piece("Hut", "stationary", [[98, 20], [100, 20], [100, 22]])
+for first, second in ("Toddler swings", "Junior swings"), ("WWW MMM WOW", "mmm www mum"):
+    for x in range(24, 42):
+        pair = [
+            piece(name, "swinging", [[left, 0], [left + 3, 0], [left + 3, 2], [left, 2]])
+            for name, left in ((first, 20), (second, x))
+        ]
+        check_names({"pieces": [*pair, hut, piece("Net", "spinning", [[0, 20], [2, 20], [0, 22]])]})
