@@ -193,6 +193,11 @@ test "where there's room, markers stay near their places, and off each other's l
   }
 }
 
+test "a marker stays near a place that's right between two others" {
+  picture = marked([vec2(455.9, 65.69), vec2(448.94, 62.21), vec2(452.42, 63.95)])
+  expect lines_in(picture).all(((start, end)) => (end - start).length() < 120)
+}
+
 test "with more than 100 violations, every number is still in the picture" (seed: Int) {
   var rng = random.new(seed)
   count = rng.between(101, 400)
