@@ -272,7 +272,9 @@ pub fn Marker.joint(self) -> Vec2<F64> {
 
 // A line through a frame cuts one of its diagonals.
 fn Line.meets(self, frame: Frame) -> Bool {
-  if are_apart(span(@start, @end), frame) { return false }
+  box = span(@start, @end)
+  if box.right() < frame.left or frame.right() < box.left { return false }
+  if box.bottom() < frame.top or frame.bottom() < box.top { return false }
 
   [(frame.top, frame.bottom()), (frame.bottom(), frame.top)].any(((from, to)) => @divides(Line {
     start: Spot { x: frame.left, y: from },
