@@ -384,6 +384,31 @@ test "obstacles are listed by piece, and may touch no piece, even one with no zo
   })
 }
 
+test "an obstacle in a piece is reported the same, whichever way the piece is listed"
+    with scenarios {
+  with_tool(() => {
+    deck = each("[[0,0],[0,10],[10,10],[10,0]]", "[[10,0],[10,10],[0,10],[0,0]]")
+    ran = audit_site(pieces: [piece("Deck", "stationary", 1, deck)], obstacles: [
+      obstacle("Oak", "[[0.2,4],[1.2,4],[1.2,5],[0.2,5]]"),
+    ])
+
+    expect ran == CommandResult {
+      exit_code: 1,
+      stdout: """
+        Clearances
+          "Deck" (stationary, 1.000 m high): 1.500 m by rule "low"
+
+        Violations
+          1. Obstacle: "Oak" and "Deck" touch or overlap at (0.200, 4.000)
+             Equipment may never touch an obstacle.
+
+        FAIL: 1 violation among 1 piece (tolerance 0.0015 m)
+
+        """,
+    }
+  })
+}
+
 test "a site passes if its zones just reach the surfacing's edge and the obstacles" with scenarios {
   with_tool(() => {
     ran = audit_site(

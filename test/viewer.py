@@ -180,3 +180,10 @@ for first, second in ("Toddler swings", "Junior swings"), ("WWW MMM WOW", "mmm w
             for name, left in ((first, 20), (second, x))
         ]
         check_names({"pieces": [*pair, hut, piece("Net", "spinning", [[0, 20], [2, 20], [0, 22]])]})
+
+# An oak in a deck is an intrusion, whichever way the deck is listed. Its middle is at this pixel.
+clockwise = [[0, 0], [0, 10], [10, 10], [10, 0]]
+oak = dict(name="Oak", outline=[[0.2, 4], [1.2, 4], [1.2, 5], [0.2, 5]])
+for outline in clockwise, clockwise[::-1]:
+    root = draw({"pieces": [piece("Deck", "stationary", outline)], "obstacles": [oak]})
+    assert Rendering(root, zoom=1).colour(202 + 535j) == DARK_RED, outline
