@@ -166,7 +166,14 @@ class Picture:
 
     def colour(self, pixel):
         """The fill of the topmost shape."""
-        inside = {name for name, path in self.paths.items() if is_filled(path, pixel)}
+        windings = {name: winding(path, pixel) for name, path in self.paths.items()}
+        inside = {name for name in windings if windings[name]}
+
+        # Some viewers join a clip's parts into one path, so they mustn't cancel out.
+        for clip in self.clips.values():
+            parts = [windings[use.get("href")[1:]] for use in clip.iterfind("{*}use")]
+            assert any(parts) == (sum(parts) != 0), (clip.get("id"), pixel)
+
         top = GROUND
         for layer in self.root.iterfind("{*}g"):
             for use in layer.iterfind(".//{*}use"):
@@ -186,8 +193,8 @@ class Picture:
                     yield number, complex(float(x), float(y))
 
 
-def is_filled(path, pixel):
-    return sum(turns(loop, pixel) for loop in path) != 0
+def winding(path, pixel):
+    return sum(turns(loop, pixel) for loop in path)
 
 
 def covers(part, inside, pixel):
@@ -196,7 +203,7 @@ def covers(part, inside, pixel):
         return part.get("href")[1:] in inside
 
     assert part.get("clip-rule") == "evenodd"
-    return sum(turns(loop, pixel) for loop in loops(part.get("d"))) % 2 == 1
+    return winding(loops(part.get("d")), pixel) % 2 == 1
 
 
 def corners(outline):

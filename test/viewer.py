@@ -96,10 +96,10 @@ class Rendering:
     def __init__(self, root, zoom):
         self.zoom = zoom
         handle, viewport = load(root, zoom)
-        self.width, height = map(int, viewport[2:])
-        self.pixels = ctypes.create_string_buffer(4 * self.width * height)
+        self.width, self.height = map(int, viewport[2:])
+        self.pixels = ctypes.create_string_buffer(4 * self.width * self.height)
         surface = cairo.cairo_image_surface_create_for_data(
-            self.pixels, 0, self.width, height, 4 * self.width
+            self.pixels, 0, self.width, self.height, 4 * self.width
         )
         context = cairo.cairo_create(surface)
         assert rsvg.rsvg_handle_render_document(handle, context, viewport, None)
@@ -164,6 +164,26 @@ def check_names(plan):
         assert x + w <= x2 or x2 + w2 <= x or y + h <= y2 or y2 + h2 <= y, plan
 
 
+def check_shading(plan, rng):
+    """The shading is the same if any of the outlines are listed the other way round."""
+
+    def shading(things):
+        root = draw(things)
+        root.remove(root.find("{*}g[@text-anchor]"))  # A place may depend on the corners' order.
+        return Rendering(root, zoom=1)
+
+    def maybe_reversed(entry):
+        return entry | {"outline": entry["outline"][:: rng.choice([1, -1, -1, -1])]}
+
+    first = shading(plan)
+    second = shading({key: list(map(maybe_reversed, entries)) for key, entries in plan.items()})
+    bottom = min(first.height, second.height) - 150  # above the caption
+    for x, y in itertools.product(range(50, 950, 5), range(50, bottom, 5)):
+        # On an edge, the smoothing may differ.
+        around = [complex(x + i, y + j) for i, j in ((0, 0), (-1, -1), (-1, 1), (1, -1), (1, 1))]
+        assert any(first.colour(p) == second.colour(p) for p in around), (x, y, plan)
+
+
 # Both lines lie on intrusions.
 swings = piece("Swings", "swinging", [[0, 0.3], [4, 0.3], [4, 2.3], [0, 2.3]])
 deck = piece("Deck", "stationary", [[2, 0], [0, -0.5], [0, -2], [4, -2], [4, -0.5]])
@@ -187,3 +207,5 @@ oak = dict(name="Oak", outline=[[0.2, 4], [1.2, 4], [1.2, 5], [0.2, 5]])
 for outline in clockwise, clockwise[::-1]:
     root = draw({"pieces": [piece("Deck", "stationary", outline)], "obstacles": [oak]})
     assert Rendering(root, zoom=1).colour(202 + 535j) == DARK_RED, outline
+for seed in range(20):
+    check_shading(random_site(seed), random.Random(seed))
