@@ -123,7 +123,8 @@ the pieces' own violations, then obstacles, then surfacing.
 ## The drawing
 Areas are drawn beneath the zones. An obstacle is shaded as an intrusion where it's in a zone. A
 short zone is shaded where it's off the named area, and a poor one where it's on it. The whole zone
-is shaded for a piece that's off the surfacing or too high for it.
+is shaded for a piece that's off the surfacing or too high for it. Shading is the same whichever way
+round an outline is listed.
 
 Each violation's number is in one marker, and a line joins that to its place. Violations at one place
 may share a marker. With up to 100 violations, markers move aside so that none overlaps another or
@@ -221,7 +222,8 @@ corners are written in full, that's only a gap within 0.002 mm of where passing 
   lines join them to their places and cover no number. Names are read back too, for random crowds and
   U shapes at any angle, and checked against typical letter widths.
 - The drawing in a real viewer, if librsvg is installed: that each line stands out along its whole
-  length on random sites, and that a few names keep apart in its font. No browser has been tried.
+  length on random sites, that reversing their outlines changes no shading, and that a few names keep
+  apart in its font. No browser has been tried.
 - That the drawing never replaces an input, and whether an error exits with 2 or with 3.
 - That the program doesn't crash. Measuring a gap or a room is proved not to. Elsewhere, any
   overflow or bad index that the compiler can't rule out is checked at run time, and ends the run

@@ -7,7 +7,7 @@ import ./layout { Frame, Label, Marker, Spot, from_pixels, in_pixels, label_midd
 import ./naming
 import ./outlines { Outline }
 import ./report { Violation }
-import ./segments { Point }
+import ./segments { Point, cross }
 import ./units { metre }
 
 // In pixels.
@@ -140,8 +140,21 @@ pub fn draw(plan: Plan, found: Audit, violations: [Violation]) -> Text {
   picture.xml()
 }
 
+// It always winds counterclockwise, as a zone's strips do. librsvg joins a clip's parts into one
+// path, where those that wound opposite ways would cancel out.
 fn outline_path(outline: Outline, view: View) -> Text {
-  "M" + outline.map(corner => pair(view.pixel(corner))).join("L") + "Z"
+  var corners = outline.map(corner => pair(view.pixel(corner)))
+  if is_clockwise(outline) { corners.reverse() }
+  "M" + corners.join("L") + "Z"
+}
+
+fn is_clockwise(outline: Outline) -> Bool {
+  var twice_area: i128 = 0
+  for edge, corner in outline {
+    twice_area += cross(outline[0], corner, outlines.edge_end(outline, edge))
+  }
+
+  twice_area < 0
 }
 
 // Around all of the plan. With an area's path inside it, this encloses what's off that area.

@@ -224,9 +224,10 @@ def check(plan, right_colour_at, least_spots, rules=RULES, **site):
     assert run.returncode == 1, run.stderr
     picture = Picture("plan.svg")
 
-    # One edge gives the scale and the origin. North has to be up.
-    (a, b, *_), (a_pixel, b_pixel, *_) = plan[0][1], picture.paths["piece0"][0]
-    scale = abs(b_pixel - a_pixel) / abs(b - a)
+    # One piece gives the scale and the origin, whichever way it's drawn. North has to be up.
+    outline, drawn = plan[0][1], picture.paths["piece0"][0]
+    a, a_pixel = sum(outline) / len(outline), sum(drawn) / len(drawn)
+    scale = sum(abs(p - a_pixel) for p in drawn) / sum(abs(p - a) for p in outline)
 
     def on_plan(pixel):
         return a + (pixel - a_pixel).conjugate() / scale
