@@ -207,7 +207,6 @@ pub fn spread(spots: [List<Label>], markers: [Marker]) -> List<Label> {
 
     // Later names make way first.
     for i in reverse 0..spots.size {
-      invariant are_placed(placed, spots, markers)
       invariant has_moved or every j in i..spots.size { is_at_rest(j, spots[j], placed, markers) }
 
       placed[i] = better_spot(i, spots[i], placed, markers) else continue

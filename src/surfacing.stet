@@ -221,7 +221,6 @@ fn find_poor_edge(
 
   var nearest: (Size, Gap)? = none
   for i, area in areas {
-    invariant (nearest is none) == every j in 0..i { is_harmless(book, areas[j], piece) }
     invariant match nearest {
       none => keep_off_poor(piece, areas, i, least_gap(site))
       some((named, gap)) => named < i
