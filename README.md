@@ -161,7 +161,7 @@ corners are written in full, that's only a gap within 0.002 mm of where passing 
   That check refuses no other outline. One that comes back by other corners has no inside, so the
   rules below only keep things clear of its edges.
 - **Size.** No plan is audited if a piece has two corners more than 200 m apart, to the nearest 0.1 mm.
-  That check finds no other outline too wide.
+  That check refuses no smaller piece.
 - **The gap** is the distance between the two shapes, to the nearest 0.1 mm. It's the least distance
   between any spots on their edges, or 0 if a corner of one is inside the other. That holds for any
   outline, however concave, by [definitions](src/geometry.stet) that share no code with the program.

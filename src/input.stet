@@ -127,6 +127,11 @@ fn read_piece(entry: PieceEntry) -> Piece {
       and has_likely_size(result)
   }
 
+  // A piece is refused for nothing else, if its outline would do for an area.
+  claim if read_outline(entry.name, entry.outline) returns corners {
+    succeeds == geometry.spans_less_than(corners, 200_000_050)
+  }
+
   outline = read_outline(entry.name, entry.outline)
   if flaws.is_wider_than(outline, max_piece_metres * metre) {
     problem = "is over {max_piece_metres} m across: are its corners in metres?"
