@@ -135,9 +135,9 @@ markers may overlap.**
 
 Each name goes beside its own outline, usually over its top, and never across an open mouth such as a
 U's. With up to 100 names, one that would overlap another name or a marker moves to a free spot beside
-its outline. **If no spot is free, it stays where it is, and may be hard to read.** So may the names
-in a plan that has more than 100. A name can only overhang a mouth if it has no other spot in the
-picture, as with a long name on an H that fills it.
+its outline. **If no spot is free, it stays where it is, and may be hard to read.** With more than 100,
+names may overlap. A name only overhangs a mouth if every spot beside its outline would, as with a
+long name on an H that fills the picture.
 
 ## Method and tolerance
 A zone is all the ground within the clearance of its outline, so its corners are round. Two zones

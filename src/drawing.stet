@@ -109,9 +109,8 @@ pub fn draw(plan: Plan, found: Audit, violations: [Violation]) -> Text {
     caption_y = max(caption_y, in_pixels(marker.frame.bottom()) + 20)
   }
 
-  // A white casing sets each dark line off from any colour, even a name's. All of the casings come
-  // before the lines, so that none hides a line, and the markers last, so that nothing hides a
-  // number.
+  // A white casing sets each dark line off from any colour, even a name's. The casings all come
+  // before the lines, so that none hides one, and the markers last, so that nothing hides a number.
   casings = marks.map(((marker, _)) => marker_line(marker, "#ffffff", 5))
   lines = marks.map(((marker, _)) => marker_line(marker, "#991b1b", 2))
   labels = marks.map(((marker, text)) => marker_label(marker.frame, text))

@@ -6,10 +6,10 @@ pub data Area { name: Text, rating: Length, outline: Outline }
 
 // What can be wrong with a piece's surfacing. An area is given by its position in the plan.
 pub type Lapse =
-  | off  // The piece stands on no area.
-  | thin(area: Size)  // It's too high even for this one, the best rated under it.
+  | off                           // The piece stands on no area.
+  | thin(area: Size)              // It's too high even for this one, the best rated under it.
   | short(area: Size, room: Gap)  // Its zone runs off this one, the roomiest that's rated for it.
-  | poor(area: Size, gap: Gap)  // It's too near this one's edge, the nearest that's rated below it.
+  | poor(area: Size, gap: Gap)    // It's too near this one's edge, the nearest of the poorer ones.
 
 pub spec fn stands_on(piece: Piece, area: Area) -> Bool {
   opaque
