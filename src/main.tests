@@ -3,13 +3,14 @@ import random
 import server/scenarios { CommandResult, read_file, run_command, start_command, write_file }
 import ./model
 import ./pictures
+import ./runs/runner { area, low_piece, no_sharing, obstacle, piece, run_audit }
 
 const park: Str = embed "../examples/park.json"
 const park_report: Str = embed "../examples/park.txt"
 const park_drawing: Str = embed "../examples/park.svg"
 const rules: Str = embed "../examples/rules.json"
 
-fn with_tool(scene: fn()) {
+pub fn with_tool(scene: fn()) {
   scenarios.run(main, autostart: false, files: [("park", park), ("rules", rules)], scene)
 }
 
@@ -123,131 +124,12 @@ test "a reader that goes away ends the tool with 141" with scenarios {
   })
 }
 
-// Audits stationary pieces, given their names and outlines. Each needs 1 m, and none may share it.
-fn audit_outlines(pieces: [(Str, Str)]) -> CommandResult {
-  entries = pieces.map(
-    ((
-      name,
-      outline,
-    )) => "\{\"name\":\"{name}\",\"motion\":\"stationary\",\"height\":1,\"outline\":{outline}}"
-  )
-  write_file("plan", "\{\"pieces\":[{entries.join(",")}]}")
-  write_file(
-    "table",
-    """
-      \{"clearances":[\{"name":"low","motion":"stationary","clearance":1}],
-      "sharing":[\{"name":"no-sharing","first":\{},"second":\{},"allow":false}]}
-      """,
-  )
-  run_command("plan table --svg out")
-}
-
-test "an outline that only retraces itself gets no verdict" with scenarios {
-  with_tool(() => {
-    plans: List<List<(Str, Str)>> = [
-      [
-        ("Deck", "[[0,0],[10,0],[10,10],[0,10],[0,0],[0,10],[10,10],[10,0]]"),
-        ("Spinner", "[[4,4],[6,4],[6,6],[4,6]]"),
-      ],
-      [
-        (
-          "Deck",
-          "[[102,-36],[94,-42],[100,-50],[100,-50],[94,-42],[102,-36],[108,-44],[100,-50],[108,-44],[102,-36]]",
-        ),
-        ("Spinner", "[[100.8,-44.4],[102.4,-43.2],[101.2,-41.6],[99.6,-42.8]]"),
-      ],
-      [("Rail", "[[0,0],[6,0],[6,4],[6,0]]")],
-      [("Rail", "[[0,0],[4,4],[4,0],[0,4],[4,0],[4,4]]")],  // It crosses itself too.
-    ]
-
-    for plan in plans {
-      expect audit_outlines(plan) == CommandResult {
-        exit_code: 2,
-        stderr: "fallzone: plan: the outline of \"{plan[0].0}\" has no area\n",
-      }
-
-      expect read_file("out") is none
-    }
-  })
-}
-
-test "a plan whose corners are in millimetres gets no verdict" with scenarios {
-  with_tool(() => {
-    expect audit_outlines([
-      ("Swings", "[[0,0],[4000,0],[4000,2000],[0,2000]]"),
-      ("Deck", "[[4300,0],[6300,0],[6300,2000],[4300,2000]]"),
-    ])
-      == CommandResult {
-        exit_code: 2,
-        stderr: "fallzone: plan: the outline of \"Swings\" is over 200 m across: are its corners in metres?\n",
-      }
-
-    expect read_file("out") is none
-  })
-}
-
-test "a piece can be just 200 m from corner to corner" with scenarios {
-  with_tool(() => {
-    expect audit_outlines([
-      ("Maze", "[[0,0],[160,0],[160,120],[0,120]]"),
-      ("Trail", "[[0,200],[160,200],[160,320.001],[0,320.001]]"),
-    ])
-      == CommandResult {
-        exit_code: 2,
-        stderr: "fallzone: plan: the outline of \"Trail\" is over 200 m across: are its corners in metres?\n",
-      }
-  })
-}
-
-test "a rail that sticks out of a deck has a zone" with scenarios {
-  with_tool(() => {
-    expect audit_outlines([
-      ("Deck", "[[0,0],[4,0],[4,2],[8,2],[4,2],[4,4],[0,4]]"),
-      ("Steps", "[[9.5,1],[11,1],[11,3],[9.5,3]]"),
-    ])
-      == CommandResult {
-        exit_code: 1,
-        stdout: """
-          Clearances
-            "Deck" (stationary, 1.000 m high): 1.000 m by rule "low"
-            "Steps" (stationary, 1.000 m high): 1.000 m by rule "low"
-
-          Violations
-            1. Forbidden overlap: the zones of "Deck" and "Steps" at (8.750, 2.000)
-               Rule "no-sharing" forbids it. They are 1.500 m apart and need 2.000 m.
-
-          FAIL: 1 violation among 2 pieces (tolerance 0.0015 m)
-
-          """,
-      }
-  })
-}
-
-test "a piece can stand in a ring that's joined to its hole by a slit" with scenarios {
-  with_tool(() => {
-    expect audit_outlines([
-      ("Ring", "[[0,0],[10,0],[10,10],[0,10],[0,5],[1,5],[1,9],[9,9],[9,1],[1,1],[1,5],[0,5]]"),
-      ("Spinner", "[[4,4],[6,4],[6,6],[4,6]]"),
-    ])
-      == CommandResult {
-        stdout: """
-          Clearances
-            "Ring" (stationary, 1.000 m high): 1.000 m by rule "low"
-            "Spinner" (stationary, 1.000 m high): 1.000 m by rule "low"
-
-          PASS: 0 violations among 2 pieces (tolerance 0.0015 m)
-
-          """,
-      }
-  })
-}
-
 test "violations that are close together in a wide park can all be read" with scenarios {
   with_tool(() => {
-    expect audit_outlines([
-      ("Beam", "[[0,0],[4,0],[4,2],[0,2]]"),
-      ("Steps", "[[4.3,1],[6,0],[6,2]]"),
-      ("Hut", "[[50,0],[52,0],[52,2],[50,2]]"),
+    expect run_audit(no_sharing, [
+      low_piece("Beam", "[[0,0],[4,0],[4,2],[0,2]]"),
+      low_piece("Steps", "[[4.3,1],[6,0],[6,2]]"),
+      low_piece("Hut", "[[50,0],[52,0],[52,2],[50,2]]"),
     ])
       == CommandResult {
         exit_code: 1,
@@ -275,40 +157,6 @@ test "violations that are close together in a wide park can all be read" with sc
     for i, marker in seen { expect not seen[..i].any(other => marker.overlaps(other)) }
   })
 }
-
-test "a pair that overlaps in two places has one violation, where it's closest" with scenarios {
-  with_tool(() => {
-    expect audit_outlines([
-      ("Fort", "[[0,0],[12,0],[12,7],[11.5,7.8],[11,7],[11,1],[1,1],[1,7],[0.5,8],[0,7]]"),
-      ("Bar", "[[0,9.5],[12,9.5],[12,10],[0,10]]"),
-    ])
-      == CommandResult {
-        exit_code: 1,
-        stdout: """
-          Clearances
-            "Fort" (stationary, 1.000 m high): 1.000 m by rule "low"
-            "Bar" (stationary, 1.000 m high): 1.000 m by rule "low"
-
-          Violations
-            1. Forbidden overlap: the zones of "Fort" and "Bar" at (0.500, 8.750)
-               Rule "no-sharing" forbids it. They are 1.500 m apart and need 2.000 m.
-
-          FAIL: 1 violation among 2 pieces (tolerance 0.0015 m)
-
-          """,
-      }
-  })
-}
-
-fn piece(name: Str, motion: Str, height: F64, outline: Str) -> Text {
-  "\{\"name\":\"{name}\",\"motion\":\"{motion}\",\"height\":{height},\"outline\":{outline}}"
-}
-
-fn area(name: Str, rating: F64, outline: Str) -> Text {
-  "\{\"name\":\"{name}\",\"rating\":{rating},\"outline\":{outline}}"
-}
-
-fn obstacle(name: Str, outline: Str) -> Text { "\{\"name\":\"{name}\",\"outline\":{outline}}" }
 
 // Audits a whole site, by a table that lets any two zones overlap.
 fn audit_site(

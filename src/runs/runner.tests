@@ -1,0 +1,51 @@
+// Writes a plan and a table, and audits them with the real main. The tests in this folder share it.
+import server/scenarios { CommandResult, run_command, write_file }
+
+// Each row is its JSON, and `exceptions` is that whole field's.
+pub data Table { clearances: List<Text>, sharing: List<Text>, exceptions: Text? = none }
+
+// A stationary piece needs 1 m, and none may share it.
+pub const no_sharing = Table {
+  clearances: [`{"name":"low","motion":"stationary","clearance":1}`],
+  sharing: [`{"name":"no-sharing","first":{},"second":{},"allow":false}`],
+}
+
+pub fn piece(name: Str, motion: Str, height: F64, outline: Str) -> Text {
+  "\{\"name\":\"{name}\",\"motion\":\"{motion}\",\"height\":{height},\"outline\":{outline}}"
+}
+
+pub fn low_piece(name: Str, outline: Str) -> Text { piece(name, "stationary", 1, outline) }
+
+pub fn area(name: Str, rating: F64, outline: Str) -> Text {
+  "\{\"name\":\"{name}\",\"rating\":{rating},\"outline\":{outline}}"
+}
+
+pub fn obstacle(name: Str, outline: Str) -> Text { "\{\"name\":\"{name}\",\"outline\":{outline}}" }
+
+// Call this inside `with_tool`. The files are named "plan" and "table", and the drawing "out".
+pub fn run_audit(
+  rules: Table,
+  pieces: [Text],
+  surfacing: List<Text>? = none,
+  obstacles: List<Text>? = none,
+) -> CommandResult {
+  write_file("plan", object([
+    ("pieces", array(pieces)),
+    ("surfacing", surfacing.map(areas => array(areas))),
+    ("obstacles", obstacles.map(things => array(things))),
+  ]))
+  write_file("table", object([
+    ("clearances", array(rules.clearances)),
+    ("sharing", array(rules.sharing)),
+    ("exceptions", rules.exceptions),
+  ]))
+  run_command("plan table --svg out")
+}
+
+fn array(items: [Text]) -> Text { "[{items.join(",")}]" }
+
+// A field that's none is left out.
+fn object(fields: [(Str, Text?)]) -> Text {
+  written = fields.filter_map(((name, value)) => value.map(json => "\"{name}\":{json}"))
+  "\{{written.join(",")}}"
+}
