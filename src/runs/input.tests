@@ -1,7 +1,7 @@
 // Whole runs on plans whose outlines and names may be refused.
 import server/scenarios { CommandResult, read_file }
 import ../main { with_tool }
-import ./runner { low_piece, no_sharing, run_audit }
+import ./runner { all_share, area, low_piece, no_sharing, obstacle, piece, run_audit }
 
 test "an outline that only retraces itself gets no verdict" with scenarios {
   with_tool(() => {
@@ -104,5 +104,21 @@ test "a piece can stand in a ring that's joined to its hole by a slit" with scen
 
           """,
       }
+  })
+}
+
+test "an area and an obstacle can't have the same name" with scenarios {
+  with_tool(() => {
+    ran = run_audit(
+      all_share,
+      pieces: [piece("Tower", "stationary", 2.2, "[[4,4],[6,4],[6,6],[4,6]]")],
+      surfacing: [area("Oak", 3, "[[0,0],[10,0],[10,10],[0,10]]")],
+      obstacles: [obstacle("Oak", "[[12,0],[13,0],[13,1],[12,1]]")],
+    )
+
+    expect ran == CommandResult {
+      exit_code: 2,
+      stderr: "fallzone: plan: two things in the plan are named \"Oak\"\n",
+    }
   })
 }

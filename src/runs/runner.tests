@@ -10,6 +10,16 @@ pub const no_sharing = Table {
   sharing: [`{"name":"no-sharing","first":{},"second":{},"allow":false}`],
 }
 
+// Any two zones may overlap.
+pub const all_share = Table {
+  clearances: [
+    `{"name":"low","motion":"stationary","up_to":1.5,"clearance":1.5}`,
+    `{"name":"tall","motion":"stationary","above":1.5,"clearance":2.5}`,
+    `{"name":"flush","motion":"ground","clearance":0}`,
+  ],
+  sharing: [`{"name":"all-share","first":{},"second":{},"allow":true}`],
+}
+
 pub fn piece(name: Str, motion: Str, height: F64, outline: Str) -> Text {
   "\{\"name\":\"{name}\",\"motion\":\"{motion}\",\"height\":{height},\"outline\":{outline}}"
 }
