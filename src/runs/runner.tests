@@ -20,6 +20,21 @@ pub const all_share = Table {
   sharing: [`{"name":"all-share","first":{},"second":{},"allow":true}`],
 }
 
+// Stationary pieces may share ground and swings may not. No row covers a spinner with the former.
+pub const swings_alone = Table {
+  clearances: [
+    `{"name":"low","motion":"stationary","up_to":1.5,"clearance":1.5}`,
+    `{"name":"swing","motion":"swinging","clearance":3}`,
+    `{"name":"spinner","motion":"spinning","clearance":2}`,
+  ],
+  sharing: [
+    `{"name":"statics-share","first":{"motion":"stationary"},"second":{"motion":"stationary"},"allow":true}`,
+    `{"name":"swings-alone","first":{"motion":"swinging"},"second":{},"allow":false}`,
+  ],
+}
+
+pub fn Table.excepting(self, exceptions: Str) -> Table { Table { ..self, exceptions } }
+
 pub fn piece(name: Str, motion: Str, height: F64, outline: Str) -> Text {
   "\{\"name\":\"{name}\",\"motion\":\"{motion}\",\"height\":{height},\"outline\":{outline}}"
 }
