@@ -1,6 +1,5 @@
-// These tests run the real main on a simulated machine. They cover the command itself: its files,
-// its exit codes, and its report on random plans. Runs on particular plans are in runs/, by
-// subject.
+// These tests run the real main on a simulated machine. They cover its files, its exit codes and
+// its report on random plans. Runs on particular plans are in runs/, by subject.
 import random
 import server/scenarios { CommandResult, read_file, run_command, start_command, write_file }
 import ./model
@@ -99,7 +98,7 @@ test "a plan that passes is drawn too" with scenarios {
 
 test "the drawing never replaces an input" with scenarios {
   with_tool(() => {
-    name = each("park", "./rules")
+    name = each("park", "rules", "./rules")
     expect run_command("park rules --svg {name}") == CommandResult {
       exit_code: 2,
       stderr: "fallzone: {name}: the drawing would overwrite an input\n",
@@ -109,9 +108,10 @@ test "the drawing never replaces an input" with scenarios {
   })
 }
 
-test "a drawing that can't be saved exits with 3" with scenarios {
+test "a drawing that can't be saved exits with 3, and no report is printed" with scenarios {
   with_tool(() => {
-    expect run_command("park rules --svg nowhere/out").exit_code == 3
+    expect run_command("park rules --svg nowhere/out")
+      == CommandResult { exit_code: 3, stderr: "fallzone: nowhere/out: no such file or folder\n" }
     expect run_command("park rules --svg park/out").exit_code == 3
   })
 }

@@ -1,7 +1,7 @@
 // Whole runs on tables that have exceptions.
 import server/scenarios { CommandResult }
 import ../main { with_tool }
-import ./runner { area, obstacle, piece, run_audit, swings_alone }
+import ./runner { area, obstacle, piece, run_audit, swings_alone, tall_alone }
 
 const bays = `{"name":"bays","first":{"motion":"swinging"},"second":{"motion":"swinging"}}`
 
@@ -184,5 +184,34 @@ test "an exception with a misspelled motion or another rule's name is refused" w
         exit_code: 2,
         stderr: "fallzone: table: two rules are named \"swings-alone\"\n",
       }
+  })
+}
+
+test "a pair that an exception covers is shown, and still fails for its intrusions" with scenarios {
+  with_tool(() => {
+    pieces = [
+      piece("Bay A", "swinging", 2.4, "[[-1,0],[0,-1],[1,0],[0,1]]"),
+      piece("Bay B", "swinging", 2.4, "[[3.5,0],[4.5,-1],[5.5,0],[4.5,1]]"),
+    ]
+    expect run_audit(tall_alone.excepting("[{bays}]"), pieces) == CommandResult {
+      exit_code: 1,
+      stdout: """
+        Clearances
+          "Bay A" (swinging, 2.400 m high): 3.000 m by rule "swing"
+          "Bay B" (swinging, 2.400 m high): 3.000 m by rule "swing"
+
+        Exceptions
+          "Bay A" and "Bay B" share ground by exception "bays". They are 2.500 m apart.
+
+        Violations
+          1. Intrusion: "Bay A" stands in the zone of "Bay B" at (1.000, 0.000)
+             Rule "swing" keeps that ground clear. They are 2.500 m apart and need 3.000 m.
+          2. Intrusion: "Bay B" stands in the zone of "Bay A" at (3.500, 0.000)
+             Rule "swing" keeps that ground clear. They are 2.500 m apart and need 3.000 m.
+
+        FAIL: 2 violations among 2 pieces (tolerance 0.0015 m)
+
+        """,
+    }
   })
 }

@@ -1,7 +1,7 @@
 // Whole runs on plans whose outlines and names may be refused.
 import server/scenarios { CommandResult, read_file }
 import ../main { with_tool }
-import ./runner { all_share, area, low_piece, no_sharing, obstacle, piece, run_audit }
+import ./runner { all_share, area, low_piece, no_sharing, obstacle, piece, run_audit, tall_alone }
 
 test "an outline that only retraces itself gets no verdict" with scenarios {
   with_tool(() => {
@@ -120,5 +120,26 @@ test "an area and an obstacle can't have the same name" with scenarios {
       exit_code: 2,
       stderr: "fallzone: plan: two things in the plan are named \"Oak\"\n",
     }
+  })
+}
+
+test "an outline that crosses itself gets no verdict" with scenarios {
+  with_tool(() => {
+    pieces = [piece("Deck", "stationary", 1, "[[0,0],[2,2],[2,0],[0,2]]")]
+    expect run_audit(tall_alone, pieces) == CommandResult {
+      exit_code: 2,
+      stderr: "fallzone: plan: the outline of \"Deck\" crosses itself at (1.000, 1.000)\n",
+    }
+  })
+}
+
+test "two pieces can't have the same name" with scenarios {
+  with_tool(() => {
+    pieces = [
+      piece("Deck", "stationary", 1, "[[-1,0],[0,-1],[1,0],[0,1]]"),
+      piece("Deck", "stationary", 1, "[[8,0],[9,-1],[10,0],[9,1]]"),
+    ]
+    expect run_audit(tall_alone, pieces)
+      == CommandResult { exit_code: 2, stderr: "fallzone: plan: two pieces are named \"Deck\"\n" }
   })
 }

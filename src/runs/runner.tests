@@ -33,6 +33,21 @@ pub const swings_alone = Table {
   ],
 }
 
+// Two rows cover a piece that's over 1.5 m high, both for its clearance and for its sharing.
+pub const tall_alone = Table {
+  clearances: [
+    `{"name":"static","motion":"stationary","clearance":1.5}`,
+    `{"name":"tall","motion":"stationary","above":1.5,"clearance":2.5}`,
+    `{"name":"swing","motion":"swinging","clearance":3}`,
+    `{"name":"spinner","motion":"spinning","clearance":2}`,
+  ],
+  sharing: [
+    `{"name":"statics-share","first":{"motion":"stationary"},"second":{"motion":"stationary"},"allow":true}`,
+    `{"name":"tall-alone","first":{"motion":"stationary","above":1.5},"second":{},"allow":false}`,
+    `{"name":"swings-alone","first":{"motion":"swinging"},"second":{},"allow":false}`,
+  ],
+}
+
 pub fn Table.excepting(self, exceptions: Str) -> Table { Table { ..self, exceptions } }
 
 pub fn piece(name: Str, motion: Str, height: F64, outline: Str) -> Text {
