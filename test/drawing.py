@@ -7,12 +7,11 @@ Points are complex numbers.
 import cmath
 import collections
 import itertools
-import json
 import math
-import os
 import re
-import subprocess
 import xml.etree.ElementTree
+
+from auditor import DRAWING, audit
 
 GROUND, ZONE, OVERLAP, PIECE, INTRUSION = "#ffffff", "#86d19c", "#ef4444", "#cbd5e1", "#991b1b"
 AREA, OBSTACLE, UNPROTECTED = "#fdf0cf", "#3b82f6", "#9333ea"
@@ -215,14 +214,8 @@ def check(plan, right_colour_at, least_spots, rules=RULES, **site):
         dict(name=f"P{i}", motion=motion, height=1, outline=corners(outline))
         for i, (motion, outline, *_) in enumerate(plan)
     ]
-    for name, contents in ("plan.json", {"pieces": pieces, **site}), ("rules.json", rules):
-        with open(name, "w") as file:
-            json.dump(contents, file)
-
-    command = [os.environ["PROGRAM"], "plan.json", "rules.json", "--svg", "plan.svg"]
-    run = subprocess.run(command, capture_output=True, text=True)
-    assert run.returncode == 1, run.stderr
-    picture = Picture("plan.svg")
+    report = audit({"pieces": pieces, **site}, rules, exit_codes=[1])
+    picture = Picture(DRAWING)
 
     # One piece gives the scale and the origin, whichever way it's drawn. North has to be up.
     outline, drawn = plan[0][1], picture.paths["piece0"][0]
@@ -244,7 +237,7 @@ def check(plan, right_colour_at, least_spots, rules=RULES, **site):
             seen[expected] += 1
     assert seen.keys() == least_spots.keys() and all(seen[c] > least_spots[c] for c in seen), seen
 
-    places = re.findall(r"^  (\d+)\. .* at \((.*), (.*)\)$", run.stdout, re.MULTILINE)
+    places = re.findall(r"^  (\d+)\. .* at \((.*), (.*)\)$", report, re.MULTILINE)
     markers = dict(picture.markers())
     assert len(markers) == len(places) > 0
     for number, x, y in places:

@@ -1,10 +1,9 @@
 #!/usr/bin/env python3
 """Runs plans far larger than a real playground through the built program, upright and rotated."""
-import json
 import math
-import os
-import subprocess
 import xml.etree.ElementTree
+
+from auditor import DRAWING, audit
 
 RULES = {
     "clearances": [{"name": "C", "motion": "spinning", "clearance": 2}],
@@ -36,15 +35,10 @@ def report(outlines, degrees, areas=None, obstacles=(), poor_areas=(), rules=RUL
     if areas:
         plan |= {"surfacing": entries("A", areas, rating=1), "obstacles": entries("O", obstacles)}
         plan["surfacing"] += entries("L", poor_areas, rating=0)
-    for name, contents in ("plan.json", plan), ("rules.json", rules):
-        with open(name, "w") as file:
-            json.dump(contents, file)
 
-    command = [os.environ["PROGRAM"], "plan.json", "rules.json", "--svg", "plan.svg"]
-    run = subprocess.run(command, capture_output=True, text=True)
-    assert run.returncode == exit_code, run.stderr
-    xml.etree.ElementTree.parse("plan.svg")
-    return run.stdout
+    text = audit(plan, rules, exit_codes=[exit_code])
+    xml.etree.ElementTree.parse(DRAWING)
+    return text
 
 
 def count_violations(*site):

@@ -6,14 +6,14 @@ Points are complex numbers.
 import cmath
 import ctypes
 import itertools
-import json
 import math
 import os
 import random
 import re
-import subprocess
 import sys
 import xml.etree.ElementTree
+
+from auditor import DRAWING, audit
 
 try:
     rsvg, cairo = ctypes.CDLL("librsvg-2.so.2"), ctypes.CDLL("libcairo.so.2")
@@ -75,14 +75,8 @@ def random_site(seed):
 
 
 def draw(plan):
-    for name, contents in ("plan.json", plan), ("rules.json", RULES):
-        with open(name, "w") as file:
-            json.dump(contents, file)
-
-    command = [os.environ["PROGRAM"], "plan.json", "rules.json", "--svg", "plan.svg"]
-    run = subprocess.run(command, capture_output=True, text=True)
-    assert run.returncode in (0, 1), run.stderr
-    return xml.etree.ElementTree.parse("plan.svg").getroot()
+    audit(plan, RULES, exit_codes=[0, 1])
+    return xml.etree.ElementTree.parse(DRAWING).getroot()
 
 
 def load(root, zoom):
