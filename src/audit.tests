@@ -116,18 +116,30 @@ test "zones have round corners" {
     == [:forbidden_overlap("ban")]
 }
 
-test "a plan that's drawn right at a limit keeps its verdict at every angle" {
-  // The zones meet at x = 4, where they touch, overlap by just the tolerance, or by 0.1 mm more.
-  (x, is_legal) = each((4.0, true), (3.9985, true), (3.9984, false))
+// Turns the plan by each whole degree, and moves it onto a map grid.
+fn expect_at_every_angle(plan: Plan, is_legal: Bool) {
   for degrees in 0..360 {
     angle = F64(degrees).to_radians()
     shift = (512_345.678, -4_987_654.321)
-    pieces = [
-      piece("still", 1, turned(horseshoe(), angle, shift)),
-      piece("spin", 1, turned(rectangle(x, 5, 1, 1), angle, shift)),
-    ]
-    expect audit(Plan { pieces }, sample_book()).passes() == is_legal
+    moved = Plan {
+      pieces: plan.pieces.map(one => Piece { ..one, outline: turned(one.outline, angle, shift) }),
+      surfacing: plan.surfacing.map(areas => {
+        areas.map(one => Area { ..one, outline: turned(one.outline, angle, shift) })
+      }),
+      obstacles: plan.obstacles.map(one => {
+        Obstacle { ..one, outline: turned(one.outline, angle, shift) }
+      }),
+    }
+
+    expect (degrees, audit(moved, sample_book()).passes()) == (degrees, is_legal)
   }
+}
+
+test "a plan that's drawn right at a limit keeps its verdict at every angle" {
+  // The zones meet at x = 4, where they touch, overlap by just the tolerance, or by 0.1 mm more.
+  (x, is_legal) = each((4.0, true), (3.9985, true), (3.9984, false))
+  pieces = [piece("still", 1, horseshoe()), piece("spin", 1, rectangle(x, 5, 1, 1))]
+  expect_at_every_angle(Plan { pieces }, is_legal)
 }
 
 test "zones that touch still pass when a rotated plan is rounded to the millimetre" {
@@ -231,20 +243,15 @@ test "a poor edge that's drawn right at a limit keeps its verdict at every angle
 
   // The piece is outside the path, or else on it.
   path = each(rectangle(1 + gap, -9, 2, 20), rectangle(-gap, -9, 20, 20))
-  for degrees in 0..360 {
-    angle = F64(degrees).to_radians()
-    shift = (512_345.678, -4_987_654.321)
-    bark = turned(rectangle(-5, -5, 11, 11), angle, shift)
-    plan = Plan {
-      pieces: [piece("spin", 1, turned(rectangle(0, 0, 1, 1), angle, shift))],
-      surfacing: [
-        Area { name: "Bark", rating: 1_000_000, outline: bark },
-        Area { name: "Path", rating: 0, outline: turned(path, angle, shift) },
-      ],
-    }
-
-    expect audit(plan, sample_book()).passes() == is_legal
+  plan = Plan {
+    pieces: [piece("spin", 1, rectangle(0, 0, 1, 1))],
+    surfacing: [
+      Area { name: "Bark", rating: 1_000_000, outline: rectangle(-5, -5, 11, 11) },
+      Area { name: "Path", rating: 0, outline: path },
+    ],
   }
+
+  expect_at_every_angle(plan, is_legal)
 }
 
 test "a site that's drawn right at a limit keeps its verdict at every angle" {
@@ -252,18 +259,14 @@ test "a site that's drawn right at a limit keeps its verdict at every angle" {
   (room, gap, is_legal) = each((1.9985, 1.9985, true), (1.9984, 2.0, false), (2.0, 1.9984, false))
   ell = polygon([(-5, -5), (20, -5), (20, 10), (10, 10), (10, 20), (-5, 20)])
   (x, y) = (9 - 0.6 * room, 9 - 0.8 * room)
-  for degrees in 0..360 {
-    angle = F64(degrees).to_radians()
-    shift = (512_345.678, -4_987_654.321)
-    hedge = turned(horseshoe(), 0, (x - 1 - gap, y - 5))
-    plan = Plan {
-      pieces: [piece("spin", 1, turned(rectangle(x, y, 1, 1), angle, shift))],
-      surfacing: [Area { name: "Bark", rating: 1_000_000, outline: turned(ell, angle, shift) }],
-      obstacles: [Obstacle { name: "Hedge", outline: turned(hedge, angle, shift) }],
-    }
-
-    expect audit(plan, sample_book()).passes() == is_legal
+  hedge = turned(horseshoe(), 0, (x - 1 - gap, y - 5))
+  plan = Plan {
+    pieces: [piece("spin", 1, rectangle(x, y, 1, 1))],
+    surfacing: [Area { name: "Bark", rating: 1_000_000, outline: ell }],
+    obstacles: [Obstacle { name: "Hedge", outline: hedge }],
   }
+
+  expect_at_every_angle(plan, is_legal)
 }
 
 // The sample table again, written out by hand.

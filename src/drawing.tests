@@ -6,6 +6,11 @@ import ./pictures { Seen, expect_readable, lines_in, markers_in, name_in }
 import ./rulebook { Kind, Rulebook }
 import ./shapes { at, model_distance, polygon, rectangle, turned }
 
+// The table in these tests is empty, so a piece's kind makes no difference.
+fn piece(name: Str, outline: Outline) -> Piece {
+  Piece { name, kind: Kind { motion: "still", height: 0 }, outline }
+}
+
 fn drawn(pieces: [Piece]) -> Text { drawn_site(Plan { pieces }) }
 
 fn drawn_site(plan: Plan) -> Text {
@@ -44,19 +49,12 @@ test shading {
 }
 
 test "a plan looks the same wherever it is on the map" {
-  near = Piece {
-    name: "A",
-    kind: Kind { motion: "still", height: 0 },
-    outline: rectangle(0, 0, 2, 1),
-  }
-
-  expect drawn([near]) == drawn([Piece { ..near, outline: rectangle(5e7, -9e7, 2, 1) }])
+  near = piece("A", rectangle(0, 0, 2, 1))
+  expect drawn([near]) == drawn([piece("A", rectangle(5e7, -9e7, 2, 1))])
 }
 
 test "a name can't add markup" {
-  kind = Kind { motion: "still", height: 0 }
-  expect drawn([Piece { name: "<b>&", kind, outline: rectangle(0, 0, 1, 1) }])
-    .contains(">&lt;b&gt;&amp;</text>")
+  expect drawn([piece("<b>&", rectangle(0, 0, 1, 1))]).contains(">&lt;b&gt;&amp;</text>")
 }
 
 test "violations at one place share a marker" {
@@ -74,12 +72,8 @@ fn middle_of(text: Str, picture: Str) -> F64 {
 }
 
 test "a name at the side of the plan isn't cut off" {
-  kind = Kind { motion: "still", height: 0 }
   (west, east) = ("Wheelchair-accessible roundabout", "Toddler swings by the east gate")
-  picture = drawn([
-    Piece { name: west, kind, outline: rectangle(0, 0, 2, 2) },
-    Piece { name: east, kind, outline: rectangle(60, 0, 2, 2) },
-  ])
+  picture = drawn([piece(west, rectangle(0, 0, 2, 2)), piece(east, rectangle(60, 0, 2, 2))])
 
   // Each is at least 200 pixels wide, in a picture of 1,000.
   expect middle_of(west, picture) >= 100 and middle_of(east, picture) <= 900
@@ -118,8 +112,7 @@ test "each name and marker is in the picture, wherever its place is" (seed: Int)
 // Draws violations at these pixels, on a plan that's 900 pixels wide and just deep enough for them.
 fn marked(pixels: [Vec2<F64>]) -> Text {
   depth = max((pixels.map(pixel => pixel.y).max() else 0) - 50, 1)
-  kind = Kind { motion: "still", height: 0 }
-  pieces = [Piece { name: "Park", kind, outline: rectangle(50, -50, 900, -depth) }]
+  pieces = [piece("Park", rectangle(50, -50, 900, -depth))]
   found = audit.audit(Plan { pieces }, Rulebook { clearances: [], sharing: [] })
   draw(Plan { pieces }, found, pixels.map(pixel => Violation {
     title: "",
@@ -235,7 +228,7 @@ test "the key has the site's colours only if the plan has surfacing or an obstac
 test "areas and obstacles that share their edges have their names apart, and in the picture" {
   outline = rectangle(0, 0, 9, each(9.0, 0.5))
   picture = drawn_site(Plan {
-    pieces: [Piece { name: "Deck", kind: Kind { motion: "still", height: 0 }, outline }],
+    pieces: [piece("Deck", outline)],
     surfacing: ["Bark", "Sand", "Turf"].map(name => Area { name, rating: 0, outline }),
     obstacles: ["Wall", "Kerb"].map(name => Obstacle { name, outline }),
   })
@@ -254,7 +247,6 @@ test "areas and obstacles that share their edges have their names apart, and in 
 // Draws each outline as a piece, an area or an obstacle, with a violation at each of the places. A
 // point (x, y) is drawn at the pixel (x, -y). Returns the picture, and where each name is seen.
 fn named(outlines: [Outline], places: [Point], edit rng: random.Rng) -> (Text, List<Seen>) {
-  kind = Kind { motion: "still", height: 0 }
   names = List.filled_by(outlines.size, i => "N{i}" + "n".repeat(rng.below(18)))
   var pieces = List<Piece>(), obstacles = List<Obstacle>()
   var areas: List<Area> = [Area { name: "Lawn", rating: 0, outline: rectangle(50, -50, 900, -900) }]
@@ -262,7 +254,7 @@ fn named(outlines: [Outline], places: [Point], edit rng: random.Rng) -> (Text, L
     match rng.below(4) {
       0 => areas.push(Area { name: names[i], rating: 0, outline })
       1 => obstacles.push(Obstacle { name: names[i], outline })
-      else => pieces.push(Piece { name: names[i], kind, outline })
+      else => pieces.push(piece(names[i], outline))
     }
   }
 
@@ -378,13 +370,10 @@ test "among up to 100 names, one overlaps another or a marker only if it has now
 
 test "with over 100 names, a piece's name stays, and an area's still makes way" {
   (count, moves) = each((99, true), (100, false))
-  kind = Kind { motion: "still", height: 0 }
 
   // The first two pieces and the area are on the same spot.
-  pieces = List.filled_by(count, i => Piece {
-    name: "P{i}",
-    kind,
-    outline: rectangle(F64(i / 2 * 2), F64(min(i / 2, 1) * -20), 1, 1),
+  pieces = List.filled_by(count, i => {
+    piece("P{i}", rectangle(F64(i / 2 * 2), F64(min(i / 2, 1) * -20), 1, 1))
   })
 
   bark = Area { name: "Bark", rating: 0, outline: pieces[0].outline }
