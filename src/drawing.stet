@@ -3,6 +3,7 @@ import markup
 import vectors { Vec2, vec2 }
 import ./audit { Audit, Conflict, Lapse, Obstruction, Plan }
 import ./bounds
+import ./drawing/palette
 import ./layout { Frame, Label, Marker, Spot, from_pixels, in_pixels, label_middle }
 import ./naming
 import ./outlines { Outline }
@@ -78,7 +79,7 @@ pub fn draw(plan: Plan, found: Audit, violations: [Violation]) -> Text {
 
     // The fill covers all of the stroke but the zone's outer edge.
     zones.push("""
-      <g opacity="0.4"><use href="#zone{i}" stroke="#14532d" stroke-width="3"/><use href="#zone{i}"/></g>
+      <g opacity="{palette.zone.opacity}"><use href="#zone{i}" stroke="{palette.zone_edge}" stroke-width="3"/><use href="#zone{i}"/></g>
 
       """)
     uses.push("<use href='#piece{i}'/>")
@@ -111,23 +112,23 @@ pub fn draw(plan: Plan, found: Audit, violations: [Violation]) -> Text {
 
   // A white casing sets each dark line off from any colour, even a name's. The casings all come
   // before the lines, so that none hides one, and the markers last, so that nothing hides a number.
-  casings = marks.map(((marker, _)) => marker_line(marker, "#ffffff", 5))
-  lines = marks.map(((marker, _)) => marker_line(marker, "#991b1b", 2))
+  casings = marks.map(((marker, _)) => marker_line(marker, palette.paper, 5))
+  lines = marks.map(((marker, _)) => marker_line(marker, palette.marker, 2))
   labels = marks.map(((marker, text)) => marker_label(marker.frame, text))
   has_site = plan.surfacing is not none or not plan.obstacles.is_empty()
   width = number(picture_width)
   height = number(caption_y + caption_height + if has_site { key_row_height } else { 0 })
   picture: Html = """
     <svg xmlns="http://www.w3.org/2000/svg" viewBox="0 0 {width} {height}" font-family="sans-serif" font-size="15">
-    <rect width="100%" height="100%" fill="#ffffff"/>
+    <rect width="100%" height="100%" fill="{palette.paper}"/>
     <defs>
     {shapes}</defs>
-    {area_layers(areas)}<g fill="#86d19c">
+    {area_layers(areas)}<g fill="{palette.zone.colour}">
     {zones}</g>
-    <g fill="#ef4444" opacity="0.6">{found.conflicts.flat_map(illegal_overlap)}</g>
-    <g fill="#cbd5e1">{uses}</g>
-    {site_layers(found.lapses, obstacles)}<g fill="#991b1b">{found.conflicts.flat_map(intrusions)}{found.obstructions.map(obstructing_part)}</g>
-    <g fill="none" stroke="#1e293b" stroke-width="1.5">{uses}{obstacles}</g>
+    <g fill="{palette.illegal_overlap.colour}" opacity="{palette.illegal_overlap.opacity}">{found.conflicts.flat_map(illegal_overlap)}</g>
+    <g fill="{palette.piece}">{uses}</g>
+    {site_layers(found.lapses, obstacles)}<g fill="{palette.intrusion}">{found.conflicts.flat_map(intrusions)}{found.obstructions.map(obstructing_part)}</g>
+    <g fill="none" stroke="{palette.edge}" stroke-width="1.5">{uses}{obstacles}</g>
     <g text-anchor="middle">
     {name_labels}<g stroke-linecap="round">
     {casings}</g>
@@ -211,8 +212,8 @@ fn area_layers(areas: [Html]) -> Html {
   if areas.is_empty() { return "" }
 
   """
-    <g fill="#fdf0cf">{areas}</g>
-    <g fill="none" stroke="#b7862b" stroke-width="1.5">{areas}</g>
+    <g fill="{palette.area}">{areas}</g>
+    <g fill="none" stroke="{palette.area_edge}" stroke-width="1.5">{areas}</g>
 
     """
 }
@@ -227,8 +228,8 @@ fn site_layers(lapses: [Lapse?], obstacles: [Html]) -> Html {
   if shaded.is_empty() and obstacles.is_empty() { return "" }
 
   """
-    <g fill="#9333ea" opacity="0.4">{shaded}</g>
-    <g fill="#3b82f6">{obstacles}</g>
+    <g fill="{palette.unprotected.colour}" opacity="{palette.unprotected.opacity}">{shaded}</g>
+    <g fill="{palette.obstacle}">{obstacles}</g>
 
     """
 }
@@ -331,8 +332,8 @@ fn marker_line(marker: Marker, colour: Str, width: Int) -> Html {
 fn marker_label(frame: Frame, text: Str) -> Html {
   (left, top, width) = (in_pixels(frame.left), in_pixels(frame.top), in_pixels(frame.width))
   """
-    <rect x="{number(left)}" y="{number(top)}" width="{number(width)}" height="20" rx="10" fill="#ffffff" stroke="#991b1b"/>
-    <text x="{number(left + width / 2)}" y="{number(top + 15)}" font-size="13" fill="#991b1b">{text}</text>
+    <rect x="{number(left)}" y="{number(top)}" width="{number(width)}" height="20" rx="10" fill="{palette.paper}" stroke="{palette.marker}"/>
+    <text x="{number(left + width / 2)}" y="{number(top + 15)}" font-size="13" fill="{palette.marker}">{text}</text>
 
     """
 }
@@ -345,10 +346,10 @@ fn caption(verdict: Str, view: View, y: F64, has_site: Bool) -> Html {
   """
     <g transform="translate({number(margin)} {number(y)})">
     <text font-weight="bold">{verdict}</text>
-    <rect y="20" width="16" height="16" fill="#cfedd7" stroke="#a1baab"/><text x="22" y="33">zone</text>
-    <rect x="90" y="20" width="16" height="16" fill="#d68278"/><text x="112" y="33">illegal overlap</text>
-    <rect x="245" y="20" width="16" height="16" fill="#991b1b"/><text x="267" y="33">intrusion</text>
-    <path d="M400 23v10h{number(F64(bar) * view.scale)}v-10" fill="none" stroke="#1e293b"/>
+    <rect y="20" width="16" height="16" fill="{palette.key_zone}" stroke="{palette.key_zone_edge}"/><text x="22" y="33">zone</text>
+    <rect x="90" y="20" width="16" height="16" fill="{palette.key_illegal_overlap}"/><text x="112" y="33">illegal overlap</text>
+    <rect x="245" y="20" width="16" height="16" fill="{palette.intrusion}"/><text x="267" y="33">intrusion</text>
+    <path d="M400 23v10h{number(F64(bar) * view.scale)}v-10" fill="none" stroke="{palette.edge}"/>
     <text x="{number(408 + F64(bar) * view.scale)}" y="33">{units.in_metres(bar).without_trailing_zeros()} m</text>
     {second_row}</g>
     """
@@ -356,9 +357,9 @@ fn caption(verdict: Str, view: View, y: F64, has_site: Bool) -> Html {
 
 fn site_key() -> Html {
   """
-    <rect y="46" width="16" height="16" fill="#fdf0cf" stroke="#b7862b"/><text x="22" y="59">surfacing</text>
-    <rect x="120" y="46" width="16" height="16" fill="#3b82f6" stroke="#1e293b"/><text x="142" y="59">obstacle</text>
-    <rect x="245" y="46" width="16" height="16" fill="#b7a3df"/><text x="267" y="59">off, thin, short or poor surfacing</text>
+    <rect y="46" width="16" height="16" fill="{palette.area}" stroke="{palette.area_edge}"/><text x="22" y="59">surfacing</text>
+    <rect x="120" y="46" width="16" height="16" fill="{palette.obstacle}" stroke="{palette.edge}"/><text x="142" y="59">obstacle</text>
+    <rect x="245" y="46" width="16" height="16" fill="{palette.key_unprotected}"/><text x="267" y="59">off, thin, short or poor surfacing</text>
 
     """
 }
