@@ -4,7 +4,9 @@ import vectors { Vec2, vec2 }
 import ./audit { Audit, Conflict, Lapse, Obstruction, Plan }
 import ./bounds
 import ./drawing/palette
-import ./layout { Frame, Label, Marker, Spot, from_pixels, in_pixels, label_middle }
+import ./layout {
+  Frame, Spot, Marker, Position, from_pixels, in_pixels, middle_near, picture_width,
+}
 import ./naming
 import ./outlines { Outline }
 import ./report { Violation }
@@ -12,15 +14,15 @@ import ./segments { Point, cross }
 import ./units { metre }
 
 // In pixels.
-const picture_width = in_pixels(layout.picture_width)
 const margin = 50.0
-const plan_size = picture_width - 2 * margin
+const plan_size = in_pixels(picture_width) - 2 * margin
+const caption_gap = 20.0  // under the lowest marker
 const caption_height = 70.0
 const key_row_height = 26.0
 
-// With more markers or names than this, they're left where they start, since arranging them takes
+// With more markers or names than this, they're left where they start, since moving them takes
 // quadratic time. The names of areas and obstacles still move, unless there are more of those.
-const max_arranged = 100
+const max_moved = 100
 
 // Maps micrometres to pixels. Viewers have too few digits to be given a map grid's coordinates.
 type View { left: Int, top: Int, scale: F64, height: F64 }
@@ -103,11 +105,11 @@ pub fn draw(plan: Plan, found: Audit, violations: [Violation]) -> Text {
 
   names = list_names(plan, view)
   marks = markers(violations, names.map(name => name.spots[0].frame), view)
-  placed = layout.spread(names.map(name => name.spots), marks.map(((marker, _)) => marker))
+  placed = layout.move_names(names.map(name => name.spots), marks.map(((marker, _)) => marker))
   name_labels = List.filled_by(names.size, i => name_label(placed[i], names[i].text))
   var caption_y = view.height + 2 * margin
   for (marker, _) in marks {
-    caption_y = max(caption_y, in_pixels(marker.frame.bottom()) + 20)
+    caption_y = max(caption_y, in_pixels(marker.frame.bottom()) + caption_gap)
   }
 
   // A white casing sets each dark line off from any colour, even a name's. The casings all come
@@ -116,7 +118,7 @@ pub fn draw(plan: Plan, found: Audit, violations: [Violation]) -> Text {
   lines = marks.map(((marker, _)) => marker_line(marker, palette.marker, 2))
   labels = marks.map(((marker, text)) => marker_label(marker.frame, text))
   has_site = plan.surfacing is not none or not plan.obstacles.is_empty()
-  width = number(picture_width)
+  width = number(in_pixels(picture_width))
   height = number(caption_y + caption_height + if has_site { key_row_height } else { 0 })
   picture: Html = """
     <svg xmlns="http://www.w3.org/2000/svg" viewBox="0 0 {width} {height}" font-family="sans-serif" font-size="15">
@@ -159,7 +161,7 @@ fn is_clockwise(outline: Outline) -> Bool {
 
 // Around all of the plan. With an area's path inside it, this encloses what's off that area.
 fn border_path(view: View) -> Text {
-  (right, bottom) = (number(picture_width), number(view.height + 2 * margin))
+  (right, bottom) = (number(in_pixels(picture_width)), number(view.height + 2 * margin))
   "M0 0L{right} 0L{right} {bottom}L0 {bottom}Z"
 }
 
@@ -247,15 +249,15 @@ fn obstructing_part(found: Obstruction) -> Html {
 }
 
 // A name, and the spots where it may go, best first.
-type Name { text: Text, spots: List<Label> }
+type Name { text: Text, spots: List<Spot> }
 
 // The pieces' names come first, so the others make way for them.
 fn list_names(plan: Plan, view: View) -> List<Name> {
   solids = plan.pieces.map(piece => (piece.name, piece.outline))
     + plan.obstacles.map(obstacle => (obstacle.name, obstacle.outline))
   all = solids + plan.areas().map(area => (area.name, area.outline))
-  are_few = all.size <= max_arranged
-  others_are_few = all.size - plan.pieces.size <= max_arranged
+  are_few = all.size <= max_moved
+  others_are_few = all.size - plan.pieces.size <= max_moved
   shapes = if are_few { solids.map(((_, outline)) => view.frame(outline)) } else { [] }
   List.filled_by(all.size, i => {
     (text, outline) = all[i]
@@ -272,10 +274,10 @@ fn list_names(plan: Plan, view: View) -> List<Name> {
   })
 }
 
-fn name_label(label: Label, text: Str) -> Html {
-  frame = label.frame
+fn name_label(spot: Spot, text: Str) -> Html {
+  frame = spot.frame
   y = number(in_pixels(frame.top) + 14)
-  match label.anchor {
+  match spot.anchor {
     :middle => "<text x='{number(in_pixels(frame.left + frame.width / 2))}' y='{y}'>{text}</text>\n"
     :start =>
       "<text x='{number(in_pixels(frame.left))}' y='{y}' text-anchor='start'>{text}</text>\n"
@@ -294,14 +296,14 @@ fn markers(violations: [Violation], names: [Frame], view: View) -> List<(Marker,
     }
   }
 
-  placed = if hung.size <= max_arranged { layout.arrange(hung, names) } else { hung }
+  placed = if hung.size <= max_moved { layout.move_markers(hung, names) } else { hung }
   List.filled_by(texts.size, i => (placed[i], texts[i]))
 }
 
 // The numbers at one place share a marker, unless it would be wider than the picture.
 fn marker_texts(numbers: [Text]) -> List<Text> {
   all = numbers.join(",")
-  if marker_width(all) <= picture_width {
+  if marker_width(all) <= in_pixels(picture_width) {
     [all]
   } else {
     numbers.chunks(5).map(few => few.join(","))
@@ -311,9 +313,9 @@ fn marker_texts(numbers: [Text]) -> List<Text> {
 fn marker_width(text: Str) -> F64 { 12 + 8 * F64(text.size) }
 
 fn hang(at: Vec2<F64>, width: F64) -> Marker {
-  place = Spot { x: from_pixels(at.x), y: from_pixels(at.y) }
+  place = Position { x: from_pixels(at.x), y: from_pixels(at.y) }
   frame = Frame {
-    left: from_pixels(label_middle(at.x, width) - width / 2),
+    left: from_pixels(middle_near(at.x, width) - width / 2),
     top: place.y + layout.drop,
     width: from_pixels(width),
     height: layout.marker_height,
@@ -331,8 +333,9 @@ fn marker_line(marker: Marker, colour: Str, width: Int) -> Html {
 
 fn marker_label(frame: Frame, text: Str) -> Html {
   (left, top, width) = (in_pixels(frame.left), in_pixels(frame.top), in_pixels(frame.width))
+  height = layout.marker_height / layout.pixel
   """
-    <rect x="{number(left)}" y="{number(top)}" width="{number(width)}" height="20" rx="10" fill="{palette.paper}" stroke="{palette.marker}"/>
+    <rect x="{number(left)}" y="{number(top)}" width="{number(width)}" height="{height}" rx="{height / 2}" fill="{palette.paper}" stroke="{palette.marker}"/>
     <text x="{number(left + width / 2)}" y="{number(top + 15)}" font-size="13" fill="{palette.marker}">{text}</text>
 
     """

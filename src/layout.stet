@@ -12,12 +12,13 @@ pub const marker_height = 20 * pixel
 // A marker hangs this far under its place, where it won't hide a small overlap.
 pub const drop = 16 * pixel
 
-pub data Spot { x: Int, y: Int }
+pub data Position { x: Int, y: Int }
 pub data Frame { left: Int, top: Int, width: Int, height: Int }
-pub data Marker { place: Spot, frame: Frame }
+pub data Marker { place: Position, frame: Frame }
 
-// A spot for a name. The frame is a generous guess, so the anchor says which part the text fills.
-pub data Label { frame: Frame, anchor: Anchor = :middle }
+// Somewhere that a name may go. The frame is a generous guess, so the anchor says which part of it
+// the text fills.
+pub data Spot { frame: Frame, anchor: Anchor = :middle }
 pub type Anchor = start | middle | end
 
 type Pixels = Decimal(2)
@@ -28,7 +29,7 @@ pub fn from_pixels(pixels: F64) -> Int {
 
 pub fn in_pixels(length: Int) -> F64 { F64(length) / F64(pixel) }
 
-pub fn Spot.in_pixels(self) -> Vec2<F64> { vec2(in_pixels(@x), in_pixels(@y)) }
+pub fn Position.in_pixels(self) -> Vec2<F64> { vec2(in_pixels(@x), in_pixels(@y)) }
 
 pub fn Frame.right(self) -> Int { @left + @width }
 
@@ -41,8 +42,8 @@ pub fn Frame.shared(self, other: Frame) -> Int {
   max(width, 0) * max(height, 0)
 }
 
-// Centres a label on the pixel `x`, or as near to that as keeps it in the picture.
-pub fn label_middle(x: F64, width: F64) -> F64 {
+// Centres a name or a marker on the pixel `x`, or as near to that as keeps it in the picture.
+pub fn middle_near(x: F64, width: F64) -> F64 {
   whole = in_pixels(picture_width)
   half = min(width, whole) / 2
   x.clamp(half, whole - half)
@@ -50,7 +51,7 @@ pub fn label_middle(x: F64, width: F64) -> F64 {
 
 // Leaves each marker where it hangs, unless it would hide a place or an earlier marker. Those that
 // would are moved, and if possible not onto one of the `names`.
-pub fn arrange(hung: [Marker], names: [Frame]) -> List<Marker> {
+pub fn move_markers(hung: [Marker], names: [Frame]) -> List<Marker> {
   claim result.size == hung.size and every i, marker in result { is_intact(marker, hung[i]) }
   claim every i, marker in result {
     every j in 0..i { not collide(marker.frame, result[j].frame) }
@@ -95,11 +96,11 @@ fn are_apart(a: Frame, b: Frame) -> Bool {
     or a.top - b.bottom() >= pixel
 }
 
-fn around(spot: Spot, reach: Int) -> Frame {
-  Frame { left: spot.x - reach, top: spot.y - reach, width: 2 * reach, height: 2 * reach }
+fn around(at: Position, reach: Int) -> Frame {
+  Frame { left: at.x - reach, top: at.y - reach, width: 2 * reach, height: 2 * reach }
 }
 
-fn span(a: Spot, b: Spot) -> Frame {
+fn span(a: Position, b: Position) -> Frame {
   Frame {
     left: min(a.x, b.x),
     top: min(a.y, b.y),
@@ -108,7 +109,7 @@ fn span(a: Spot, b: Spot) -> Frame {
   }
 }
 
-// Searches outward from the marker's place for the free spot with the least clutter.
+// Searches outward from the marker's place for the free frame with the least clutter.
 fn moved(marker: Marker, hung: [Marker], settled: [Marker?], names: [Frame]) -> Marker {
   claim is_intact(result, marker)
     and avoids(result.frame, settled)
@@ -185,15 +186,15 @@ fn clutter(marker: Marker, hung: [Marker], settled: [Marker?], names: [Frame]) -
 
 // Chooses one of each name's spots. A name starts at its first, and moves if it overlaps another
 // name or a marker and has a spot that's free. If it can, it keeps off the markers' lines too.
-pub fn spread(spots: [List<Label>], markers: [Marker]) -> List<Label> {
+pub fn move_names(spots: [List<Spot>], markers: [Marker]) -> List<Spot> {
   require every list in spots { list.size > 0 }
 
-  claim result.size == spots.size and every i, label in result { spots[i].has(label) }
+  claim result.size == spots.size and every i, chosen in result { spots[i].has(chosen) }
 
   // A name that overlaps anything has stayed where it started, and has no free spot.
-  claim every i, label in result {
-    is_clear(label.frame, i, result, markers)
-      or (label == spots[i][0]
+  claim every i, chosen in result {
+    is_clear(chosen.frame, i, result, markers)
+      or (chosen == spots[i][0]
         and every spot in spots[i] { not is_clear(spot.frame, i, result, markers) })
   }
 
@@ -217,7 +218,7 @@ pub fn spread(spots: [List<Label>], markers: [Marker]) -> List<Label> {
   }
 }
 
-fn better_spot(name: Size, spots: [Label], placed: [Label], markers: [Marker]) -> Label? {
+fn better_spot(name: Size, spots: [Spot], placed: [Spot], markers: [Marker]) -> Spot? {
   require name < placed.size
 
   claim if result is some(spot) {
@@ -240,7 +241,7 @@ fn better_spot(name: Size, spots: [Label], placed: [Label], markers: [Marker]) -
 }
 
 // Whether the frame keeps off the markers, and off all of the names but this one.
-fn has_room(frame: Frame, name: Size, placed: [Label], markers: [Marker]) -> Bool {
+fn has_room(frame: Frame, name: Size, placed: [Spot], markers: [Marker]) -> Bool {
   claim result == is_clear(frame, name, placed, markers)
 
   for i, other in placed {
@@ -254,13 +255,13 @@ fn is_crossed(frame: Frame, markers: [Marker]) -> Bool {
   markers.any(marker => marker.line().meets(frame))
 }
 
-type Line { start: Spot, end: Spot }
+type Line { start: Position, end: Position }
 
-// From the place to the nearest spot between the centres of the marker's round ends.
+// From the place to the nearest position between the centres of the marker's round ends.
 fn Marker.line(self) -> Line {
   radius = @frame.height / 2
   x = @place.x.clamp(@frame.left + radius, @frame.right() - radius)
-  Line { start: @place, end: Spot { x, y: @frame.top + radius } }
+  Line { start: @place, end: Position { x, y: @frame.top + radius } }
 }
 
 // The pixel where the line from the place meets the marker's rim.
@@ -276,14 +277,14 @@ fn Line.meets(self, frame: Frame) -> Bool {
   if box.bottom() < frame.top or frame.bottom() < box.top { return false }
 
   [(frame.top, frame.bottom()), (frame.bottom(), frame.top)].any(((from, to)) => @divides(Line {
-    start: Spot { x: frame.left, y: from },
-    end: Spot { x: frame.right(), y: to },
+    start: Position { x: frame.left, y: from },
+    end: Position { x: frame.right(), y: to },
   }))
 }
 
 // Whether the other's ends are on opposite sides of this line.
 fn Line.divides(self, other: Line) -> Bool { @side(other.start) * @side(other.end) < 0 }
 
-fn Line.side(self, spot: Spot) -> Int {
-  ((@end.x - @start.x) * (spot.y - @start.y) - (@end.y - @start.y) * (spot.x - @start.x)).sign()
+fn Line.side(self, at: Position) -> Int {
+  ((@end.x - @start.x) * (at.y - @start.y) - (@end.y - @start.y) * (at.x - @start.x)).sign()
 }

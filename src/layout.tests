@@ -1,7 +1,7 @@
 test "a marker with no room near its place goes below everything else" {
   // It's as wide as the picture, and the other places leave it no gap to fit in.
   hung = List.filled_by(60, i => {
-    place = Spot { x: 500 * pixel, y: (10 + 20 * i) * pixel }
+    place = Position { x: 500 * pixel, y: (10 + 20 * i) * pixel }
     width = if i == 0 { picture_width } else { marker_height }
     Marker {
       place,
@@ -9,7 +9,7 @@ test "a marker with no room near its place goes below everything else" {
     }
   })
 
-  wide = arrange(hung, [])[0].frame
+  wide = move_markers(hung, [])[0].frame
   expect wide == Frame { ..hung[0].frame, top: hung[59].frame.bottom() + drop }
 }
 
@@ -20,22 +20,22 @@ fn cell(number: Int) -> Frame {
 
 // Where names end up, given the cells that each may take, those that have markers on them, and
 // those that a line crosses.
-fn spread_over(cells: List<List<Int>>, marked: List<Int>, crossed: List<Int>) -> List<Int> {
+fn cells_taken(cells: List<List<Int>>, marked: List<Int>, crossed: List<Int>) -> List<Int> {
   lines = crossed.map(number => Marker {
-    place: Spot { x: cell(number).left + 45 * pixel, y: 80 * pixel },
+    place: Position { x: cell(number).left + 45 * pixel, y: 80 * pixel },
     frame: Frame { ..cell(number), top: 200 * pixel },
   })
 
   markers = marked.map(number => Marker {
-    place: Spot { x: cell(number).left + 45 * pixel, y: -drop },
+    place: Position { x: cell(number).left + 45 * pixel, y: -drop },
     frame: cell(number),
   })
 
-  spread(cells.map(list => list.map(number => Label { frame: cell(number) })), markers + lines)
-    .map(label => label.frame.left / (100 * pixel))
+  move_names(cells.map(list => list.map(number => Spot { frame: cell(number) })), markers + lines)
+    .map(spot => spot.frame.left / (100 * pixel))
 }
 
-test spread_over {
+test cells_taken {
   [[0, 1], [2, 3]], [], []            => [0, 2]
   [[0, 1], [0, 2]], [], []            => [0, 2]  // The later name makes way.
   [[0, 1], [0]], [], []               => [1, 0]  // Unless it can't.

@@ -1,9 +1,8 @@
 // Finds the spots beside an outline where its name can go. Lengths are pixels, and y points down.
 import unicode
 import vectors { Vec2, vec2 }
-import ./layout { Frame, Label, from_pixels, in_pixels }
+import ./layout { Frame, Spot, from_pixels, in_pixels, picture_width }
 
-const picture_width = in_pixels(layout.picture_width)
 const name_height = 18.0
 const standoff = 10.0  // between a name and the part of its outline that it faces
 const step = 4.0       // between one spot and the next
@@ -16,35 +15,35 @@ const sides: List<Vec2<F64>> = [vec2(0, -1), vec2(0, 1), vec2(1, 0), vec2(-1, 0)
 
 // Returns the name's spots, best first. None is across a mouth of the outline, unless they all are.
 // After the usual one come those that lie on the fewest of the `shapes`.
-pub fn spots(text: Str, corners: [Vec2<F64>], shapes: [Frame]) -> List<Label> {
+pub fn spots(text: Str, corners: [Vec2<F64>], shapes: [Frame]) -> List<Spot> {
   size = vec2(name_width(text), name_height)
   skylines = sides.map(out => skyline(corners, out))
   mouths = skylines.flat_map(side => side.mouths())
   beside = skylines
     .flat_map(side => side.spots(size))
-    .filter(((label, _)) => label.frame.left >= 0 and label.frame.right() <= layout.picture_width)
-    .map(((label, offset)) => (label, shapes.count(shape => label.frame.shared(shape) > 0), offset))
+    .filter(((spot, _)) => spot.frame.left >= 0 and spot.frame.right() <= picture_width)
+    .map(((spot, offset)) => (spot, shapes.count(shape => spot.frame.shared(shape) > 0), offset))
     .sorted_by(((_, count, offset)) => (count, offset))
 
-  all = [usual_spot(text, corners)] + beside.map(((label, _, _)) => label)
-  clear = all.filter(label => overhang(label, mouths) == 0)
-  if clear.is_empty() { all.sorted_by(label => overhang(label, mouths)) } else { clear }
+  all = [usual_spot(text, corners)] + beside.map(((spot, _, _)) => spot)
+  clear = all.filter(spot => overhang(spot, mouths) == 0)
+  if clear.is_empty() { all.sorted_by(spot => overhang(spot, mouths)) } else { clear }
 }
 
 // The first of those, which is quicker to find alone.
-pub fn best_spot(text: Str, corners: [Vec2<F64>]) -> Label {
+pub fn best_spot(text: Str, corners: [Vec2<F64>]) -> Spot {
   usual = usual_spot(text, corners)
   mouths = sides.flat_map(out => skyline(corners, out).mouths())
   if overhang(usual, mouths) == 0 { usual } else { spots(text, corners, [])[0] }
 }
 
 // It's over the highest corners, since the middle of a concave piece may be outside it.
-fn usual_spot(text: Str, corners: [Vec2<F64>]) -> Label {
+fn usual_spot(text: Str, corners: [Vec2<F64>]) -> Spot {
   top = corners.map(corner => corner.y).min() else panic("an outline has corners")
   highest = corners.filter(corner => corner.y == top)
   size = vec2(name_width(text), name_height)
-  x = layout.label_middle((highest[0].x + highest[highest.size - 1].x) / 2, size.x)
-  Label { frame: frame_around(vec2(x, top - standoff - size.y / 2), size) }
+  x = layout.middle_near((highest[0].x + highest[highest.size - 1].x) / 2, size.x)
+  Spot { frame: frame_around(vec2(x, top - standoff - size.y / 2), size) }
 }
 
 // This is a generous guess, since the viewer picks the font.
@@ -68,7 +67,7 @@ fn frame_around(middle: Vec2<F64>, size: Vec2<F64>) -> Frame {
   }
 }
 
-fn overhang(label: Label, mouths: [Frame]) -> Int { mouths.sum(mouth => label.frame.shared(mouth)) }
+fn overhang(spot: Spot, mouths: [Frame]) -> Int { mouths.sum(mouth => spot.frame.shared(mouth)) }
 
 // An outline as it's seen from one side. It's cut into columns that are a pixel wide, the first of
 // which starts `start` along that side. Each height is how far out the outline reaches in a column.
@@ -118,7 +117,7 @@ fn Skyline.mouths(self) -> List<Frame> {
 
     floor = @heights[first..end].min() else panic("it holds rain")
     from = @pixel(F64(first) - standoff, floor)
-    to = @pixel(F64(end) + standoff, floor + 2 * picture_width)
+    to = @pixel(F64(end) + standoff, floor + 2 * in_pixels(picture_width))
     mouths.push(frame_around((from + to) / 2, (to - from).abs()))
   }
 
@@ -151,7 +150,7 @@ fn Skyline.hull(self) -> List<Size> {
 fn Skyline.top(self, column: Size) -> Vec2<F64> { vec2(F64(column), @heights[column]) }
 
 // Slides a name along this side. Each spot comes with how far it is from the side's middle.
-fn Skyline.spots(self, size: Vec2<F64>) -> List<(Label, F64)> {
+fn Skyline.spots(self, size: Vec2<F64>) -> List<(Spot, F64)> {
   half = vec2(size.dot(@out.perpendicular().abs()), size.dot(@out.abs())) / 2
   middle = F64(@heights.size) / 2
   peak = @heights.max() else panic("an outline has corners")
@@ -167,7 +166,7 @@ fn Skyline.spots(self, size: Vec2<F64>) -> List<(Label, F64)> {
     // If its text is shorter than the guess, it has to stay at the end that's by the outline.
     lean = (@pixel(F64(column), height).x - at.x) / size.x
     anchor: layout.Anchor = if lean < -0.25 { :start } else if lean > 0.25 { :end } else { :middle }
-    (Label { frame: frame_around(at, size), anchor }, (along - middle).abs() + peak - height)
+    (Spot { frame: frame_around(at, size), anchor }, (along - middle).abs() + peak - height)
   })
 }
 

@@ -36,7 +36,7 @@ pub spec fn is_in_nothings_way(hung: [Marker], i: Int) -> Bool {
 }
 
 // Whether the frame overlaps no marker, and no name but the one with this number.
-pub spec fn is_clear(frame: Frame, name: Int, names: [Label], markers: [Marker]) -> Bool {
+pub spec fn is_clear(frame: Frame, name: Int, names: [Spot], markers: [Marker]) -> Bool {
   (every i, other in names { i == name or not collide(frame, other.frame) })
     and every marker in markers { not collide(frame, marker.frame) }
 }
@@ -47,7 +47,7 @@ spec fn avoids(frame: Frame, settled: [Marker?]) -> Bool {
   }
 }
 
-// What `arrange` claims, of the markers that are settled so far.
+// What `move_markers` claims, of the markers that are settled so far.
 spec fn is_sound(settled: [Marker?], hung: [Marker]) -> Bool {
   settled.size <= hung.size and every i, entry in settled {
     (entry == hung[i] or not is_in_nothings_way(hung, i))
@@ -60,16 +60,16 @@ spec fn is_sound(settled: [Marker?], hung: [Marker]) -> Bool {
 }
 
 // Whether each name is at its first spot, or at another that overlaps nothing.
-spec fn are_placed(placed: [Label], spots: [List<Label>], markers: [Marker]) -> Bool {
-  placed.size == spots.size and every i, label in placed {
+spec fn are_placed(placed: [Spot], spots: [List<Spot>], markers: [Marker]) -> Bool {
+  placed.size == spots.size and every i, chosen in placed {
     spots[i].size > 0
-      and spots[i].has(label)
-      and (label == spots[i][0] or is_clear(label.frame, i, placed, markers))
+      and spots[i].has(chosen)
+      and (chosen == spots[i][0] or is_clear(chosen.frame, i, placed, markers))
   }
 }
 
 // Whether the name overlaps nothing, or has no spot where it wouldn't.
-spec fn is_at_rest(name: Int, spots: [Label], placed: [Label], markers: [Marker]) -> Bool {
+spec fn is_at_rest(name: Int, spots: [Spot], placed: [Spot], markers: [Marker]) -> Bool {
   0 <= name < placed.size
     and (is_clear(placed[name].frame, name, placed, markers)
       or every spot in spots { not is_clear(spot.frame, name, placed, markers) })
