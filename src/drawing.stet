@@ -2,70 +2,22 @@
 import markup
 import vectors { Vec2, vec2 }
 import ./audit { Audit, Conflict, Lapse, Obstruction, Plan }
-import ./bounds
-import ./drawing/palette
-import ./layout {
-  Frame, Spot, Marker, Position, from_pixels, in_pixels, middle_near, picture_width,
+import ./drawing/canvas {
+  Frame, Position, View, fit, from_pixels, in_pixels, margin, max_moved, middle_near, number, pair,
+  picture_width,
 }
+import ./drawing/palette
+import ./layout { Marker, Spot }
 import ./naming
 import ./outlines { Outline }
 import ./report { Violation }
 import ./segments { Point, cross }
-import ./units { metre }
+import ./units
 
 // In pixels.
-const margin = 50.0
-const plan_size = in_pixels(picture_width) - 2 * margin
 const caption_gap = 20.0  // under the lowest marker
 const caption_height = 70.0
 const key_row_height = 26.0
-
-// With more markers or names than this, they're left where they start, since moving them takes
-// quadratic time. The names of areas and obstacles still move, unless there are more of those.
-const max_moved = 100
-
-// Maps micrometres to pixels. Viewers have too few digits to be given a map grid's coordinates.
-type View { left: Int, top: Int, scale: F64, height: F64 }
-
-fn View.pixel(self, point: Point) -> Vec2<F64> {
-  vec2(F64(point.x - @left), F64(@top - point.y)) * @scale + margin
-}
-
-fn View.frame(self, outline: Outline) -> Frame {
-  box = bounds.around(outline)
-  corner = @pixel(Point { x: box.left, y: box.top })
-  Frame {
-    left: from_pixels(corner.x),
-    top: from_pixels(corner.y),
-    width: from_pixels(F64(box.right - box.left) * @scale),
-    height: from_pixels(F64(box.top - box.bottom) * @scale),
-  }
-}
-
-// Fits every zone, area and obstacle into the picture.
-fn fit(plan: Plan, clearances: [Int]) -> View {
-  boxes = List.filled_by(
-    plan.pieces.size,
-    i => (bounds.around(plan.pieces[i].outline), clearances[i]),
-  )
-    + plan.areas().map(area => (bounds.around(area.outline), 0))
-    + plan.obstacles.map(obstacle => (bounds.around(obstacle.outline), 0))
-  if boxes.is_empty() {
-    return View { left: 0, top: 0, scale: 100 / F64(metre), height: 0 }
-  }
-
-  var left = Int.max_value(), right = Int.min_value()
-  var bottom = Int.max_value(), top = Int.min_value()
-  for (box, clearance) in boxes {
-    left = min(left, box.left - clearance)
-    right = max(right, box.right + clearance)
-    bottom = min(bottom, box.bottom - clearance)
-    top = max(top, box.top + clearance)
-  }
-
-  scale = plan_size / F64(max(right - left, top - bottom))
-  View { left, top, scale, height: F64(top - bottom) * scale }
-}
 
 pub fn draw(plan: Plan, found: Audit, violations: [Violation]) -> Text {
   clearances = found.zones.map(zone => zone?.clearance else 0)  // With no rule, no zone is drawn.
@@ -107,7 +59,7 @@ pub fn draw(plan: Plan, found: Audit, violations: [Violation]) -> Text {
   marks = markers(violations, names.map(name => name.spots[0].frame), view)
   placed = layout.move_names(names.map(name => name.spots), marks.map(((marker, _)) => marker))
   name_labels = List.filled_by(names.size, i => name_label(placed[i], names[i].text))
-  var caption_y = view.height + 2 * margin
+  var caption_y = view.bottom()
   for (marker, _) in marks {
     caption_y = max(caption_y, in_pixels(marker.frame.bottom()) + caption_gap)
   }
@@ -161,7 +113,7 @@ fn is_clockwise(outline: Outline) -> Bool {
 
 // Around all of the plan. With an area's path inside it, this encloses what's off that area.
 fn border_path(view: View) -> Text {
-  (right, bottom) = (number(in_pixels(picture_width)), number(view.height + 2 * margin))
+  (right, bottom) = (number(in_pixels(picture_width)), number(view.bottom()))
   "M0 0L{right} 0L{right} {bottom}L0 {bottom}Z"
 }
 
@@ -333,7 +285,7 @@ fn marker_line(marker: Marker, colour: Str, width: Int) -> Html {
 
 fn marker_label(frame: Frame, text: Str) -> Html {
   (left, top, width) = (in_pixels(frame.left), in_pixels(frame.top), in_pixels(frame.width))
-  height = layout.marker_height / layout.pixel
+  height = layout.marker_height / canvas.pixel
   """
     <rect x="{number(left)}" y="{number(top)}" width="{number(width)}" height="{height}" rx="{height / 2}" fill="{palette.paper}" stroke="{palette.marker}"/>
     <text x="{number(left + width / 2)}" y="{number(top + 15)}" font-size="13" fill="{palette.marker}">{text}</text>
@@ -366,7 +318,3 @@ fn site_key() -> Html {
 
     """
 }
-
-fn pair(at: Vec2<F64>) -> Text { "{number(at.x)} {number(at.y)}" }
-
-fn number(pixels: F64) -> Text { pixels.to_fixed(2) }

@@ -5,6 +5,7 @@ import ./outlines { Gap }
 import ./pictures { Seen, expect_readable, lines_in, markers_in, name_in }
 import ./rulebook { Kind, Rulebook }
 import ./shapes { at, model_distance, polygon, rectangle, turned }
+import ./units { metre }
 
 // The table in these tests is empty, so a piece's kind makes no difference.
 fn piece(name: Str, outline: Outline) -> Piece {

@@ -1,53 +1,23 @@
 // Finds room in the drawing for the names, and for the markers that hold the violations' numbers.
-// Lengths are whole hundredths of a pixel, as the drawing writes them, and y points down.
 import math { tau }
 import vectors { Vec2, vec2 }
+import ./drawing/canvas {
+  Frame, Position, are_apart, collide, from_pixels, in_pixels, picture_width, pixel,
+}
 
 part proofs/layout
 
-pub const pixel = 100
-pub const picture_width = 1000 * pixel
 pub const marker_height = 20 * pixel
 
 // A marker hangs this far under its place, where it won't hide a small overlap.
 pub const drop = 16 * pixel
 
-pub data Position { x: Int, y: Int }
-pub data Frame { left: Int, top: Int, width: Int, height: Int }
 pub data Marker { place: Position, frame: Frame }
 
 // Somewhere that a name may go. The frame is a generous guess, so the anchor says which part of it
 // the text fills.
 pub data Spot { frame: Frame, anchor: Anchor = :middle }
 pub type Anchor = start | middle | end
-
-type Pixels = Decimal(2)
-
-pub fn from_pixels(pixels: F64) -> Int {
-  Pixels.from_float(pixels, :half_up)?.units else panic("it's a length in the picture")
-}
-
-pub fn in_pixels(length: Int) -> F64 { F64(length) / F64(pixel) }
-
-pub fn Position.in_pixels(self) -> Vec2<F64> { vec2(in_pixels(@x), in_pixels(@y)) }
-
-pub fn Frame.right(self) -> Int { @left + @width }
-
-pub fn Frame.bottom(self) -> Int { @top + @height }
-
-// The area that's in both frames.
-pub fn Frame.shared(self, other: Frame) -> Int {
-  width = min(@right(), other.right()) - max(@left, other.left)
-  height = min(@bottom(), other.bottom()) - max(@top, other.top)
-  max(width, 0) * max(height, 0)
-}
-
-// Centres a name or a marker on the pixel `x`, or as near to that as keeps it in the picture.
-pub fn middle_near(x: F64, width: F64) -> F64 {
-  whole = in_pixels(picture_width)
-  half = min(width, whole) / 2
-  x.clamp(half, whole - half)
-}
 
 // Leaves each marker where it hangs, unless it would hide a place or an earlier marker. Those that
 // would are moved, and if possible not onto one of the `names`.
@@ -86,14 +56,6 @@ fn is_free(frame: Frame, hung: [Marker], settled: [Marker?]) -> Bool {
 
   settled.all(entry => if entry is some(other) { are_apart(frame, other.frame) } else { true })
     and hung.all(other => are_apart(frame, around(other.place, 0)))
-}
-
-// The pixel between them is for their rims.
-fn are_apart(a: Frame, b: Frame) -> Bool {
-  b.left - a.right() >= pixel
-    or a.left - b.right() >= pixel
-    or b.top - a.bottom() >= pixel
-    or a.top - b.bottom() >= pixel
 }
 
 fn around(at: Position, reach: Int) -> Frame {

@@ -1,7 +1,8 @@
 // Finds the spots beside an outline where its name can go. Lengths are pixels, and y points down.
 import unicode
 import vectors { Vec2, vec2 }
-import ./layout { Frame, Spot, from_pixels, in_pixels, picture_width }
+import ./drawing/canvas { Frame, from_pixels, in_pixels, picture_width }
+import ./layout { Spot }
 
 const name_height = 18.0
 const standoff = 10.0  // between a name and the part of its outline that it faces
@@ -42,7 +43,7 @@ fn usual_spot(text: Str, corners: [Vec2<F64>]) -> Spot {
   top = corners.map(corner => corner.y).min() else panic("an outline has corners")
   highest = corners.filter(corner => corner.y == top)
   size = vec2(name_width(text), name_height)
-  x = layout.middle_near((highest[0].x + highest[highest.size - 1].x) / 2, size.x)
+  x = canvas.middle_near((highest[0].x + highest[highest.size - 1].x) / 2, size.x)
   Spot { frame: frame_around(vec2(x, top - standoff - size.y / 2), size) }
 }
 

@@ -72,7 +72,7 @@ test "a name that fits nowhere else overhangs a mouth as little as it can" {
 test "a name that's wider than the picture is centred" {
   [only] =
     spots("n".repeat(100), pixels([(50, 50), (60, 50), (50, 60)]), []) else panic("it has one")
-  expect only.frame.left + only.frame.width / 2 == 500 * layout.pixel
+  expect only.frame.left + only.frame.width / 2 == 500 * canvas.pixel
 }
 
 test "spots that lie on another shape come last" {

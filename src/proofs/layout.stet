@@ -1,14 +1,6 @@
 // The terms of the claims about markers and names. They call none of the code that places them.
 part of layout
 
-// Whether the frames overlap, or come within a pixel of it.
-pub spec fn collide(a: Frame, b: Frame) -> Bool {
-  a.left - 100 < b.left + b.width
-    and b.left - 100 < a.left + a.width
-    and a.top - 100 < b.top + b.height
-    and b.top - 100 < a.top + a.height
-}
-
 pub spec fn hides_no_place(frame: Frame, hung: [Marker]) -> Bool {
   every other in hung {
     not (-100 < other.place.x - frame.left < frame.width + 100
