@@ -6,8 +6,9 @@ import ./drawing/canvas {
   Frame, Position, View, fit, from_pixels, in_pixels, margin, max_moved, middle_near, number, pair,
   picture_width,
 }
+import ./drawing/marking
 import ./drawing/palette
-import ./layout { Marker, Spot }
+import ./layout { Spot }
 import ./naming
 import ./outlines { Outline }
 import ./report { Violation }
@@ -56,19 +57,14 @@ pub fn draw(plan: Plan, found: Audit, violations: [Violation]) -> Text {
   }
 
   names = list_names(plan, view)
-  marks = markers(violations, names.map(name => name.spots[0].frame), view)
-  placed = layout.move_names(names.map(name => name.spots), marks.map(((marker, _)) => marker))
+  marked = marking.place_markers(violations, names.map(name => name.spots[0].frame), view)
+  placed = layout.move_names(names.map(name => name.spots), marked.markers)
   name_labels = List.filled_by(names.size, i => name_label(placed[i], names[i].text))
   var caption_y = view.bottom()
-  for (marker, _) in marks {
+  for marker in marked.markers {
     caption_y = max(caption_y, in_pixels(marker.frame.bottom()) + caption_gap)
   }
 
-  // A white casing sets each dark line off from any colour, even a name's. The casings all come
-  // before the lines, so that none hides one, and the markers last, so that nothing hides a number.
-  casings = marks.map(((marker, _)) => marker_line(marker, palette.paper, 5))
-  lines = marks.map(((marker, _)) => marker_line(marker, palette.marker, 2))
-  labels = marks.map(((marker, text)) => marker_label(marker.frame, text))
   has_site = plan.surfacing is not none or not plan.obstacles.is_empty()
   width = number(in_pixels(picture_width))
   height = number(caption_y + caption_height + if has_site { key_row_height } else { 0 })
@@ -84,9 +80,7 @@ pub fn draw(plan: Plan, found: Audit, violations: [Violation]) -> Text {
     {site_layers(found.lapses, obstacles)}<g fill="{palette.intrusion}">{found.conflicts.flat_map(intrusions)}{found.obstructions.map(obstructing_part)}</g>
     <g fill="none" stroke="{palette.edge}" stroke-width="1.5">{uses}{obstacles}</g>
     <g text-anchor="middle">
-    {name_labels}<g stroke-linecap="round">
-    {casings}</g>
-    {lines}{labels}</g>
+    {name_labels}{marked.paint()}</g>
     {caption(report.verdict(found, violations), view, caption_y, has_site)}
     </svg>
 
@@ -235,62 +229,6 @@ fn name_label(spot: Spot, text: Str) -> Html {
       "<text x='{number(in_pixels(frame.left))}' y='{y}' text-anchor='start'>{text}</text>\n"
     :end => "<text x='{number(in_pixels(frame.right()))}' y='{y}' text-anchor='end'>{text}</text>\n"
   }
-}
-
-// Returns each marker, with the report's numbers that it holds.
-fn markers(violations: [Violation], names: [Frame], view: View) -> List<(Marker, Text)> {
-  var numbers = Map<Point, List<Text>>(), hung = List<Marker>(), texts = List<Text>()
-  for i, violation in violations { numbers.get_or_insert(violation.place, []).push("{i + 1}") }
-  for place, here in numbers {
-    for text in marker_texts(here) {
-      hung.push(hang(view.pixel(place), marker_width(text)))
-      texts.push(text)
-    }
-  }
-
-  placed = if hung.size <= max_moved { layout.move_markers(hung, names) } else { hung }
-  List.filled_by(texts.size, i => (placed[i], texts[i]))
-}
-
-// The numbers at one place share a marker, unless it would be wider than the picture.
-fn marker_texts(numbers: [Text]) -> List<Text> {
-  all = numbers.join(",")
-  if marker_width(all) <= in_pixels(picture_width) {
-    [all]
-  } else {
-    numbers.chunks(5).map(few => few.join(","))
-  }
-}
-
-fn marker_width(text: Str) -> F64 { 12 + 8 * F64(text.size) }
-
-fn hang(at: Vec2<F64>, width: F64) -> Marker {
-  place = Position { x: from_pixels(at.x), y: from_pixels(at.y) }
-  frame = Frame {
-    left: from_pixels(middle_near(at.x, width) - width / 2),
-    top: place.y + layout.drop,
-    width: from_pixels(width),
-    height: layout.marker_height,
-  }
-
-  Marker { place, frame }
-}
-
-fn marker_line(marker: Marker, colour: Str, width: Int) -> Html {
-  """
-    <path d="M{pair(marker.place.in_pixels())}L{pair(marker.joint())}" stroke="{colour}" stroke-width="{width}"/>
-
-    """
-}
-
-fn marker_label(frame: Frame, text: Str) -> Html {
-  (left, top, width) = (in_pixels(frame.left), in_pixels(frame.top), in_pixels(frame.width))
-  height = layout.marker_height / canvas.pixel
-  """
-    <rect x="{number(left)}" y="{number(top)}" width="{number(width)}" height="{height}" rx="{height / 2}" fill="{palette.paper}" stroke="{palette.marker}"/>
-    <text x="{number(left + width / 2)}" y="{number(top + 15)}" font-size="13" fill="{palette.marker}">{text}</text>
-
-    """
 }
 
 // The verdict, a key to the colours, and a scale bar whose length is a power of ten.

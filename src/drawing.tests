@@ -58,13 +58,6 @@ test "a name can't add markup" {
   expect drawn([piece("<b>&", rectangle(0, 0, 1, 1))]).contains(">&lt;b&gt;&amp;</text>")
 }
 
-test "violations at one place share a marker" {
-  here = Violation { title: "", place: at(0, 0), detail: "" }
-  marks =
-    markers([here, Violation { ..here, place: at(1, 0) }, here], [], fit(Plan { pieces: [] }, []))
-  expect marks.map(((_, text)) => text) == ["1,3", "2"]
-}
-
 // The x of the middle of the label that says `text`.
 fn middle_of(text: Str, picture: Str) -> F64 {
   line = picture.lines().first_where(line => line.ends_with(">{text}</text>"))
@@ -100,14 +93,9 @@ test "each name and marker is in the picture, wherever its place is" (seed: Int)
 
   count = rng.between(1, 20)
   numbers = List.filled_by(count, i => "{i + 1}").join(",")
-  marks =
-    markers(List.filled(count, Violation { title: "", place: at(x, 0), detail: "" }), [], view)
-  (marker, text) = marks[0]
-  expect_placed(
-    middle_of(numbers, marker_label(marker.frame, text).text()),
-    7 * F64(numbers.size),
-    x + 50,
-  )
+  violations = List.filled(count, Violation { title: "", place: at(x, 0), detail: "" })
+  painted: Html = "{marking.place_markers(violations, [], view).paint()}"
+  expect_placed(middle_of(numbers, painted.text()), 7 * F64(numbers.size), x + 50)
 }
 
 // Draws violations at these pixels, on a plan that's 900 pixels wide and just deep enough for them.

@@ -1,17 +1,4 @@
-test "a marker with no room near its place goes below everything else" {
-  // It's as wide as the picture, and the other places leave it no gap to fit in.
-  hung = List.filled_by(60, i => {
-    place = Position { x: 500 * pixel, y: (10 + 20 * i) * pixel }
-    width = if i == 0 { picture_width } else { marker_height }
-    Marker {
-      place,
-      frame: Frame { left: place.x - width / 2, top: place.y + drop, width, height: marker_height },
-    }
-  })
-
-  wide = move_markers(hung, [])[0].frame
-  expect wide == Frame { ..hung[0].frame, top: hung[59].frame.bottom() + drop }
-}
+import ./drawing/canvas { Position, pixel }
 
 // A frame that fills most of one cell, in a row of cells that are 100 pixels square.
 fn cell(number: Int) -> Frame {
@@ -27,7 +14,7 @@ fn cells_taken(cells: List<List<Int>>, marked: List<Int>, crossed: List<Int>) ->
   })
 
   markers = marked.map(number => Marker {
-    place: Position { x: cell(number).left + 45 * pixel, y: -drop },
+    place: Position { x: cell(number).left + 45 * pixel, y: -16 * pixel },
     frame: cell(number),
   })
 
