@@ -7,9 +7,8 @@ import ./drawing/canvas {
   picture_width,
 }
 import ./drawing/marking
+import ./drawing/naming
 import ./drawing/palette
-import ./layout { Spot }
-import ./naming
 import ./outlines { Outline }
 import ./report { Violation }
 import ./segments { Point, cross }
@@ -56,10 +55,9 @@ pub fn draw(plan: Plan, found: Audit, violations: [Violation]) -> Text {
     obstacles.push("<use href='#obstacle{i}'/>")
   }
 
-  names = list_names(plan, view)
-  marked = marking.place_markers(violations, names.map(name => name.spots[0].frame), view)
-  placed = layout.move_names(names.map(name => name.spots), marked.markers)
-  name_labels = List.filled_by(names.size, i => name_label(placed[i], names[i].text))
+  names = naming.list_names(plan, view)
+  marked = marking.place_markers(violations, names.map(name => name.first_frame()), view)
+  name_labels = naming.paint_names(names, marked.markers)
   var caption_y = view.bottom()
   for marker in marked.markers {
     caption_y = max(caption_y, in_pixels(marker.frame.bottom()) + caption_gap)
@@ -192,43 +190,6 @@ fn unprotected_ground(piece: Int, lapse: Lapse) -> Html {
 
 fn obstructing_part(found: Obstruction) -> Html {
   "<use href='#obstacle{found.obstacle}' clip-path='url(#within{found.piece})'/>"
-}
-
-// A name, and the spots where it may go, best first.
-type Name { text: Text, spots: List<Spot> }
-
-// The pieces' names come first, so the others make way for them.
-fn list_names(plan: Plan, view: View) -> List<Name> {
-  solids = plan.pieces.map(piece => (piece.name, piece.outline))
-    + plan.obstacles.map(obstacle => (obstacle.name, obstacle.outline))
-  all = solids + plan.areas().map(area => (area.name, area.outline))
-  are_few = all.size <= max_moved
-  others_are_few = all.size - plan.pieces.size <= max_moved
-  shapes = if are_few { solids.map(((_, outline)) => view.frame(outline)) } else { [] }
-  List.filled_by(all.size, i => {
-    (text, outline) = all[i]
-    corners = outline.map(corner => view.pixel(corner))
-    may_move = if i < plan.pieces.size { are_few } else { others_are_few }
-    Name {
-      text,
-      spots: if may_move {
-        naming.spots(text, corners, shapes)
-      } else {
-        [naming.best_spot(text, corners)]
-      },
-    }
-  })
-}
-
-fn name_label(spot: Spot, text: Str) -> Html {
-  frame = spot.frame
-  y = number(in_pixels(frame.top) + 14)
-  match spot.anchor {
-    :middle => "<text x='{number(in_pixels(frame.left + frame.width / 2))}' y='{y}'>{text}</text>\n"
-    :start =>
-      "<text x='{number(in_pixels(frame.left))}' y='{y}' text-anchor='start'>{text}</text>\n"
-    :end => "<text x='{number(in_pixels(frame.right()))}' y='{y}' text-anchor='end'>{text}</text>\n"
-  }
 }
 
 // The verdict, a key to the colours, and a scale bar whose length is a power of ten.

@@ -88,7 +88,7 @@ test "each name and marker is in the picture, wherever its place is" (seed: Int)
   (letter, pixels) = each(("n", 8.5), ("N", 10.8), ("滑", 15.0))
   name = letter.repeat(rng.between(1, 40))
   outline = polygon([(x - 1, 0), (x + 1, 0), (x, 1)])
-  label = name_label(naming.best_spot(name, outline.map(corner => view.pixel(corner))), name)
+  label = naming.label_at_best_spot(name, outline.map(corner => view.pixel(corner)))
   expect_placed(middle_of(name, label.text()), pixels * F64(name.char_count()), x + 50)
 
   count = rng.between(1, 20)

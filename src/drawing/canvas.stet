@@ -29,6 +29,16 @@ pub fn in_pixels(length: Int) -> F64 { F64(length) / F64(pixel) }
 
 pub fn Position.in_pixels(self) -> Vec2<F64> { vec2(in_pixels(@x), in_pixels(@y)) }
 
+pub fn frame_around(middle: Vec2<F64>, size: Vec2<F64>) -> Frame {
+  (width, height) = (from_pixels(size.x), from_pixels(size.y))
+  Frame {
+    left: from_pixels(middle.x) - width / 2,
+    top: from_pixels(middle.y) - height / 2,
+    width,
+    height,
+  }
+}
+
 pub fn Frame.right(self) -> Int { @left + @width }
 
 pub fn Frame.bottom(self) -> Int { @top + @height }

@@ -1,5 +1,5 @@
 // The terms of the claims about names. They call none of the code that places them.
-part of layout
+part of naming
 
 // Whether the frame overlaps no marker, and no name but the one with this number.
 pub spec fn is_clear(frame: Frame, name: Int, names: [Spot], markers: [Marker]) -> Bool {
