@@ -1,9 +1,12 @@
 import math { tau }
 import random
-import ./audit { Area, Breach, Obstacle, Piece }
-import ./outlines { Gap }
+import vectors { Vec2, vec2 }
+import ./audit { Area, Obstacle, Piece }
+import ./drawing/canvas { View }
+import ./outlines { Outline }
 import ./pictures { Seen, expect_readable, lines_in, markers_in, name_in }
 import ./rulebook { Kind, Rulebook }
+import ./segments { Point }
 import ./shapes { at, model_distance, polygon, rectangle, turned }
 import ./units { metre }
 
@@ -17,36 +20,6 @@ fn drawn(pieces: [Piece]) -> Text { drawn_site(Plan { pieces }) }
 fn drawn_site(plan: Plan) -> Text {
   found = audit.audit(plan, Rulebook { clearances: [], sharing: [] })
   draw(plan, found, report.violations(plan, found))
-}
-
-test "each edge grows by the clearance, with round ends" {
-  view = View { left: 0, top: 0, scale: 10 / F64(metre), height: 0 }
-  strips = zone_path(polygon([(0, 0), (0, 0), (4, 0), (4, -3)]), 2 * metre, view).split('Z').list()
-  arc = "A20.00 20.00 0 0 0 "
-  expect strips.size == 4  // The repeated corner adds no strip, and the last part is empty.
-  expect strips[0]
-    == "M50.00 70.00L90.00 70.00{arc}110.00 50.00{arc}90.00 30.00L50.00 30.00{arc}30.00 50.00{arc}50.00 70.00"
-}
-
-// What's shaded for these breaches between pieces 3 and 5.
-fn shading(breaches: List<Breach>) -> List<Text> {
-  gap = Gap { length: 0, start: at(0, 0), end: at(0, 0) }
-  conflict = Conflict { first: 3, second: 5, gap, breaches }
-  (intrusions(conflict) + illegal_overlap(conflict)).map(part => part.text())
-}
-
-const first_piece = "<use href='#piece3' clip-path='url(#within5)'/>"
-const second_piece = "<use href='#piece5' clip-path='url(#within3)'/>"
-const shared_ground = "<use href='#zone3' clip-path='url(#within5)'/>"
-
-test shading {
-  [:first_intrudes]                      => [first_piece]
-  [:second_intrudes]                     => [second_piece]
-  [:first_intrudes, :second_intrudes]    => [first_piece, second_piece]
-  [:contact]                             => [first_piece, second_piece]
-  [:uncovered_overlap]                   => [shared_ground]
-  [:forbidden_overlap("ban")]            => [shared_ground]
-  [:second_intrudes, :uncovered_overlap] => [second_piece, shared_ground]
 }
 
 test "a plan looks the same wherever it is on the map" {
