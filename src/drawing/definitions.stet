@@ -72,9 +72,10 @@ fn zone_path(outline: Outline, clearance: Int, view: View) -> Text {
     // Each end is two quarter circles, since rounding moves a half circle's centre much further.
     ahead = (end - start) * (radius / (end - start).length())
     side = vec2(-ahead.y, ahead.x)
-    path.add("M{pair(start + side)}L{pair(end + side)}")
+    first = pair(start + side)
+    path.add("M{first}L{pair(end + side)}")
     path.add("{arc}{pair(end + ahead)}{arc}{pair(end - side)}L{pair(start - side)}")
-    path.add("{arc}{pair(start - ahead)}{arc}{pair(start + side)}Z")
+    path.add("{arc}{pair(start - ahead)}{arc}{first}Z")
   }
 
   path

@@ -227,16 +227,17 @@ fn Line.side(self, at: Position) -> Int {
 // A white casing sets each dark line off from any colour, even a name's. The casings all come
 // before the lines, so that none hides one, and the markers last, so that nothing hides a number.
 pub fn Marking.paint(self) -> List<Html> {
-  casings = @markers.map(marker => marker_line(marker, palette.paper, 5))
+  paths = @markers.map(marker => "M{pair(marker.place.in_pixels())}L{pair(marker.joint())}")
+  casings = paths.map(path => stroked(path, palette.paper, 5))
   var parts: List<Html> = ["<g stroke-linecap=\"round\">\n{casings}</g>\n"]
-  for marker in @markers { parts.push(marker_line(marker, palette.marker, 2)) }
+  for path in paths { parts.push(stroked(path, palette.marker, 2)) }
   for i, marker in @markers { parts.push(marker_label(marker.frame, @texts[i])) }
   parts
 }
 
-fn marker_line(marker: Marker, colour: Str, width: Int) -> Html {
+fn stroked(path: Str, colour: Str, width: Int) -> Html {
   """
-    <path d="M{pair(marker.place.in_pixels())}L{pair(marker.joint())}" stroke="{colour}" stroke-width="{width}"/>
+    <path d="{path}" stroke="{colour}" stroke-width="{width}"/>
 
     """
 }
