@@ -6,7 +6,7 @@ import ./outlines {
   keeps_room,
 }
 import ./rulebook {
-  ClearanceRule, Kind, Rulebook, Sharing, excepts, fits, forbids, is_excepted, is_first_exception,
+  ClearanceRule, Kind, Rulebook, Sharing, fits, forbids, is_excepted, is_first_exception, pair_fits,
   rows_allow, says,
 }
 import ./segments { Point, cross, crosses, distance_formula, dot }

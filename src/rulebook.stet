@@ -30,19 +30,22 @@ pub spec fn fits(kind: Kind, selector: Selector) -> Bool {
     and (if selector.up_to is some(high) { kind.height <= high } else { true })
 }
 
-// Whether some row says `allow` of the two kinds, taken in either order.
-pub spec fn says(book: Rulebook, allow: Bool, a: Kind, b: Kind) -> Bool {
-  any rule in book.sharing { rule.allow == allow and is_about(rule, a, b) }
+// Whether the two kinds fit a sharing row's or an exception's selectors, in either order.
+pub spec fn pair_fits(a: Kind, b: Kind, first: Selector, second: Selector) -> Bool {
+  (fits(a, first) and fits(b, second)) or (fits(b, first) and fits(a, second))
 }
 
-pub spec fn is_about(rule: SharingRule, a: Kind, b: Kind) -> Bool {
-  (fits(a, rule.first) and fits(b, rule.second)) or (fits(b, rule.first) and fits(a, rule.second))
+// Whether some row says `allow` of the two kinds.
+pub spec fn says(book: Rulebook, allow: Bool, a: Kind, b: Kind) -> Bool {
+  any rule in book.sharing {
+    rule.allow == allow and pair_fits(a, b, rule.first, rule.second)
+  }
 }
 
 // Whether a row with this name forbids the two kinds to share ground.
 pub spec fn forbids(book: Rulebook, name: Str, a: Kind, b: Kind) -> Bool {
   any rule in book.sharing {
-    rule.name == name and not rule.allow and is_about(rule, a, b)
+    rule.name == name and not rule.allow and pair_fits(a, b, rule.first, rule.second)
   }
 }
 
@@ -51,20 +54,16 @@ pub spec fn rows_allow(book: Rulebook, a: Kind, b: Kind) -> Bool {
   says(book, true, a, b) and not says(book, false, a, b)
 }
 
-pub spec fn excepts(rule: Exception, a: Kind, b: Kind) -> Bool {
-  (fits(a, rule.first) and fits(b, rule.second)) or (fits(b, rule.first) and fits(a, rule.second))
-}
-
 pub spec fn is_excepted(book: Rulebook, a: Kind, b: Kind) -> Bool {
-  any rule in book.exceptions { excepts(rule, a, b) }
+  any rule in book.exceptions { pair_fits(a, b, rule.first, rule.second) }
 }
 
 // Whether the first exception that covers the two kinds has this name.
 pub spec fn is_first_exception(book: Rulebook, name: Str, a: Kind, b: Kind) -> Bool {
   any i, rule in book.exceptions {
-    rule.name == name
-      and excepts(rule, a, b)
-      and every earlier in 0..i { not excepts(book.exceptions[earlier], a, b) }
+    rule.name == name and pair_fits(a, b, rule.first, rule.second) and every k in 0..i {
+      not pair_fits(a, b, book.exceptions[k].first, book.exceptions[k].second)
+    }
   }
 }
 

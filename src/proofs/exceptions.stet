@@ -42,7 +42,12 @@ pub proof fn exception_leaves_others_alone(
   j: Size,
 ) {
   require adds_exception(book, more, at), i < j < plan.pieces.size
-  require not excepts(more.exceptions[at], plan.pieces[i].kind, plan.pieces[j].kind)
+  require not pair_fits(
+    plan.pieces[i].kind,
+    plan.pieces[j].kind,
+    more.exceptions[at].first,
+    more.exceptions[at].second,
+  )
 
   claim lists(audit(plan, more).conflicts, i, j) == lists(audit(plan, book).conflicts, i, j)
   claim waives(audit(plan, more).waivers, i, j) == waives(audit(plan, book).waivers, i, j)
@@ -61,7 +66,8 @@ pub proof fn exception_leaves_others_alone(
 }
 
 proof fn same_exception_applies(book: Rulebook, more: Rulebook, at: Int, a: Kind, b: Kind) {
-  require adds_exception(book, more, at), not excepts(more.exceptions[at], a, b)
+  require adds_exception(book, more, at)
+  require not pair_fits(a, b, more.exceptions[at].first, more.exceptions[at].second)
 
   claim is_excepted(more, a, b) == is_excepted(book, a, b)
   claim every name: Text {
