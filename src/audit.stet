@@ -5,6 +5,7 @@ import ./outlines {
   Gap, Outline, edge_end, is_distance, is_edge_distance, is_room, keep_gap, keeps_off_edge,
   keeps_room,
 }
+import ./pairs { AboutPair, comes_before, is_in_order, lists }
 import ./rulebook {
   ClearanceRule, Kind, Rulebook, Sharing, fits, forbids, is_excepted, is_first_exception, pair_fits,
   rows_allow, says,
@@ -42,8 +43,16 @@ pub type Breach =
 // Two pieces, by their positions in the plan, and all that's wrong between them.
 pub data Conflict { first: Size, second: Size, gap: Gap, breaches: List<Breach> }
 
+pub Conflict is AboutPair {
+  fn pair(self) -> (Int, Int) { (@first, @second) }
+}
+
 // Two pieces whose zones overlap, and may do so only by the exception with this name.
 pub data Waiver { first: Size, second: Size, gap: Gap, exception: Text }
+
+pub Waiver is AboutPair {
+  fn pair(self) -> (Int, Int) { (@first, @second) }
+}
 
 pub data Audit {
   zones: List<ClearanceRule?>,  // For each piece, the row that sets its zone, if there is one.
@@ -139,12 +148,22 @@ pub spec fn once_if(condition: Bool) -> Int {
   if condition { 1 } else { 0 }
 }
 
-pub spec fn comes_before(a: Conflict, b: Conflict) -> Bool {
-  a.first < b.first or (a.first == b.first and a.second < b.second)
+// Whether the list has just the pairs that don't get along, once each and in the plan's order.
+pub spec fn are_conflicts(list: [Conflict], pieces: [Piece], book: Rulebook) -> Bool {
+  (every conflict in list { is_conflict(conflict, pieces, book) })
+    and is_in_order(list)
+    and every j in 0..pieces.size {
+      every i in 0..j { get_along(book, pieces[i], pieces[j]) or lists(list, i, j) }
+    }
 }
 
-pub spec fn lists(conflicts: [Conflict], first: Int, second: Int) -> Bool {
-  any conflict in conflicts { conflict.first == first and conflict.second == second }
+pub spec fn is_conflict(conflict: Conflict, pieces: [Piece], book: Rulebook) -> Bool {
+  (i, j) = (conflict.first, conflict.second)
+  i < j < pieces.size
+    and not get_along(book, pieces[i], pieces[j])
+    and is_distance(conflict.gap.length, pieces[i].outline, pieces[j].outline)
+    and conflict.breaches.size > 0
+    and are_breaches(conflict.breaches, book, pieces[i], pieces[j])
 }
 
 // Whether the two zones overlap, and only an exception lets them.
@@ -158,10 +177,10 @@ pub spec fn lean_on_exception(book: Rulebook, a: Piece, b: Piece) -> Bool {
 // Whether the list has just those pairs, once each and in the plan's order.
 pub spec fn are_waivers(list: [Waiver], pieces: [Piece], book: Rulebook) -> Bool {
   (every waiver in list { is_waiver(waiver, pieces, book) })
-    and follow_plan(list)
+    and is_in_order(list)
     and every j in 0..pieces.size {
       every i in 0..j {
-        if lean_on_exception(book, pieces[i], pieces[j]) { waives(list, i, j) }
+        if lean_on_exception(book, pieces[i], pieces[j]) { lists(list, i, j) }
       }
     }
 }
@@ -174,50 +193,13 @@ pub spec fn is_waiver(waiver: Waiver, pieces: [Piece], book: Rulebook) -> Bool {
     and is_first_exception(book, waiver.exception, pieces[i].kind, pieces[j].kind)
 }
 
-pub spec fn follow_plan(list: [Waiver]) -> Bool {
-  every j in 0..list.size {
-    every i in 0..j { is_before(list[i], list[j].first, list[j].second) }
-  }
-}
-
-pub spec fn is_before(waiver: Waiver, first: Int, second: Int) -> Bool {
-  waiver.first < first or (waiver.first == first and waiver.second < second)
-}
-
-pub spec fn waives(list: [Waiver], first: Int, second: Int) -> Bool {
-  any waiver in list { waiver.first == first and waiver.second == second }
-}
-
 pub fn audit(plan: Plan, book: Rulebook) -> Audit {
   spec pieces = plan.pieces
-
-  // Just the illegal pairs are listed.
-  claim every j in 0..pieces.size {
-    every i in 0..j {
-      lists(result.conflicts, i, j) == not get_along(book, pieces[i], pieces[j])
-    }
-  }
-
-  claim every conflict in result.conflicts {
-    conflict.first < conflict.second < pieces.size and conflict.breaches.size > 0
-  }
-
-  // Each is listed once, in the plan's order, with its gap and just the breaches that it has.
-  claim every j in 0..result.conflicts.size {
-    every i in 0..j { comes_before(result.conflicts[i], result.conflicts[j]) }
-  }
-
-  claim every conflict in result.conflicts {
-    is_distance(
-      conflict.gap.length,
-      pieces[conflict.first].outline,
-      pieces[conflict.second].outline,
-    ) and are_breaches(conflict.breaches, book, pieces[conflict.first], pieces[conflict.second])
-  }
 
   claim result.zones.size == pieces.size
     and every i, piece in pieces { is_zone(result.zones[i], book, piece.kind) }
 
+  claim are_conflicts(result.conflicts, pieces, book)
   claim are_waivers(result.waivers, pieces, book)
   claim are_obstructions(result.obstructions, plan, book)
   claim are_lapses(result.lapses, plan, book)
@@ -246,13 +228,7 @@ pub fn audit(plan: Plan, book: Rulebook) -> Audit {
 fn compare_all(pieces: [Piece], sites: [Site], book: Rulebook) -> (List<Conflict>, List<Waiver>) {
   proved require describe_all(sites, pieces, book)
 
-  claim is_in_order(result.0) and every conflict in result.0 { is_sound(conflict, pieces, book) }
-  claim every j in 0..pieces.size {
-    every i in 0..j {
-      get_along(book, pieces[i], pieces[j]) or lists(result.0, i, j)
-    }
-  }
-
+  claim are_conflicts(result.0, pieces, book)
   claim are_waivers(result.1, pieces, book)
 
   var conflicts = List<Conflict>(), waivers = List<Waiver>()
@@ -265,18 +241,17 @@ fn compare_all(pieces: [Piece], sites: [Site], book: Rulebook) -> (List<Conflict
 
     invariant every j in 0..pieces.size {
       every i in 0..min(j, first) {
-        if lean_on_exception(book, pieces[i], pieces[j]) { waives(waivers, i, j) }
+        if lean_on_exception(book, pieces[i], pieces[j]) { lists(waivers, i, j) }
       }
     }
 
     for second in first + 1..pieces.size {
       invariant is_in_order(conflicts) and every conflict in conflicts {
-        (conflict.first < first or (conflict.first == first and conflict.second < second))
-          and is_sound(conflict, pieces, book)
+        comes_before(conflict.pair(), (first, second)) and is_conflict(conflict, pieces, book)
       }
 
-      invariant follow_plan(waivers) and every waiver in waivers {
-        is_before(waiver, first, second) and is_waiver(waiver, pieces, book)
+      invariant is_in_order(waivers) and every waiver in waivers {
+        comes_before(waiver.pair(), (first, second)) and is_waiver(waiver, pieces, book)
       }
 
       // The pairs of `first` that have been compared so far.
@@ -285,7 +260,7 @@ fn compare_all(pieces: [Piece], sites: [Site], book: Rulebook) -> (List<Conflict
       }
 
       invariant every j in first + 1..second {
-        if lean_on_exception(book, a, pieces[j]) { waives(waivers, first, j) }
+        if lean_on_exception(book, a, pieces[j]) { lists(waivers, first, j) }
       }
 
       if compare(a, sites[first], pieces[second], sites[second], book) is some(found) {

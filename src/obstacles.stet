@@ -7,6 +7,10 @@ pub data Obstacle { name: Text, outline: Outline }
 // runs from the obstacle to the piece.
 pub data Obstruction { piece: Size, obstacle: Size, gap: Gap }
 
+pub Obstruction is AboutPair {
+  fn pair(self) -> (Int, Int) { (@piece, @obstacle) }
+}
+
 // The rule for an obstacle, give or take 1.5 mm: it doesn't meet the piece, and isn't in its zone.
 pub spec fn keeps_clear(book: Rulebook, obstacle: Obstacle, piece: Piece) -> Bool {
   opaque
@@ -27,10 +31,10 @@ pub spec fn is_unobstructed(plan: Plan, book: Rulebook) -> Bool {
 // gaps.
 pub spec fn are_obstructions(list: [Obstruction], plan: Plan, book: Rulebook) -> Bool {
   (every found in list { is_obstruction(found, plan, book) })
-    and are_in_order(list)
+    and is_in_order(list)
     and every i in 0..plan.pieces.size {
       every j in 0..plan.obstacles.size {
-        keeps_clear(book, plan.obstacles[j], plan.pieces[i]) or lists_obstacle(list, i, j)
+        keeps_clear(book, plan.obstacles[j], plan.pieces[i]) or lists(list, i, j)
       }
     }
 }
@@ -40,20 +44,6 @@ pub spec fn is_obstruction(found: Obstruction, plan: Plan, book: Rulebook) -> Bo
     and plan.obstacles.get(found.obstacle) is some(obstacle)
     and not keeps_clear(book, obstacle, piece)
     and is_distance(found.gap.length, obstacle.outline, piece.outline)
-}
-
-pub spec fn are_in_order(list: [Obstruction]) -> Bool {
-  every j in 0..list.size {
-    every i in 0..j { precedes(list[i], list[j].piece, list[j].obstacle) }
-  }
-}
-
-pub spec fn precedes(found: Obstruction, piece: Int, obstacle: Int) -> Bool {
-  found.piece < piece or (found.piece == piece and found.obstacle < obstacle)
-}
-
-pub spec fn lists_obstacle(list: [Obstruction], piece: Int, obstacle: Int) -> Bool {
-  any found in list { found.piece == piece and found.obstacle == obstacle }
 }
 
 fn find_obstructions(plan: Plan, sites: [Site], book: ProofOnly<Rulebook>) -> List<Obstruction> {
@@ -67,17 +57,17 @@ fn find_obstructions(plan: Plan, sites: [Site], book: ProofOnly<Rulebook>) -> Li
   for piece, site in sites {
     invariant every i in 0..piece {
       every j in 0..plan.obstacles.size {
-        keeps_clear(book, plan.obstacles[j], plan.pieces[i]) or lists_obstacle(found, i, j)
+        keeps_clear(book, plan.obstacles[j], plan.pieces[i]) or lists(found, i, j)
       }
     }
 
     for obstacle, box in boxes {
-      invariant are_in_order(found) and every earlier in found {
-        precedes(earlier, piece, obstacle) and is_obstruction(earlier, plan, book)
+      invariant is_in_order(found) and every earlier in found {
+        comes_before(earlier.pair(), (piece, obstacle)) and is_obstruction(earlier, plan, book)
       }
 
       invariant every j in 0..obstacle {
-        keeps_clear(book, plan.obstacles[j], plan.pieces[piece]) or lists_obstacle(found, piece, j)
+        keeps_clear(book, plan.obstacles[j], plan.pieces[piece]) or lists(found, piece, j)
       }
 
       if obstructs(plan.obstacles[obstacle], box, plan.pieces[piece], site, book) is some(gap) {

@@ -18,24 +18,6 @@ spec fn box_all(boxes: [Bounds], areas: [Area]) -> Bool {
   boxes.size == areas.size and every i, area in areas { bounds.holds(boxes[i], area.outline) }
 }
 
-spec fn is_in_order(conflicts: [Conflict]) -> Bool {
-  every j in 0..conflicts.size {
-    every i in 0..j { comes_before(conflicts[i], conflicts[j]) }
-  }
-}
-
-spec fn is_sound(conflict: Conflict, pieces: [Piece], book: Rulebook) -> Bool {
-  conflict.first < conflict.second < pieces.size
-    and conflict.breaches.size > 0
-    and not get_along(book, pieces[conflict.first], pieces[conflict.second])
-    and is_distance(
-      conflict.gap.length,
-      pieces[conflict.first].outline,
-      pieces[conflict.second].outline,
-    )
-    and are_breaches(conflict.breaches, book, pieces[conflict.first], pieces[conflict.second])
-}
-
 // Comparing a number with the measured gap answers `keep_gap`.
 proof fn length_decides(a: Outline, b: Outline, length: Int) {
   require is_distance(length, a, b)

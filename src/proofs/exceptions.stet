@@ -10,7 +10,7 @@ pub proof fn no_pair_passes_unseen(plan: Plan, plain: Rulebook, book: Rulebook, 
   require have_same_rows(plain, book), plain.exceptions.is_empty(), i < j < plan.pieces.size
 
   claim if lists(audit(plan, plain).conflicts, i, j) {
-    lists(audit(plan, book).conflicts, i, j) or waives(audit(plan, book).waivers, i, j)
+    lists(audit(plan, book).conflicts, i, j) or lists(audit(plan, book).waivers, i, j)
   }
 
   passing_needs_exception(plain, book, plan.pieces[i], plan.pieces[j])
@@ -50,7 +50,7 @@ pub proof fn exception_leaves_others_alone(
   )
 
   claim lists(audit(plan, more).conflicts, i, j) == lists(audit(plan, book).conflicts, i, j)
-  claim waives(audit(plan, more).waivers, i, j) == waives(audit(plan, book).waivers, i, j)
+  claim lists(audit(plan, more).waivers, i, j) == lists(audit(plan, book).waivers, i, j)
   claim every conflict in audit(plan, more).conflicts {
     if conflict.first == i and conflict.second == j {
       are_breaches(conflict.breaches, book, plan.pieces[i], plan.pieces[j])

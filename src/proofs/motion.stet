@@ -54,7 +54,7 @@ pub proof fn motion_keeps_verdict(m: Motion, plan: Plan, moved: Plan, book: Rule
 
   claim every j in 0..plan.pieces.size {
     every i in 0..j {
-      waives(audit(plan, book).waivers, i, j) == waives(audit(moved, book).waivers, i, j)
+      lists(audit(plan, book).waivers, i, j) == lists(audit(moved, book).waivers, i, j)
     }
   }
 
