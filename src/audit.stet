@@ -85,25 +85,25 @@ pub fn audit(plan: Plan, book: Rulebook) -> Audit {
       and is_unobstructed(plan, book)
       and is_surfaced(plan, book))
 
-  sites = plan.pieces.map(piece => survey(piece, book))
-  (conflicts, waivers) = compare_all(plan.pieces, sites, book)
+  surveys = plan.pieces.map(piece => Survey(piece, book))
+  (conflicts, waivers) = compare_all(plan.pieces, surveys, book)
   Audit {
-    zones: sites.map(site => site.zone),
+    zones: surveys.map(survey => survey.zone),
     conflicts,
     waivers,
-    obstructions: find_obstructions(plan, sites, proof_only(book)),
-    lapses: find_lapses(plan, sites, proof_only(book)),
+    obstructions: find_obstructions(plan, surveys, proof_only(book)),
+    lapses: find_lapses(plan, surveys, proof_only(book)),
   }
 }
 
 // What's worked out once for each piece. Its reach is its clearance, or 0 if it has no zone.
-type Site { zone: ClearanceRule?, reach: Length, box: Bounds }
+type Survey { zone: ClearanceRule?, reach: Length, box: Bounds }
 
-fn survey(piece: Piece, book: Rulebook) -> Site {
+fn Survey.new(piece: Piece, book: Rulebook) -> Survey {
   claim describes(result, piece, book)
 
   zone = book.clearance_rule(piece.kind)
-  Site { zone, reach: zone?.clearance else 0, box: bounds.around(piece.outline) }
+  Survey { zone, reach: zone?.clearance else 0, box: bounds.around(piece.outline) }
 }
 
 pub fn is_touching(gap: Int) -> Bool { gap <= tolerance }
@@ -111,7 +111,7 @@ pub fn is_touching(gap: Int) -> Bool { gap <= tolerance }
 fn falls_short(gap: Int, needed: Int) -> Bool { gap < needed - tolerance }
 
 // Whether something that's `gap` from a piece touches it, or is in its zone.
-fn Site.is_invaded(self, gap: Int) -> Bool { is_touching(gap) or falls_short(gap, @reach) }
+fn Survey.is_invaded(self, gap: Int) -> Bool { is_touching(gap) or falls_short(gap, @reach) }
 
 pub spec fn once_if(condition: Bool) -> Int {
   if condition { 1 } else { 0 }

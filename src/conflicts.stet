@@ -93,8 +93,12 @@ pub spec fn is_conflict(conflict: Conflict, pieces: [Piece], book: Rulebook) -> 
     and are_breaches(conflict.breaches, book, pieces[i], pieces[j])
 }
 
-fn compare_all(pieces: [Piece], sites: [Site], book: Rulebook) -> (List<Conflict>, List<Waiver>) {
-  proved require describe_all(sites, pieces, book)
+fn compare_all(
+  pieces: [Piece],
+  surveys: [Survey],
+  book: Rulebook,
+) -> (List<Conflict>, List<Waiver>) {
+  proved require describe_all(surveys, pieces, book)
 
   claim are_conflicts(result.0, pieces, book)
   claim are_waivers(result.1, pieces, book)
@@ -131,7 +135,7 @@ fn compare_all(pieces: [Piece], sites: [Site], book: Rulebook) -> (List<Conflict
         if lean_on_exception(book, a, pieces[j]) { lists(waivers, first, j) }
       }
 
-      if compare(a, sites[first], pieces[second], sites[second], book) is some(found) {
+      if compare(a, surveys[first], pieces[second], surveys[second], book) is some(found) {
         Comparison { gap, breaches, waived_by } = found
         if not breaches.is_empty() { conflicts.push(Conflict { first, second, gap, breaches }) }
         if waived_by is some(exception) { waivers.push(Waiver { first, second, gap, exception }) }
@@ -146,8 +150,8 @@ fn compare_all(pieces: [Piece], sites: [Site], book: Rulebook) -> (List<Conflict
 type Comparison { gap: Gap, breaches: List<Breach>, waived_by: Text? }
 
 // Returns none if the pieces are too far apart to need measuring.
-fn compare(a: Piece, a_site: Site, b: Piece, b_site: Site, book: Rulebook) -> Comparison? {
-  proved require describes(a_site, a, book), describes(b_site, b, book)
+fn compare(a: Piece, a_survey: Survey, b: Piece, b_survey: Survey, book: Rulebook) -> Comparison? {
+  proved require describes(a_survey, a, book), describes(b_survey, b, book)
 
   claim (result is some(found) and found.breaches.size > 0) == not get_along(book, a, b)
   claim if result is some(found) {
@@ -160,16 +164,16 @@ fn compare(a: Piece, a_site: Site, b: Piece, b_site: Site, book: Rulebook) -> Co
   }
 
   // Most pairs are too far apart to breach anything, and their boxes show that cheaply.
-  reach = a_site.reach + b_site.reach + 2 * tolerance
-  if a_site.box.is_apart(b_site.box, reach) {
-    proof bounds.boxes_keep_apart(a.outline, b.outline, a_site.box, b_site.box, reach)
+  reach = a_survey.reach + b_survey.reach + 2 * tolerance
+  if a_survey.box.is_apart(b_survey.box, reach) {
+    proof bounds.boxes_keep_apart(a.outline, b.outline, a_survey.box, b_survey.box, reach)
     return none
   }
 
   gap = outlines.gap(a.outline, b.outline)
   proof length_decides(a.outline, b.outline, gap.length)
-  proof zones_decide(book, a, b, a_site.zone, b_site.zone, gap.length)
-  (a_clearance, b_clearance) = (a_site.zone?.clearance, b_site.zone?.clearance)
+  proof zones_decide(book, a, b, a_survey.zone, b_survey.zone, gap.length)
+  (a_clearance, b_clearance) = (a_survey.zone?.clearance, b_survey.zone?.clearance)
   sharing = book.sharing_for(a.kind, b.kind)
   (breaches, waived_by) = judge(gap.length, a_clearance, b_clearance, sharing)
   Comparison { gap, breaches, waived_by }

@@ -46,15 +46,19 @@ pub spec fn is_obstruction(found: Obstruction, plan: Plan, book: Rulebook) -> Bo
     and is_distance(found.gap.length, obstacle.outline, piece.outline)
 }
 
-fn find_obstructions(plan: Plan, sites: [Site], book: ProofOnly<Rulebook>) -> List<Obstruction> {
-  proved require describe_all(sites, plan.pieces, book)
+fn find_obstructions(
+  plan: Plan,
+  surveys: [Survey],
+  book: ProofOnly<Rulebook>,
+) -> List<Obstruction> {
+  proved require describe_all(surveys, plan.pieces, book)
 
   claim are_obstructions(result, plan, book)
   claim result.is_empty() == is_unobstructed(plan, book)
 
   boxes = plan.obstacles.map(obstacle => bounds.around(obstacle.outline))
   var found = List<Obstruction>()
-  for piece, site in sites {
+  for piece, survey in surveys {
     invariant every i in 0..piece {
       every j in 0..plan.obstacles.size {
         keeps_clear(book, plan.obstacles[j], plan.pieces[i]) or lists(found, i, j)
@@ -70,7 +74,7 @@ fn find_obstructions(plan: Plan, sites: [Site], book: ProofOnly<Rulebook>) -> Li
         keeps_clear(book, plan.obstacles[j], plan.pieces[piece]) or lists(found, piece, j)
       }
 
-      if obstructs(plan.obstacles[obstacle], box, plan.pieces[piece], site, book) is some(gap) {
+      if obstructs(plan.obstacles[obstacle], box, plan.pieces[piece], survey, book) is some(gap) {
         found.push(Obstruction { piece, obstacle, gap })
       }
     }
@@ -84,21 +88,21 @@ fn obstructs(
   obstacle: Obstacle,
   box: Bounds,
   piece: Piece,
-  site: Site,
+  survey: Survey,
   book: ProofOnly<Rulebook>,
 ) -> Gap? {
-  proved require bounds.holds(box, obstacle.outline), describes(site, piece, book)
+  proved require bounds.holds(box, obstacle.outline), describes(survey, piece, book)
 
   claim (result is none) == keeps_clear(book, obstacle, piece)
   claim if result is some(gap) { is_distance(gap.length, obstacle.outline, piece.outline) }
 
-  reach = site.reach + 2 * tolerance  // A piece with no zone can still be touched.
-  if box.is_apart(site.box, reach) {
-    proof bounds.boxes_keep_apart(obstacle.outline, piece.outline, box, site.box, reach)
+  reach = survey.reach + 2 * tolerance  // A piece with no zone can still be touched.
+  if box.is_apart(survey.box, reach) {
+    proof bounds.boxes_keep_apart(obstacle.outline, piece.outline, box, survey.box, reach)
     return none
   }
 
   gap = outlines.gap(obstacle.outline, piece.outline)
   proof length_decides(obstacle.outline, piece.outline, gap.length)
-  if site.is_invaded(gap.length) { gap } else { none }
+  if survey.is_invaded(gap.length) { gap } else { none }
 }

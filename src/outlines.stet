@@ -9,7 +9,7 @@ import ./segments {
 }
 import ./units { max_length }
 
-part proofs/cover, proofs/edges, proofs/nesting
+part proofs/edges, proofs/nesting, proofs/room
 
 // A polygon's corners, in order around it in either direction.
 pub type Outline = List<Point> where it.size >= 3

@@ -118,41 +118,41 @@ pub spec fn keeps_off_if_poor(piece: Piece, area: Area, distance: Int) -> Bool {
 // An area that a piece stands on, and the shortest line from the piece to that area's edge.
 type Footing { area: Size, room: Gap }
 
-fn find_lapses(plan: Plan, sites: [Site], book: ProofOnly<Rulebook>) -> List<Lapse?> {
-  proved require describe_all(sites, plan.pieces, book)
+fn find_lapses(plan: Plan, surveys: [Survey], book: ProofOnly<Rulebook>) -> List<Lapse?> {
+  proved require describe_all(surveys, plan.pieces, book)
 
   claim are_lapses(result, plan, book)
   claim result.all(lapse => lapse is none) == is_surfaced(plan, book)
 
-  areas = plan.surfacing else return List.filled(sites.size, none)
+  areas = plan.surfacing else return List.filled(surveys.size, none)
   boxes = areas.map(area => bounds.around(area.outline))
-  List.filled_by(sites.size, i => {
-    find_lack_of_cover(plan.pieces[i], sites[i], areas, boxes, book)
-      else find_poor_edge(plan.pieces[i], sites[i], areas, boxes, book)
+  List.filled_by(surveys.size, i => {
+    find_lack_of_protection(plan.pieces[i], surveys[i], areas, boxes, book)
+      else find_poor_edge(plan.pieces[i], surveys[i], areas, boxes, book)
   })
 }
 
 // Says what's wrong, unless some area protects the piece.
-fn find_lack_of_cover(
+fn find_lack_of_protection(
   piece: Piece,
-  site: Site,
+  survey: Survey,
   areas: [Area],
   boxes: [Bounds],
   book: ProofOnly<Rulebook>,
 ) -> Lapse? {
-  proved require describes(site, piece, book), box_all(boxes, areas)
+  proved require describes(survey, piece, book), box_all(boxes, areas)
 
   claim (result is none) == is_protected(book, piece, areas)
   claim if result is some(lapse) { is_lapse(lapse, piece, areas) and lapse is not :poor(_, _) }
 
-  footings = find_footings(piece, site.box, areas, boxes)
+  footings = find_footings(piece, survey.box, areas, boxes)
 
   prove every footing in footings {
     protects(book, areas[footing.area], piece)
       == (piece.kind.height <= areas[footing.area].rating
-        and footing.room.length >= (site.zone?.clearance else 0) - 1500)
+        and footing.room.length >= (survey.zone?.clearance else 0) - 1500)
   } by {
-    footing_decides(book, piece, site.zone, areas[footing.area], footing.room.length)
+    footing_decides(book, piece, survey.zone, areas[footing.area], footing.room.length)
   }
 
   // Among equals, `max_by` takes the first.
@@ -164,7 +164,7 @@ fn find_lack_of_cover(
     roomiest_is_named(piece, areas, footings, roomiest)
   }
 
-  clearance = try site.zone?.clearance
+  clearance = try survey.zone?.clearance
   if falls_short(roomiest.room.length, clearance) {
     :short(roomiest.area, roomiest.room)
   } else {
@@ -209,12 +209,12 @@ fn room_on(piece: Piece, piece_box: Bounds, area: Area, area_box: Bounds) -> Gap
 
 fn find_poor_edge(
   piece: Piece,
-  site: Site,
+  survey: Survey,
   areas: [Area],
   boxes: [Bounds],
   book: ProofOnly<Rulebook>,
 ) -> Lapse? {
-  proved require describes(site, piece, book), box_all(boxes, areas)
+  proved require describes(survey, piece, book), box_all(boxes, areas)
 
   claim (result is none) == every area in areas { is_harmless(book, area, piece) }
   claim if result is some(lapse) { is_lapse(lapse, piece, areas) and lapse is :poor(_, _) }
@@ -222,15 +222,15 @@ fn find_poor_edge(
   var nearest: (Size, Gap)? = none
   for i, area in areas {
     invariant match nearest {
-      none => keep_off_poor(piece, areas, i, least_gap(site))
+      none => keep_off_poor(piece, areas, i, least_gap(survey))
       some((named, gap)) => named < i
-        and gap.length < least_gap(site)
+        and gap.length < least_gap(survey)
         and is_poor_edge(areas[named], gap, piece)
         and keep_off_poor(piece, areas, named, gap.length + 1)
         and keep_off_poor(piece, areas, i, gap.length)
     }
 
-    gap = poor_edge_gap(piece, site, area, boxes[i], book) else continue
+    gap = poor_edge_gap(piece, survey, area, boxes[i], book) else continue
     if nearest is some((_, least)) and least.length <= gap.length { continue }
     nearest = (i, gap)
   }
@@ -242,29 +242,29 @@ fn find_poor_edge(
 // Returns the gap from the piece to the area's edge, if the area is too poor to be that near.
 fn poor_edge_gap(
   piece: Piece,
-  site: Site,
+  survey: Survey,
   area: Area,
   box: Bounds,
   book: ProofOnly<Rulebook>,
 ) -> Gap? {
-  proved require describes(site, piece, book), bounds.holds(box, area.outline)
+  proved require describes(survey, piece, book), bounds.holds(box, area.outline)
 
   claim (result is none) == is_harmless(book, area, piece)
   claim if result is some(gap) {
-    gap.length < least_gap(site) and is_poor_edge(area, gap, piece)
+    gap.length < least_gap(survey) and is_poor_edge(area, gap, piece)
   }
 
-  claim keeps_off_if_poor(piece, area, result?.length else least_gap(site))
+  claim keeps_off_if_poor(piece, area, result?.length else least_gap(survey))
 
   if piece.kind.height <= area.rating { return none }
 
-  reach = site.reach + 2 * tolerance  // A piece with no zone can still be touched.
-  if site.box.is_apart(box, reach) {
-    proof bounds.boxes_keep_apart(piece.outline, area.outline, site.box, box, reach)
+  reach = survey.reach + 2 * tolerance  // A piece with no zone can still be touched.
+  if survey.box.is_apart(box, reach) {
+    proof bounds.boxes_keep_apart(piece.outline, area.outline, survey.box, box, reach)
     return none
   }
 
   gap = outlines.gap_to_edge(piece.outline, area.outline)
   proof edge_length_decides(piece.outline, area.outline, gap.length)
-  if site.is_invaded(gap.length) { gap } else { none }
+  if survey.is_invaded(gap.length) { gap } else { none }
 }

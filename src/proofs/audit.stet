@@ -1,18 +1,18 @@
 // Terms and lemmas for the proofs of `audit`.
 part of audit
 
-spec fn describes(site: Site, piece: Piece, book: Rulebook) -> Bool {
-  bounds.holds(site.box, piece.outline)
-    and is_zone(site.zone, book, piece.kind)
-    and site.reach == (site.zone?.clearance else 0)
+spec fn describes(survey: Survey, piece: Piece, book: Rulebook) -> Bool {
+  bounds.holds(survey.box, piece.outline)
+    and is_zone(survey.zone, book, piece.kind)
+    and survey.reach == (survey.zone?.clearance else 0)
 }
 
-spec fn describe_all(sites: [Site], pieces: [Piece], book: Rulebook) -> Bool {
-  sites.size == pieces.size and every i, piece in pieces { describes(sites[i], piece, book) }
+spec fn describe_all(surveys: [Survey], pieces: [Piece], book: Rulebook) -> Bool {
+  surveys.size == pieces.size and every i, piece in pieces { describes(surveys[i], piece, book) }
 }
 
 // The least gap to a piece that neither touches it nor is in its zone.
-spec fn least_gap(site: Site) -> Int { max(site.reach - 1500, 1501) }
+spec fn least_gap(survey: Survey) -> Int { max(survey.reach - 1500, 1501) }
 
 spec fn box_all(boxes: [Bounds], areas: [Area]) -> Bool {
   boxes.size == areas.size and every i, area in areas { bounds.holds(boxes[i], area.outline) }
