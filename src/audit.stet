@@ -96,14 +96,24 @@ pub fn audit(plan: Plan, book: Rulebook) -> Audit {
   }
 }
 
-// What's worked out once for each piece. Its reach is its clearance, or 0 if it has no zone.
+// What's worked out once for each piece.
 type Survey { zone: ClearanceRule?, reach: Length, box: Bounds }
 
 fn Survey.new(piece: Piece, book: Rulebook) -> Survey {
   claim describes(result, piece, book)
 
   zone = book.clearance_rule(piece.kind)
-  Survey { zone, reach: zone?.clearance else 0, box: bounds.around(piece.outline) }
+  Survey { zone, reach: reach_of(zone), box: bounds.around(piece.outline) }
+}
+
+// How far a piece's zone reaches from its outline. No zone counts as a clearance of 0.
+pub fn reach_of(zone: ClearanceRule?) -> Length { zone?.clearance else 0 }
+
+// Most outlines are too far apart to need measuring, and their boxes show that cheaply. Even with a
+// reach of 0, outlines touch if their gap rounds to the tolerance or less. So the slack has to be
+// at least the tolerance plus 0.05 mm of rounding, and twice the tolerance is safely more.
+fn are_out_of_reach(a_box: Bounds, b_box: Bounds, reach: Int) -> Bool {
+  a_box.is_apart(b_box, reach + 2 * tolerance)
 }
 
 pub fn is_touching(gap: Int) -> Bool { gap <= tolerance }

@@ -163,10 +163,9 @@ fn compare(a: Piece, a_survey: Survey, b: Piece, b_survey: Survey, book: Ruleboo
     is_first_exception(book, name, a.kind, b.kind)
   }
 
-  // Most pairs are too far apart to breach anything, and their boxes show that cheaply.
-  reach = a_survey.reach + b_survey.reach + 2 * tolerance
-  if a_survey.box.is_apart(b_survey.box, reach) {
-    proof bounds.boxes_keep_apart(a.outline, b.outline, a_survey.box, b_survey.box, reach)
+  reach = a_survey.reach + b_survey.reach
+  if are_out_of_reach(a_survey.box, b_survey.box, reach) {
+    proof boxes_decide(a.outline, b.outline, a_survey.box, b_survey.box, reach)
     return none
   }
 

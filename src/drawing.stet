@@ -11,7 +11,7 @@ import ./drawing/palette
 import ./report { Violation }
 
 pub fn draw(plan: Plan, found: Audit, violations: [Violation]) -> Text {
-  clearances = found.zones.map(zone => zone?.clearance else 0)  // With no rule, no zone is drawn.
+  clearances = found.zones.map(zone => audit.reach_of(zone))
   view = canvas.fit(plan, clearances)
 
   // The markers keep off each name's first spot if they can, and then the names make way for them.

@@ -96,9 +96,8 @@ fn obstructs(
   claim (result is none) == keeps_clear(book, obstacle, piece)
   claim if result is some(gap) { is_distance(gap.length, obstacle.outline, piece.outline) }
 
-  reach = survey.reach + 2 * tolerance  // A piece with no zone can still be touched.
-  if box.is_apart(survey.box, reach) {
-    proof bounds.boxes_keep_apart(obstacle.outline, piece.outline, box, survey.box, reach)
+  if are_out_of_reach(box, survey.box, survey.reach) {
+    proof boxes_decide(obstacle.outline, piece.outline, box, survey.box, survey.reach)
     return none
   }
 

@@ -258,9 +258,8 @@ fn poor_edge_gap(
 
   if piece.kind.height <= area.rating { return none }
 
-  reach = survey.reach + 2 * tolerance  // A piece with no zone can still be touched.
-  if survey.box.is_apart(box, reach) {
-    proof bounds.boxes_keep_apart(piece.outline, area.outline, survey.box, box, reach)
+  if are_out_of_reach(survey.box, box, survey.reach) {
+    proof boxes_decide(piece.outline, area.outline, survey.box, box, survey.reach)
     return none
   }
 

@@ -18,6 +18,18 @@ spec fn box_all(boxes: [Bounds], areas: [Area]) -> Bool {
   boxes.size == areas.size and every i, area in areas { bounds.holds(boxes[i], area.outline) }
 }
 
+// Outlines whose boxes are out of reach don't touch, and keep every gap that `reach` could ask for.
+proof fn boxes_decide(a: Outline, b: Outline, a_box: Bounds, b_box: Bounds, reach: Int) {
+  require bounds.holds(a_box, a), bounds.holds(b_box, b)
+  require reach >= 0, are_out_of_reach(a_box, b_box, reach)
+
+  claim every least: Int {
+    if least <= max(reach, 1501) { keep_gap(a, b, least) }
+  }
+
+  bounds.boxes_keep_apart(a, b, a_box, b_box, reach + 3000)
+}
+
 // Comparing a number with the measured gap answers `keep_gap`.
 proof fn length_decides(a: Outline, b: Outline, length: Int) {
   require is_distance(length, a, b)
