@@ -1,17 +1,17 @@
-// What makes a list of corners unfit to be a piece's outline.
+// What makes a list of corners unfit to be the outline of a piece, an area or an obstacle.
 import ./bounds
 import ./geometry
 import ./outlines { Outline, edge_end, gap_step, turns_around }
 import ./segments { Point, cross, crosses, dot, squared_distance }
 import ./units { Coordinate, Length }
 
-// Lengths count to the nearest 0.1 mm here, as gaps do, so that rotating a plan doesn't tip one
-// that was drawn exactly at the tolerance.
-fn margin_for(tolerance: Int) -> Int { tolerance + gap_step / 2 }
+// Where a length starts to round to more than `limit`. Lengths count to the nearest 0.1 mm here, as
+// gaps do, so that rotating a plan doesn't tip one that was drawn exactly at a limit.
+fn with_rounding(limit: Int) -> Int { limit + gap_step / 2 }
 
 // Whether the outline fits in a straight strip that's `tolerance` wide.
 pub fn is_flat(outline: Outline, tolerance: Int) -> Bool {
-  margin = F64(margin_for(tolerance))
+  margin = F64(with_rounding(tolerance))
   corners = outline.sorted_by(corner => (corner.x, corner.y))
 
   // The narrowest strip has an edge of the convex hull on one side.
@@ -78,15 +78,15 @@ fn count_steps(outline: Outline) -> Map<(Point, Point), Int> {
 pub fn is_wider_than(outline: Outline, limit: Length) -> Bool {
   claim result == not geometry.spans_less_than(outline, limit + 50)
 
-  margin = i128(margin_for(limit))
+  too_far = i128(with_rounding(limit))
 
   // Nearly every piece is so small that its box settles it, without trying each pair.
   box = bounds.around(outline)
   (width, depth) = (i128(box.right - box.left), i128(box.top - box.bottom))
-  if width * width + depth * depth < margin * margin { return false }
+  if width * width + depth * depth < too_far * too_far { return false }
 
   for i, a in outline {
-    if outline[..i].any(b => dot(a, b, b) >= margin * margin) { return true }
+    if outline[..i].any(b => dot(a, b, b) >= too_far * too_far) { return true }
   }
 
   false
@@ -101,7 +101,7 @@ pub type Tangle =
 // listed out of order. Edges that just touch are let be, since rounding a rotated plan's corners
 // can make those cross.
 pub fn tangle(listed: Outline, tolerance: Int) -> Tangle? {
-  margin = margin_for(tolerance)
+  margin = with_rounding(tolerance)
   outline = try without_repeats(listed)
   var touches_itself = false
   for i, a in outline {

@@ -67,9 +67,11 @@ pub spec fn retraces_nothing(plan: Plan) -> Bool {
     }
 }
 
-// Whether the piece is at most 200 m across, to the nearest 0.1 mm.
-pub spec fn has_likely_size(piece: Piece) -> Bool {
-  geometry.spans_less_than(piece.outline, 200_000_050)
+// Whether the outline is at most 200 m across, to the nearest 0.1 mm. That's less than 200 m and
+// 50 micrometres. The figure is written out, so that a slip in the code's own limit can't change
+// it.
+pub spec fn has_likely_size(outline: Outline) -> Bool {
+  geometry.spans_less_than(outline, 200_000_050)
 }
 
 pub fn read_plan(source: [u8]) -> Plan {
@@ -101,7 +103,7 @@ pub fn read_plan(source: [u8]) -> Plan {
 
   claim if succeeds { retraces_nothing(result) }
   claim if succeeds {
-    every piece in result.pieces { has_likely_size(piece) }
+    every piece in result.pieces { has_likely_size(piece.outline) }
   }
 
   file = decode<PlanFile>(source)
@@ -109,8 +111,11 @@ pub fn read_plan(source: [u8]) -> Plan {
   obstacles = file.obstacles else []
   piece_names = file.pieces.map(entry => entry.name)
   other_names = areas.map(entry => entry.name) + obstacles.map(entry => entry.name)
+
+  // The second check would catch two pieces with one name too, but the first has a clearer message.
   check_distinct(piece_names, "pieces")
   check_distinct(piece_names + other_names, "things in the plan")
+
   pieces = file.pieces.map(read_piece)
   surfacing = areas.map(read_area)
   Plan {
@@ -124,12 +129,12 @@ fn read_piece(entry: PieceEntry) -> Piece {
   claim if succeeds {
     is_piece(result, entry)
       and not geometry.only_retraces(result.outline)
-      and has_likely_size(result)
+      and has_likely_size(result.outline)
   }
 
-  // A piece is refused for nothing else, if its outline would do for an area.
+  // If the outline has no flaw, the piece is refused just when it's too wide.
   claim if read_outline(entry.name, entry.outline) returns corners {
-    succeeds == geometry.spans_less_than(corners, 200_000_050)
+    succeeds == has_likely_size(corners)
   }
 
   outline = read_outline(entry.name, entry.outline)

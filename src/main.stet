@@ -59,7 +59,7 @@ fn run(options: Options) -> Bool {
 
   // With corners in a smaller unit than metres, every gap would look wide enough.
   claim before audit.audit(plan, _) {
-    every piece in plan.pieces { input.has_likely_size(piece) }
+    every piece in plan.pieces { input.has_likely_size(piece.outline) }
   }
 
   // There's only a verdict once the whole report of that audit is printed.

@@ -1,6 +1,7 @@
-// The gap between two pieces. A zone is all the ground within a clearance of its outline, so two
-// zones overlap just when this gap is less than their clearances added up. No zone has to be built
-// as a shape, and concave outlines and round corners need no special care.
+// Measures between two outlines: the gap from one to the other, the room that one has inside the
+// other, and the gap from one to the other's edge. A zone is all the ground within a clearance of
+// its outline, so every rule about a zone compares one of these with clearances. No zone has to be
+// built as a shape, and concave outlines and round corners need no special care.
 import ./geometry {
   Spots, after, edges_keep, is_near_edge, is_on_both, offset, passes_before, squared_span,
 }
