@@ -112,7 +112,8 @@ pub fn reach_of(zone: ClearanceRule?) -> Length { zone?.clearance else 0 }
 // Most outlines are too far apart to need measuring, and their boxes show that cheaply. Even with a
 // reach of 0, outlines touch if their gap rounds to the tolerance or less. So the slack has to be
 // at least the tolerance plus 0.05 mm of rounding, and twice the tolerance is safely more.
-fn are_out_of_reach(a_box: Bounds, b_box: Bounds, reach: Int) -> Bool {
+// It's inline because it runs for every pair.
+inline fn are_out_of_reach(a_box: Bounds, b_box: Bounds, reach: Int) -> Bool {
   a_box.is_apart(b_box, reach + 2 * tolerance)
 }
 
