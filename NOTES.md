@@ -7,8 +7,8 @@
    sharing rows or an exception. A piece or a pairing that the table doesn't cover never passes.
 3. Equipment or an obstacle in a piece's zone always fails, whatever the table allows.
 4. An exception only excuses the overlap of two zones, and changes nothing for a pair that it doesn't
-   cover. An overlap that it excuses is always shown in the report, even if the pair also fails for
-   an intrusion.
+   cover. An overlap that's allowed only by an exception is always shown in the report, even if the
+   pair also fails for an intrusion.
 5. Every illegal overlap is reported, with its pieces, place and rule, and nothing legal is.
 6. Zones that barely touch, within the stated tolerance, pass. The same goes for an intrusion.
 7. Rotating or moving the whole site doesn't change the verdict, with one exception. Corners are
