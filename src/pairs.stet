@@ -1,6 +1,7 @@
 // The terms for "each pair is listed once, in order", for conflicts, waivers and obstructions.
 
 // A finding about two things, which it gives by their positions in the plan.
+// Only claims ask for its pair.
 pub trait AboutPair { pair(self) -> (Int, Int) }
 
 pub spec fn comes_before(a: (Int, Int), b: (Int, Int)) -> Bool {

@@ -75,6 +75,7 @@ pub fn middle_near(x: F64, width: F64) -> F64 {
 }
 
 // Maps micrometres to pixels. Viewers have too few digits to be given a map grid's coordinates.
+// Its `left` and `top` are on the plan, in micrometres.
 pub data View { left: Int, top: Int, scale: F64, height: F64 }
 
 pub fn View.pixel(self, point: Point) -> Vec2<F64> {
