@@ -200,7 +200,10 @@ pub fn write(pieces: [Piece], found: Audit, listed: [Violation]) -> Text {
 
   if not listed.is_empty() { text.add("\nViolations\n") }
   for i, violation in listed {
+    // The lines for exceptions are still there.
     invariant every waiver in found.waivers { text.contains(waiver_line(waiver, pieces)) }
+
+    // So are the entries that have been written so far.
     invariant every done in 0..i { text.contains(entry(done + 1, listed[done])) }
 
     text.add(entry(i + 1, violation))

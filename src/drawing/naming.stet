@@ -141,6 +141,7 @@ fn move_names(spots: [List<Spot>], markers: [Marker]) -> List<Spot> {
   // each moves at most twice: to a free spot, and to one that no line crosses.
   var placed = spots.map(list => list[0])
   loop {
+    // A name only ever moves to a spot that overlaps nothing.
     invariant are_placed(placed, spots, markers)
 
     var has_moved = false
